@@ -1,0 +1,75 @@
+// A candidate, and the places that they ask for in a round.
+import json { Json }
+import ./place { Place, open_category }
+
+pub type Rank = Int where 1 <= it, "A rank is a whole number, from 1 up."
+
+// What a candidate has told the office to do in the next round. To float is to keep any place that
+// they hold while they try for a better one.
+pub type Decision = float | freeze | withdraw
+pub Decision is Json
+
+pub data Candidate is Json {
+  key id: Int,
+  name: Text,
+  rank: Rank,
+  categories: List<Text>,  // These are the reserved ones, in the order in which they're tried.
+  choices: List<Text>,     // These are branches, with the favourite first.
+  held: Place? = none,
+  decision: Decision = :float,
+}
+
+pub fn Candidate.label(self) -> Text {
+  if @name.is_blank() { "Candidate {@id}" } else { @name }
+}
+
+pub fn Candidate.qualifies_for(self, category: Str) -> Bool {
+  category == open_category or @categories.has(category)
+}
+
+// Returns 0 for a place in their favourite branch, 1 for the next, and so on. Having no place comes
+// after all of their choices, and so does a branch that they didn't list.
+pub fn Candidate.preference(self, place: Place?) -> Size {
+  some(known) = place else return @choices.size
+  @choices.find(known.branch) else @choices.size
+}
+
+// Whether they're still competing, qualify for `place`, and would rather have it than `given`.
+pub fn Candidate.wants(self, place: Place, given: Place?) -> Bool {
+  @decision == :float and @qualifies_for(place.category) and @preference(place) < @preference(given)
+}
+
+pub fn Candidate.may_hold(self, place: Place) -> Bool {
+  @choices.has(place.branch) and @qualifies_for(place.category)
+}
+
+// The open place comes first, so that someone who gets in on merit doesn't use up a reserved one.
+pub fn Candidate.places_in(self, branch: Str) -> List<Place> {
+  claim every place: Place {
+    result.has(place) == (place.branch == branch and @qualifies_for(place.category))
+  }
+
+  [Place.open_in(branch)] + @categories.map(category => Place { branch, category })
+}
+
+// Every place that they could hold, from the best to the worst.
+pub fn Candidate.wish_list(self) -> List<Place> {
+  claim every place: Place { result.has(place) == @may_hold(place) }
+  claim @is_best_first(result)
+
+  var places = List<Place>()
+  for at, branch in @choices {
+    invariant @is_best_first(places)
+    invariant every place in places { @preference(place) < at }
+
+    if @choices.find(branch) == at { places.append(@places_in(branch)) }
+  }
+
+  places
+}
+
+pub spec fn Candidate.is_best_first(self, places: [Place]) -> Bool {
+  every later in 0..places.size {
+    every earlier in 0..later { @preference(places[earlier]) <= @preference(places[later]) }
+  }
+}

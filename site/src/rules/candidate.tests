@@ -1,0 +1,22 @@
+const asha = Candidate { id: 7, name: "", rank: 40, categories: ["SC"], choices: ["ME", "CSE"] }
+
+test "a wish list goes branch by branch, with the open place first" {
+  expect asha.wish_list().map(place => "{place.branch} {place.category}")
+    == ["ME Open", "ME SC", "CSE Open", "CSE SC"]
+}
+
+test "a candidate wants only a better branch, in a category of their own" {
+  second_choice = Place.open_in("CSE")
+  expect asha.wants(Place { branch: "ME", category: "SC" }, second_choice)
+  expect asha.wants(second_choice, none)
+  expect not asha.wants(Place { branch: "ME", category: "ST" }, second_choice)
+  expect not asha.wants(second_choice, Place { branch: "CSE", category: "SC" })
+  expect not asha.wants(Place.open_in("CE"), none)
+}
+
+test "someone who has frozen or withdrawn wants nothing" {
+  settled = Candidate { ..asha, decision: each(Decision.freeze, Decision.withdraw) }
+  expect not settled.wants(Place.open_in("ME"), Place.open_in("CSE"))
+}
+
+expect asha.label() == "Candidate 7"
