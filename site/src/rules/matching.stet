@@ -14,7 +14,7 @@ pub data Applicant { options: List<Place>, held: Place? }
 // Returns the position of the option that each applicant gets, which is past the end of their list
 // if they get none.
 pub fn match_applicants(applicants: [Applicant], counts: Counts) -> List<Size> {
-  proved require holders_fit(applicants, counts)
+  proved require has_room_for_holders(applicants, counts)
   claim terminates
   claim is_fair(applicants, counts, result)
   claim wastes_nothing(applicants, counts, result)
@@ -37,7 +37,7 @@ pub fn match_applicants(applicants: [Applicant], counts: Counts) -> List<Size> {
 // Returns whether anyone moved. One who falls back on the place that they hold can overfill it,
 // which is why it may take another pass.
 fn refuse_the_weakest(applicants: [Applicant], counts: Counts, edit refusals: List<Size>) -> Bool {
-  proved require holders_fit(applicants, counts)
+  proved require has_room_for_holders(applicants, counts)
   proved require are_justified(applicants, counts, refusals)
   proved require is_best_possible(applicants, counts, refusals)
   claim are_justified(applicants, counts, refusals)
@@ -71,7 +71,7 @@ fn refuse_the_weakest(applicants: [Applicant], counts: Counts, edit refusals: Li
 
     // Someone who began this pass at the place that they hold has been counted already.
     if applicant.options.get(next) is some(place) and (is_moving or applicant.held != place) {
-      taken.set(place, taken.get(place) + 1)
+      taken.add_one(place)
     }
   }
 
@@ -90,7 +90,7 @@ fn count_holders_at_home(applicants: [Applicant], refusals: [Size]) -> Counts {
     }
 
     if applicant.options.get(refusals[who]) is some(place) and applicant.held == place {
-      taken.set(place, taken.get(place) + 1)
+      taken.add_one(place)
     }
   }
 
@@ -114,6 +114,12 @@ fn first_with_room(applicant: Applicant, from: Size, taken: Counts, counts: Coun
 
 fn is_refused(applicant: Applicant, place: Place, taken: Counts, counts: Counts) -> Bool {
   applicant.held != place and taken.get(place) >= counts.get(place)
+}
+
+// A place that its holder is sure to leave may have been converted, so that the holders don't all
+// fit. It's then enough to know that some fair allotment exists.
+pub spec fn has_room_for_holders(applicants: [Applicant], counts: Counts) -> Bool {
+  holders_fit(applicants, counts) or any known: List<Size> { is_fair(applicants, counts, known) }
 }
 
 pub spec fn holders_fit(applicants: [Applicant], counts: Counts) -> Bool {

@@ -27,4 +27,33 @@ pub fn Counts.set(edit self, place: Place, count: Size) {
   @numbers[place] = count
 }
 
+pub fn Counts.add_one(edit self, place: Place) { @set(place, @get(place) + 1) }
+
 pub fn Counts.total(self) -> Int { @numbers.values().sum() }
+
+// Turns some of a branch's reserved places into open ones.
+pub fn Counts.convert(edit self, reserved: Place, count: Size) {
+  proved require not reserved.is_open(), count <= @get(reserved)
+  claim @get(reserved) == old @get(reserved) - count
+  claim @get(Place.open_in(reserved.branch)) == old @get(Place.open_in(reserved.branch)) + count
+  claim every other: Place {
+    other == reserved or other == Place.open_in(reserved.branch) or @get(other) == old @get(other)
+  }
+
+  claim every branch: Text { @total_in(branch) == old @total_in(branch) }
+  claim @total_reserved() == old @total_reserved() - count
+
+  open = Place.open_in(reserved.branch)
+  @numbers[reserved] = @get(reserved) - count
+  @numbers[open] = @get(open) + count
+}
+
+pub spec fn Counts.total_in(self, branch: Str) -> Int {
+  @numbers.entry_list().sum(it => if it.key.branch == branch { Int(it.value) } else { 0 })
+}
+
+pub spec fn Counts.total_reserved(self) -> Int {
+  claim result >= 0
+
+  @numbers.entry_list().sum(it => if it.key.is_open() { 0 } else { Int(it.value) })
+}

@@ -97,10 +97,39 @@ proof fn only_holders_lead(applicants: [Applicant], refusals: [Size], place: Pla
   if among > 0 { only_holders_lead(applicants, refusals, place, among - 1) }
 }
 
+// Whoever has fallen back on their own place has it in every fair allotment.
+proof fn holders_at_home_stay(
+  applicants: [Applicant],
+  counts: Counts,
+  refusals: [Size],
+  other: [Size],
+  place: Place,
+  among: Int,
+) {
+  require is_fair(applicants, counts, other), is_as_good(refusals, other)
+  claim ahead_among(applicants, refusals, place, 0, among)
+    <= ahead_among(applicants, other, place, applicants.size, among)
+
+  if among > 0 {
+    holders_at_home_stay(applicants, counts, refusals, other, place, among - 1)
+    if is_at(applicants, refusals, among - 1, place) and refusals[among - 1] < other[among - 1] {
+      prove is_fair_refusal(applicants, other, among - 1, place)
+    }
+  }
+}
+
 proof fn holders_at_home_fit(applicants: [Applicant], counts: Counts, refusals: [Size]) {
-  require holders_fit(applicants, counts)
+  require has_room_for_holders(applicants, counts), is_best_possible(applicants, counts, refusals)
   claim every place: Place { ahead(applicants, refusals, place, 0) <= counts.get(place) } by {
     only_holders_lead(applicants, refusals, place, applicants.size)
+    prove every other: List<Size> {
+      if is_fair(applicants, counts, other) {
+        ahead(applicants, refusals, place, 0) <= counts.get(place)
+      }
+    } by {
+      holders_at_home_stay(applicants, counts, refusals, other, place, applicants.size)
+      prove total_at(applicants, other, place) <= counts.get(place)
+    }
   }
 }
 

@@ -1,0 +1,118 @@
+// Turning unfilled reserved places into open ones.
+import ./matching {
+  Applicant, ahead_among, are_in_range, holders_fit, is_as_good, is_fair, total_at, wastes_nothing,
+}
+import ./place { Counts, Place }
+
+// Matches the applicants, converts whatever is unfilled among `convertible`, and matches them
+// again. Those who then move up may leave more places unfilled, so it goes on until none do.
+pub fn match_and_convert(
+  applicants: [Applicant],
+  edit counts: Counts,
+  convertible: [Place],
+) -> List<Size> {
+  proved require holders_fit(applicants, counts)
+  claim terminates
+  claim is_fair(applicants, counts, result)
+  claim wastes_nothing(applicants, counts, result)
+  claim spares_wanted_places(applicants, old counts, counts, result)
+  claim is_conversion(old counts, counts, convertible)
+  claim every place in convertible {
+    place.is_open() or total_at(applicants, result, place) == counts.get(place)
+  }
+
+  var refusals = matching.match_applicants(applicants, counts)
+  loop {
+    invariant is_fair(applicants, counts, refusals)
+    invariant wastes_nothing(applicants, counts, refusals)
+    invariant spares_wanted_places(applicants, old counts, counts, refusals)
+    invariant is_conversion(old counts, counts, convertible)
+    decreases counts.total_reserved()
+
+    filled = count_filled(applicants, refusals)
+    if not convert_unfilled(edit counts, filled, convertible) { return refusals }
+
+    // The last matching is still fair, so the next is at least as good for everyone. That's why
+    // nobody can turn out to need a place that has just been converted.
+    prove is_fair(applicants, counts, refusals)
+    prove spares_wanted_places(applicants, old counts, counts, refusals)
+    better = matching.match_applicants(applicants, counts)
+    prove is_as_good(better, refusals)
+    refusals = better
+  }
+}
+
+fn count_filled(applicants: [Applicant], refusals: [Size]) -> Counts {
+  proved require refusals.size == applicants.size
+  claim every place: Place { result.get(place) == total_at(applicants, refusals, place) }
+
+  var filled = Counts()
+  for who, applicant in applicants {
+    invariant every place: Place {
+      filled.get(place) == ahead_among(applicants, refusals, place, applicants.size, who)
+    }
+
+    if applicant.options.get(refusals[who]) is some(place) { filled.add_one(place) }
+  }
+
+  filled
+}
+
+// Returns whether anything was converted.
+fn convert_unfilled(edit counts: Counts, filled: Counts, convertible: [Place]) -> Bool {
+  proved require every place: Place { filled.get(place) <= counts.get(place) }
+  claim every place: Place { filled.get(place) <= counts.get(place) }
+  claim is_conversion(old counts, counts, convertible)
+  claim if result { counts.total_reserved() < old counts.total_reserved() }
+  claim if not result {
+    identical(counts, old counts)
+      and every place in convertible { place.is_open() or filled.get(place) == counts.get(place) }
+  }
+
+  var has_converted = false
+  for at, place in convertible {
+    invariant every other: Place { filled.get(other) <= counts.get(other) }
+    invariant is_conversion(old counts, counts, convertible)
+    invariant counts.total_reserved() + Int(has_converted) <= old counts.total_reserved()
+    invariant has_converted or identical(counts, old counts)
+    invariant has_converted
+      or every done in convertible[..at] { done.is_open() or filled.get(done) == counts.get(done) }
+
+    if not place.is_open() and filled.get(place) < counts.get(place) {
+      counts.convert(place, counts.get(place) - filled.get(place))
+      has_converted = true
+    }
+  }
+
+  has_converted
+}
+
+// Every branch has as many places as it had. Only an open count has grown, and only a convertible
+// one has shrunk.
+pub spec fn is_conversion(before: Counts, after: Counts, convertible: [Place]) -> Bool {
+  (every branch: Text { after.total_in(branch) == before.total_in(branch) })
+    and every place: Place {
+      if place.is_open() {
+        after.get(place) >= before.get(place)
+      } else if convertible.has(place) {
+        after.get(place) <= before.get(place)
+      } else {
+        after.get(place) == before.get(place)
+      }
+    }
+}
+
+// A kind of place that has refused someone hasn't lost any to conversion.
+pub spec fn spares_wanted_places(
+  applicants: [Applicant],
+  before: Counts,
+  after: Counts,
+  refusals: [Size],
+) -> Bool {
+  are_in_range(applicants, refusals) and every who in 0..applicants.size {
+    every at in 0..refusals[who] {
+      place = applicants[who].options[at]
+      after.get(place) >= before.get(place)
+    }
+  }
+}
