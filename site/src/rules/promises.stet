@@ -1,0 +1,48 @@
+// What the office promises of every round. These say nothing about how a round is worked out.
+import json { Json }
+import ./candidate { Candidate }
+import ./place { Counts, Place }
+
+// One line of a round's list: a candidate as they entered the round, and the place that they got.
+pub data Allotment is Json { candidate: Candidate, place: Place? }
+
+// A line has room for one place, so nobody holds two as long as nobody has two lines.
+pub fn nobody_holds_two(list: [Allotment]) -> Bool {
+  every later in 0..list.size {
+    every earlier in 0..later { list[earlier].candidate.id != list[later].candidate.id }
+  }
+}
+
+pub fn filled(list: [Allotment], place: Place) -> Size { list.count(line => line.place == place) }
+
+pub fn no_count_is_exceeded(list: [Allotment], counts: Counts) -> Bool {
+  list.all(line => {
+    place = line.place else return true
+    filled(list, place) <= counts.get(place)
+  })
+}
+
+// Someone who floats gets a place that they asked for and qualify for, and never a worse choice
+// than they held. Someone who freezes keeps just what they held, and a withdrawal holds nothing.
+pub fn Allotment.respects_decision(self) -> Bool {
+  match @candidate.decision {
+    :float => match @place {
+      some(place) => @candidate.may_hold(place)
+        and @candidate.preference(place) <= @candidate.preference(@candidate.held)
+      none => @candidate.held is none
+    }
+    :freeze => @place == @candidate.held
+    :withdraw => @place is none
+  }
+}
+
+// A place that's newly given isn't wanted by anyone who has a better rank.
+pub fn nobody_is_passed_over(list: [Allotment]) -> Bool {
+  list.all(winner => {
+    place = winner.place else return true
+    winner.candidate.held == place
+      or not list.any(rival => rival.candidate.rank < winner.candidate.rank and rival.wants(place))
+  })
+}
+
+pub fn Allotment.wants(self, place: Place) -> Bool { @candidate.wants(place, @place) }
