@@ -11,6 +11,8 @@ pub fn Place.open_in(branch: Str) -> Place { Place { branch, category: open_cate
 
 pub fn Place.is_open(self) -> Bool { @category == open_category }
 
+pub fn Place.label(self) -> Text { "{@branch} ({@category})" }
+
 // A number for every kind of place, which is 0 until it's set.
 pub type Counts { numbers: Map<Place, Size> }
 pub Counts is Json

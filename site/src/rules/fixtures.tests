@@ -1,0 +1,42 @@
+// A college that's small enough to work out by hand.
+import ./candidate { Rank }
+import ./college { College }
+import ./office { Application, Office }
+import ./place { Place }
+
+pub fn application(name: Str, rank: Rank, categories: Str, choices: Str) -> Application {
+  Application { name, rank, categories: codes(categories), choices: codes(choices) }
+}
+
+fn codes(text: Str) -> List<Text> { text.words().list().map(word => "{word}") }
+
+// CSE has 2 open places, 1 SC and 1 ST, and ME has 1 open and 1 SC. The ids go from 1 to 7.
+pub fn small_office() -> Office {
+  var college = College {}
+  college.add_branch("CSE", "Computing")
+  college.add_branch("ME", "Mechanical")
+  college.add_category("SC")
+  college.add_category("ST")
+  college.conversion_order = ["ST", "SC"]
+  for (branch, category, count) in [
+    ("CSE", "Open", 2), ("CSE", "SC", 1), ("CSE", "ST", 1), ("ME", "Open", 1), ("ME", "SC", 1),
+  ] {
+    college.counts.set(Place { branch, category }, count)
+  }
+
+  var office = Office(college)
+  office.add_candidate(application("Asha", 10, "", "CSE ME"))
+  office.add_candidate(application("Bala", 20, "SC", "CSE ME"))
+  office.add_candidate(application("Charu", 30, "", "CSE ME"))
+  office.add_candidate(application("Dev", 40, "", "CSE ME"))
+  office.add_candidate(application("Esha", 50, "SC", "CSE ME"))
+  office.add_candidate(application("Farid", 60, "SC", "CSE ME"))
+  office.add_candidate(application("Gita", 70, "", "ME"))
+  office
+}
+
+pub fn after_first_round() -> Office {
+  var office = small_office()
+  office.run_round()
+  office
+}

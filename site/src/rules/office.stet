@@ -1,0 +1,66 @@
+// All that the admissions office knows, and every way in which that can change.
+import json { Json }
+import ./allot { holders, holdings_are_valid, is_merit_list }
+import ./candidate { Candidate, Decision, Rank }
+import ./college { College }
+import ./place { Place }
+import ./promises { Allotment, filled }
+import ./refusal { Refusal }
+import ./round { Round, entrants }
+
+part office/candidates
+
+pub type Office {
+  pub readonly college: College,
+  pub readonly candidates: List<Candidate>,
+  pub readonly rounds: List<Round>,
+  next_id: Int,
+}
+  claim is_merit_list(@candidates)
+  claim holdings_are_valid(@candidates, @college.counts)
+  claim every candidate in @candidates { candidate.id < @next_id }
+  claim every round in @rounds {
+    every line in round.list { line.candidate.id < @next_id }
+  }
+  // No edit between rounds takes a place from anyone.
+  claim every method except [run_round, take_back_round] {
+    keeps_holdings(old @candidates, @candidates)
+  }
+
+pub Office is Json
+
+spec fn keeps_holdings(before: [Candidate], after: [Candidate]) -> Bool {
+  every was in before {
+    was.held is none or any now in after { now.id == was.id and now.held == was.held }
+  }
+}
+
+pub fn Office.new(take college: College = College {}) -> Office {
+  Office { college, candidates: [], rounds: [], next_id: 1 }
+}
+
+pub fn Office.run_round(edit self) {
+  claim @rounds.size == old @rounds.size + 1 and @rounds[..old @rounds.size] == old @rounds
+
+  // The round starts from what everyone held, and they then hold just what it gave them.
+  claim @rounds.last() is some(last)
+    and entrants(last.list) == old @candidates
+    and identical(last.college, old @college)
+    and identical(@college.counts, last.counts)
+    and @candidates == last.list.map(with_new_place)
+
+  round = Round.run(@college, @candidates)
+  @candidates = round.list.map(with_new_place)
+  @college.counts = round.counts
+  prove every place: Place { holders(@candidates, place) == filled(round.list, place) }
+  @rounds.push(round)
+}
+
+fn with_new_place(line: Allotment) -> Candidate { Candidate { ..line.candidate, held: line.place } }
+
+// Puts everything back as it was just before the last round was run.
+pub fn Office.take_back_round(edit self) {
+  round = @rounds.pop() else return
+  @college = round.college
+  @candidates = entrants(round.list)
+}

@@ -1,0 +1,82 @@
+import ./fixtures { after_first_round, application, small_office }
+
+fn holdings(office: Office) -> Text {
+  office.candidates.filter_map(it => it.held.map(place => "{it.name} {place.label()}")).join(", ")
+}
+
+const first_list = "Asha CSE (Open), Bala CSE (Open), Charu ME (Open), Esha CSE (SC), Farid ME (SC)"
+
+test "a withdrawal frees its place in the next round, and not before" {
+  var office = after_first_round()
+  office.decide(1, :withdraw)
+  expect holdings(office) == first_list
+  office.run_round()
+  expect holdings(office)
+    == "Bala CSE (Open), Charu CSE (Open), Dev ME (Open), Esha CSE (SC), Farid ME (SC)"
+}
+
+test "a late entrant with the best rank pushes nobody out, but is first in line" {
+  var office = after_first_round()
+  office.add_candidate(application("Hari", 1, "", "CSE"))
+  office.run_round()
+  expect holdings(office) == first_list
+  office.decide(1, :withdraw)
+  office.run_round()
+  expect holdings(office) == first_list.replace("Asha", "Hari")
+}
+
+test "an application needs a rank of its own, and codes that the college has" {
+  var office = small_office()
+  (rank, categories, choices, expected) = each(
+    (10, "", "CSE", "Rank 10 already belongs to Asha."),
+    (11, "", "", "Choose at least one branch."),
+    (11, "", "EE", "There's no branch called EE."),
+    (11, "", "ME CSE ME", "ME is listed twice."),
+    (11, "OBC", "ME", "There's no category called OBC."),
+  )
+  office.add_candidate(application("Hari", rank, categories, choices)) catch refusal {
+    expect refusal.reason == expected
+  }
+
+  expect office == small_office()
+}
+
+test "a holder can be edited, but not out of their place" {
+  var office = after_first_round()
+  expect office.update_candidate(5, application("Esha", 50, "", "CSE")) fails Refusal {
+    reason: "Esha holds a place in CSE (SC), so SC has to stay.",
+  }
+
+  expect office.update_candidate(5, application("Esha", 50, "SC", "ME")) fails Refusal {
+    reason: "Esha holds a place in CSE (SC), so CSE has to stay.",
+  }
+
+  expect office.remove_candidate(5) fails Refusal { .. }
+  office.update_candidate(1, application("Asha", 99, "", "CSE"))
+  office.run_round()
+  expect holdings(office).ends_with("Farid ME (SC), Asha CSE (Open)")
+}
+
+test "only a place that's held can be frozen" {
+  var office = after_first_round()
+  expect office.decide(4, :freeze) fails Refusal { reason: "Dev has no place to freeze." }
+}
+
+test "taking back a round restores what it started from" {
+  var office = after_first_round()
+  office.decide(1, :withdraw)
+  before = copy office
+  office.run_round()
+  office.decide(2, :freeze)
+  office.take_back_round()
+  expect office == before
+}
+
+test "a saved office reads back, unless it has been edited to break a promise" {
+  saved = json.encode(after_first_round())
+  expect json.try_decode<Office>(saved) == after_first_round()
+
+  // Dev now qualifies for the SC places that lower ranks were given.
+  forged = saved.replace(`"rank":40,"categories":[]`, `"rank":40,"categories":["SC"]`)
+  expect json.try_decode<Office>(forged) is none
+}

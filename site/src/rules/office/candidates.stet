@@ -1,0 +1,98 @@
+part of office
+
+// What staff enter about a candidate.
+pub data Application { name: Text, rank: Rank, categories: List<Text>, choices: List<Text> }
+
+pub fn Office.candidate(self, id: Int) -> Candidate? {
+  @candidates.first_where(candidate => candidate.id == id)
+}
+
+pub fn Office.add_candidate(edit self, application: Application) {
+  claim if fails { identical(self, old self) }
+
+  candidate = @checked(application, @next_id)
+  insert_by_rank(edit @candidates, candidate)
+  @next_id += 1
+}
+
+pub fn Office.update_candidate(edit self, id: Int, application: Application) {
+  claim if fails { identical(self, old self) }
+
+  at = @position_of(id)
+  (held, decision) = (@candidates[at].held, @candidates[at].decision)
+  candidate = Candidate { ..@checked(application, id), held, decision }
+  if held is some(place) and not candidate.may_hold(place) {
+    needed = if candidate.choices.has(place.branch) { place.category } else { place.branch }
+    fail Refusal("{candidate.label()} holds a place in {place.label()}, so {needed} has to stay.")
+  }
+
+  _ = @candidates.remove(at)
+  insert_by_rank(edit @candidates, candidate)
+  prove every place: Place {
+    holders(@candidates, place) == holders(old @candidates, place)
+  }
+}
+
+pub fn Office.remove_candidate(edit self, id: Int) {
+  at = @position_of(id)
+  if @candidates[at].held is not none {
+    name = @candidates[at].label()
+    fail Refusal("{name} holds a place. Record a withdrawal, and the next round will free it.")
+  }
+
+  _ = @candidates.remove(at)
+}
+
+// A decision takes effect in the next round, so one that's recorded by mistake costs nothing yet.
+pub fn Office.decide(edit self, id: Int, decision: Decision) {
+  at = @position_of(id)
+  if decision == :freeze and @candidates[at].held is none {
+    fail Refusal("{@candidates[at].label()} has no place to freeze.")
+  }
+
+  @candidates[at].decision = decision
+}
+
+fn Office.position_of(self, id: Int) -> Size {
+  @candidates.find_where(candidate => candidate.id == id)
+    else fail Refusal("That candidate has been removed.")
+}
+
+fn Office.checked(self, application: Application, id: Int) -> Candidate {
+  claim if succeeds {
+    result.id == id
+      and result.held is none
+      and every other in @candidates { other.id == id or other.rank != result.rank }
+  }
+
+  Application { name, rank, categories, choices } = application
+  if @candidates.first_where(other => other.rank == rank and other.id != id) is some(other) {
+    fail Refusal("Rank {rank} already belongs to {other.label()}.")
+  }
+
+  if choices.is_empty() { fail Refusal("Choose at least one branch.") }
+  check_codes(choices, @college.branch_codes(), "branch")
+  check_codes(categories, @college.reserved, "category")
+  in_college_order = @college.reserved.filter(category => categories.has(category))
+  Candidate { id, name: name.trim(), rank, categories: in_college_order, choices }
+}
+
+fn check_codes(codes: [Text], known: [Text], kind: Str) {
+  for at, code in codes {
+    if not known.has(code) { fail Refusal("There's no {kind} called {code}.") }
+    if codes[..at].has(code) { fail Refusal("{code} is listed twice.") }
+  }
+}
+
+fn insert_by_rank(edit candidates: List<Candidate>, candidate: Candidate) {
+  proved require is_merit_list(candidates)
+  proved require every other in candidates {
+    other.rank != candidate.rank and other.id != candidate.id
+  }
+
+  claim is_merit_list(candidates)
+  claim is_permutation(candidates, old candidates + [candidate])
+
+  at = candidates.find_where(other => other.rank > candidate.rank) else candidates.size
+  candidates.insert(at, candidate)
+}

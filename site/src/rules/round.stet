@@ -1,0 +1,57 @@
+// A round that has been run. It has its own copy of all that went into it, so its lists and its
+// explanations stay true whatever staff change later.
+import json { Json }
+import ./allot { holdings_are_valid, is_merit_list, wanted_places_are_filled }
+import ./candidate { Candidate }
+import ./college { College }
+import ./place { Counts, Place }
+import ./promises { Allotment, no_count_is_exceeded, nobody_holds_two, nobody_is_passed_over }
+
+// A round that's read from a file is tested against these claims too.
+pub type Round {
+  pub readonly college: College,  // Its counts are those from before this round's conversions.
+  pub readonly counts: Counts,
+  pub readonly list: List<Allotment>,
+}
+  claim nobody_holds_two(@list)
+  claim no_count_is_exceeded(@list, @counts)
+  claim every line in @list { line.respects_decision() }
+  claim nobody_is_passed_over(@list)
+  // What it started from is sound, so the office can go back to that.
+  claim is_merit_list(entrants(@list)) and holdings_are_valid(entrants(@list), @college.counts)
+
+pub Round is Json
+
+pub fn Round.run(college: College, candidates: [Candidate]) -> Round {
+  proved require is_merit_list(candidates), holdings_are_valid(candidates, college.counts)
+  claim terminates
+  claim entrants(result.list) == candidates and identical(result.college, college)
+  claim wanted_places_are_filled(result.list, college.counts, result.counts)
+  claim every branch: Text {
+    result.counts.total_in(branch) == college.counts.total_in(branch)
+  }
+
+  // A reserved count never grows, and shrinks only if staff have let its category convert.
+  claim every place: Place {
+    place.is_open()
+      or result.counts.get(place) == college.counts.get(place)
+      or (result.counts.get(place) < college.counts.get(place)
+        and college.converting().has(place.category))
+  }
+
+  var counts = copy college.counts
+  list = allot.allot(candidates, edit counts, college.convertible())
+  prove entrants(list) == candidates
+  Round { college, counts, list }
+}
+
+pub fn entrants(list: [Allotment]) -> List<Candidate> { list.map(line => line.candidate) }
+
+pub fn Round.line_of(self, id: Int) -> Allotment? {
+  @list.first_where(line => line.candidate.id == id)
+}
+
+// Those who got a kind of place, from the best rank down.
+pub fn Round.lines_at(self, place: Place) -> List<Allotment> {
+  @list.filter(line => line.place == place)
+}
