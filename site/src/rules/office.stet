@@ -9,6 +9,7 @@ import ./refusal { Refusal }
 import ./round { Round, entrants }
 
 part office/candidates
+part office/places
 
 pub type Office {
   pub readonly college: College,
@@ -24,16 +25,12 @@ pub type Office {
   }
   // No edit between rounds takes a place from anyone.
   claim every method except [run_round, take_back_round] {
-    keeps_holdings(old @candidates, @candidates)
+    every was in old @candidates {
+      was.held is none or any now in @candidates { now.id == was.id and now.held == was.held }
+    }
   }
 
 pub Office is Json
-
-spec fn keeps_holdings(before: [Candidate], after: [Candidate]) -> Bool {
-  every was in before {
-    was.held is none or any now in after { now.id == was.id and now.held == was.held }
-  }
-}
 
 pub fn Office.new(take college: College = College {}) -> Office {
   Office { college, candidates: [], rounds: [], next_id: 1 }

@@ -80,3 +80,42 @@ test "a saved office reads back, unless it has been edited to break a promise" {
   forged = saved.replace(`"rank":40,"categories":[]`, `"rank":40,"categories":["SC"]`)
   expect json.try_decode<Office>(forged) is none
 }
+
+test "a count can't go below the places that are held" {
+  var office = after_first_round()
+  expect office.set_count(Place.open_in("CSE"), 1) fails Refusal {
+    reason: "CSE (Open) can't go below the 2 places already held.",
+  }
+
+  office.set_count(Place.open_in("CSE"), 3)
+  office.run_round()
+  expect holdings(office).contains("Charu CSE (Open), Dev ME (Open)")
+}
+
+test "a branch or a category can be removed only while nobody holds a place in it" {
+  var office = after_first_round()
+  expect office.remove_branch("ME") fails Refusal { .. }
+  expect office.remove_category("SC") fails Refusal { .. }
+  office.take_back_round()
+  office.remove_branch("ME")
+  office.remove_category("SC")
+  expect office.candidates.all(it => it.categories.is_empty() and not it.choices.has("ME"))
+  expect office.college.counts.total() == 3
+}
+
+test "removing a category that converts doesn't make the next one convert" {
+  var office = small_office()
+  office.set_conversion_depth(1)
+  office.remove_category("ST")
+  expect office.college.converting().is_empty() and office.college.conversion_order == ["SC"]
+}
+
+test "a converted place stays open in later rounds" {
+  var office = small_office()
+  office.set_conversion_depth(1)
+  office.run_round()
+  office.set_conversion_depth(0)
+  office.add_candidate(application("Hari", 1, "ST", "CSE"))
+  office.run_round()
+  expect holdings(office).starts_with("Asha CSE (Open), Bala CSE (Open), Charu CSE (Open)")
+}

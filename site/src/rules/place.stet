@@ -31,6 +31,14 @@ pub fn Counts.set(edit self, place: Place, count: Size) {
 
 pub fn Counts.add_one(edit self, place: Place) { @set(place, @get(place) + 1) }
 
+pub fn Counts.drop_branch(edit self, code: Str) {
+  @numbers.retain((place, _) => place.branch != code)
+}
+
+pub fn Counts.drop_category(edit self, code: Str) {
+  @numbers.retain((place, _) => place.category != code)
+}
+
 pub fn Counts.total(self) -> Int { @numbers.values().sum() }
 
 // Turns some of a branch's reserved places into open ones.
