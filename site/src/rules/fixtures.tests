@@ -40,3 +40,14 @@ pub fn after_first_round() -> Office {
   office.run_round()
   office
 }
+
+// Asha withdraws, Farid freezes, and the unfilled ST place converts. Charu and Dev take the two
+// open places that this frees in CSE, and Gita takes Charu's in ME.
+pub fn after_second_round() -> Office {
+  var office = after_first_round()
+  office.decide(1, :withdraw)
+  office.decide(6, :freeze)
+  office.set_conversion_depth(1)
+  office.run_round()
+  office
+}

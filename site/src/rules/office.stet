@@ -61,3 +61,11 @@ pub fn Office.take_back_round(edit self) {
   @college = round.college
   @candidates = entrants(round.list)
 }
+
+// What each candidate decided after the round at this position, or has decided so far.
+pub fn Office.replies_to(self, round_at: Size) -> Map<Int, Decision> {
+  match @rounds.get(round_at + 1) {
+    some(next) => Map.of(next.list, line => (line.candidate.id, line.candidate.decision))
+    none => Map.of(@candidates, candidate => (candidate.id, candidate.decision))
+  }
+}

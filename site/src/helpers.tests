@@ -1,0 +1,18 @@
+import json
+import test_tabs { BrowserTab, css, open_blank_tab }
+import ./rules/office { Office }
+
+// Opens the page in a browser that has this office saved.
+pub fn open_with(office: Office, address: Str = "/") -> BrowserTab {
+  tab = open_blank_tab()
+  tab.store(:local, "office", json.encode(office))
+  tab.visit(address)
+  tab
+}
+
+pub fn figures(tab: BrowserTab) -> List<Text> { tab.texts(css(".stats dd")) }
+
+// Each branch, with each of its categories and the ranks in that.
+pub fn seat_map(tab: BrowserTab) -> Text {
+  tab.texts(css(".branch h3, .group h4, .group button")).join(" ")
+}

@@ -1,0 +1,29 @@
+import test_tabs { css }
+import ../helpers { figures, open_with, seat_map }
+import ../rules/fixtures { after_first_round, after_second_round, small_office }
+
+with test_tabs
+
+test "the first round's tiles show who got each place" {
+  tab = open_with(after_first_round())
+  expect seat_map(tab) == "CSE Open 10 20 SC 50 ST ME Open 30 SC 60"
+  expect tab.texts(css(".branch-title small")) == ["3 of 4 filled", "2 of 2 filled"]
+  expect tab.count(css(".group .vacant")) == 1 and tab.count(css(".group .admitted")) == 0
+  expect figures(tab) == ["5 of 6", "5", "0", "2", "0"]
+}
+
+test "a later round picks out what changed" {
+  tab = open_with(after_second_round())
+  expect seat_map(tab) == "CSE Open +1 converted 20 30 40 SC 50 ME Open 70 SC 60"
+  expect tab.texts(css(".group .admitted")) == ["40", "70"]
+  expect tab.texts(css(".group .upgraded")) == ["30"]
+  expect tab.texts(css(".group .freeze")) == ["60"]
+  expect figures(tab) == ["6 of 6", "2", "1", "0", "1"]
+}
+
+test "many vacant places share one tile" {
+  var office = small_office()
+  office.set_count(Place.open_in("CSE"), 60)
+  office.run_round()
+  expect open_with(office).is_visible("54 vacant")
+}
