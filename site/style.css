@@ -16,3 +16,7 @@ main.flow { max-width: 80rem }
 .cat-5 { --category: light-dark(#a82d5f, #f59bbf) }
 .cat-6 { --category: light-dark(#6d6108, #dccf6a) }
 .cat-7 { --category: light-dark(#505a66, #b7c1cd) }
+
+.segmented { flex-wrap: wrap }
+
+@media print { .screen-only { display: none !important } }

@@ -1,8 +1,48 @@
-// The office that's open in this browser.
+// The office that's open in this browser. Every change to it is saved, and can be undone.
 import storage
+import extra/undo { History }
+import widgets/toasts
 import ./rules/office { Office }
+import ./rules/refusal { Refusal }
 import ./rules/sample
 
-live saved = storage.slot("office", sample.sample_office())
+var history = History<Office>.new(max_steps: 50)
+
+// Undo would erase another tab's work, so a change from there clears the history.
+live saved = storage.slot("office", sample.sample_office(), on.outside_change: @history.clear())
 
 pub live current: Office = @saved.value
+pub live can_undo = @history.can_undo()
+pub live can_redo = @history.can_redo()
+
+// The change is made to a copy, so one that's refused partway leaves nothing behind.
+pub fn change(make_change: fn(edit Office) fails Refusal) fails Refusal {
+  @saved.read_again()
+  var changed = copy @current
+  make_change(edit changed)
+  if changed == @current { return }
+  @history.record(@current)
+  @saved.set(changed)
+}
+
+// Makes a change, or shows why it was refused and returns false.
+pub fn attempt(make_change: fn(edit Office) fails Refusal) -> ignorable Bool {
+  change(make_change) catch refusal {
+    toasts.show(refusal.reason, kind: :error)
+    return false
+  }
+
+  true
+}
+
+pub fn undo_change() {
+  @saved.read_again()
+  var earlier = copy @current
+  if @history.undo(edit earlier) { @saved.set(earlier) }
+}
+
+pub fn redo_change() {
+  @saved.read_again()
+  var later = copy @current
+  if @history.redo(edit later) { @saved.set(later) }
+}

@@ -36,6 +36,8 @@ pub fn Office.new(take college: College = College {}) -> Office {
   Office { college, candidates: [], rounds: [], next_id: 1 }
 }
 
+pub fn Office.next_round(self) -> Round { Round.run(@college, @candidates) }
+
 pub fn Office.run_round(edit self) {
   claim @rounds.size == old @rounds.size + 1 and @rounds[..old @rounds.size] == old @rounds
 
@@ -46,7 +48,7 @@ pub fn Office.run_round(edit self) {
     and identical(@college.counts, last.counts)
     and @candidates == last.list.map(with_new_place)
 
-  round = Round.run(@college, @candidates)
+  round = @next_round()
   @candidates = round.list.map(with_new_place)
   @college.counts = round.counts
   prove every place: Place { holders(@candidates, place) == filled(round.list, place) }
@@ -54,6 +56,12 @@ pub fn Office.run_round(edit self) {
 }
 
 fn with_new_place(line: Allotment) -> Candidate { Candidate { ..line.candidate, held: line.place } }
+
+pub fn Office.is_as_last_round_left_it(self) -> Bool {
+  last = @rounds.last() else return false
+  @candidates == last.list.map(with_new_place)
+    and @college == College { ..last.college, counts: last.counts }
+}
 
 // Puts everything back as it was just before the last round was run.
 pub fn Office.take_back_round(edit self) {

@@ -1,13 +1,22 @@
 // The screen that shows each round's results.
+import icons { Icon }
+import widgets/dialog
 import ../desk
 import ../reports/outcome { Totals }
+import ./next_round { NextRound }
 import ./seat_map { SeatMap }
 
 pub view RoundsScreen() {
-  live round_at = Size(max(desk.current.rounds.size - 1, 0))
+  var picked: Size? = none
+  live latest = Size(max(desk.current.rounds.size - 1, 0))
+  live round_at = min(@picked else @latest, @latest)
 
+  <NextRound on.run={@picked = none}/>
   if desk.current.rounds.get(@round_at) is some(round) {
-    <header><h1>"Round {@round_at + 1}"</h1></header>
+    <header>
+      <h1>"Round {@round_at + 1} results"</h1>
+      <RoundPicker round_at={@round_at} on.pick={@picked = value}/>
+    </header>
     <Figures totals={Totals.of(round)}/>
     <div>
       <SeatMap
@@ -16,6 +25,41 @@ pub view RoundsScreen() {
         marks_changes={@round_at > 0}
       />
     </div>
+  } else {
+    <div class="empty"><h1>"No round has been run yet"</h1></div>
+  }
+}
+
+view RoundPicker(round_at: Size, on.pick: Size) {
+  live count = desk.current.rounds.size
+
+  <div class="row screen-only">
+    <button class="ghost" on.click={take_back(@count)}>
+      <Icon name={icons.rotate_ccw}/>"Take back round {@count}"
+    </button>
+    if @count > 1 {
+      <div class="segmented" role="group" aria-label="Round to show">
+        for at in 0..@count {
+          <button aria-pressed={at == round_at} on.click={on.pick(at)}>"Round {at + 1}"</button>
+        }
+      </div>
+    }
+  </div>
+}
+
+action take_back(number: Size) {
+  skip if running
+
+  detail = "Candidates and places go back to how they were just before it was run. "
+    + "Replies and edits made since then are lost."
+  if await dialog.confirm(
+    "Take back round {number}?",
+    detail,
+    accept: "Take back",
+    is_destructive: true,
+  ) {
+    // Another tab may have run a round or taken one back while the question was open.
+    desk.attempt((edit office) => if office.rounds.size == number { office.take_back_round() })
   }
 }
 

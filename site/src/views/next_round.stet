@@ -1,0 +1,55 @@
+// Where the replies stand, and the button that runs the next round.
+import icons { Icon }
+import ../desk
+import ../reports/next_round { depth_label, forecast, obstacle }
+
+pub view NextRound(on.run) {
+  live number = desk.current.rounds.size + 1
+  live blocker = obstacle(desk.current)
+
+  fn run() {
+    if desk.attempt((edit office) => if obstacle(office) is none { office.run_round() }) {
+      on.run()
+    }
+  }
+
+  <aside class="next-round screen-only" aria-label="Next round">
+    <div class="summary">
+      <div class="row"><h2>"Next: round {@number}"</h2><Standings/></div>
+      <p class="forecast muted">{@blocker else forecast(desk.current)}</p>
+    </div>
+    <ConversionDepth/>
+    <button class="primary" disabled={@blocker is not none} on.click={run()}>
+      <Icon name={icons.play}/>"Run round {@number}"
+    </button>
+  </aside>
+}
+
+view Standings() {
+  live floating = desk.current.candidates.filter(it => it.decision == :float)
+
+  <span class="badge">"{desk.current.candidates.count(it => it.decision == :freeze)} frozen"</span>
+  <span class="badge">"{@floating.count(it => it.held is not none)} floating"</span>
+  <span class="badge">"{@floating.count(it => it.held is none)} waiting"</span>
+  <span class="badge">
+    "{desk.current.candidates.count(it => it.decision == :withdraw)} withdrawn"
+  </span>
+}
+
+pub view ConversionDepth() {
+  live order = desk.current.college.conversion_order
+
+  if not @order.is_empty() {
+    <label>
+      "Convert unfilled places"
+      <select
+        value={desk.current.college.converting().size}
+        on.change={desk.attempt((edit office) => office.set_conversion_depth(value))}
+      >
+        for depth in 0..=@order.size {
+          <option value="{depth}">{depth_label(@order, depth)}</option>
+        }
+      </select>
+    </label>
+  }
+}
