@@ -20,3 +20,5 @@ main.flow { max-width: 80rem }
 .segmented { flex-wrap: wrap }
 
 @media print { .screen-only { display: none !important } }
+
+.badge.category { color: var(--category); background: color-mix(in srgb, var(--category) 13%, var(--card)) }

@@ -7,3 +7,7 @@ pub fn category_class(college: College, category: Str) -> Literal {
   at = college.reserved.find(category) else return "cat-open"
   colors[at % colors.size]
 }
+
+pub view CategoryBadge(college: College, category: Str) {
+  <span class="badge category {category_class(college, category)}">{category}</span>
+}

@@ -3,11 +3,13 @@ import icons { Icon }
 import widgets/dialog
 import ../desk
 import ../reports/outcome { Totals }
+import ./candidate_sheet { CandidateSheet }
 import ./next_round { NextRound }
 import ./seat_map { SeatMap }
 
 pub view RoundsScreen() {
   var picked: Size? = none
+  var opened: Int? = none
   live latest = Size(max(desk.current.rounds.size - 1, 0))
   live round_at = min(@picked else @latest, @latest)
 
@@ -23,10 +25,15 @@ pub view RoundsScreen() {
         round={round}
         replies={desk.current.replies_to(@round_at)}
         marks_changes={@round_at > 0}
+        on.open={@opened = value}
       />
     </div>
   } else {
     <div class="empty"><h1>"No round has been run yet"</h1></div>
+  }
+
+  if @opened is some(id) {
+    <CandidateSheet id={id} round_at={@round_at} on.close={@opened = none}/>
   }
 }
 

@@ -1,0 +1,52 @@
+import test_tabs { css }
+import ../helpers { open_with, seat_map }
+import ../rules/fixtures { after_first_round, after_second_round }
+
+with test_tabs
+
+test "a tile opens its holder's explanation, choice by choice" {
+  tab = open_with(after_first_round())
+  tab.click("Rank 60, Farid, ME (SC)")
+  expect tab.texts(css("summary")) == ["Round 1. Got ME (SC), their 2nd choice."]
+  expect tab.texts(css(".choice > *")) == ["Computing", "No room", "Mechanical", "Allotted"]
+
+  // Charu and Dev are ahead of Farid for CSE. Esha isn't in line, since she's in CSE already.
+  expect tab.texts(css(".reason p")) == [
+    "Its 2 places went to better ranks, closing at 20. 3rd in line.",
+    "The only place went to rank 50. 1st in line.",
+    "The only place went to rank 30.",
+    "Got the only place.",
+  ]
+}
+
+test "a withdrawal and a freeze are recorded, and the next round follows them" {
+  tab = open_with(after_first_round())
+  tab.click("Rank 10, Asha, CSE (Open)")
+  tab.click("Withdraw")
+  expect tab.is_visible("Gives up this place when the next round is run.")
+  tab.click("Close")
+  tab.click("Rank 30, Charu, ME (Open)")
+  tab.click("Freeze")
+  tab.press("escape")
+  tab.click("Run round 2")
+  expect seat_map(tab) == "CSE Open 20 40 SC 50 ST ME Open 30 SC 60"
+}
+
+test "a withdrawal that's corrected before the round leaves no trace" {
+  tab = open_with(after_first_round())
+  tab.click("Rank 10, Asha, CSE (Open)")
+  tab.click("Withdraw")
+  tab.click("Float")
+  tab.click("Close")
+  expect tab.is_disabled("Run round 2")
+}
+
+test "someone who has been removed can still be explained" {
+  var office = after_second_round()
+  office.remove_candidate(1)
+  tab = open_with(office)
+  tab.click("Round 1")
+  tab.click("Rank 10, Asha, CSE (Open)")
+  expect tab.is_visible("This candidate has since been removed.") and not tab.is_visible("Withdraw")
+  expect tab.texts(css("details[open] summary")) == ["Round 1. Got CSE (Open), their 1st choice."]
+}
