@@ -16,3 +16,13 @@ pub fn figures(tab: BrowserTab) -> List<Text> { tab.texts(css(".stats dd")) }
 pub fn seat_map(tab: BrowserTab) -> Text {
   tab.texts(css(".branch h3, .group h4, .group button")).join(" ")
 }
+
+// The cells of one column of the table, counting from 1.
+pub fn cells(tab: BrowserTab, column: Int) -> List<Text> {
+  tab.texts(css("tbody tr > :nth-child({column})"))
+}
+
+pub fn last_download(tab: BrowserTab) -> Text {
+  file = tab.downloads().last() else panic("nothing was downloaded")
+  file.text()
+}

@@ -1,11 +1,19 @@
 // The screen that shows each round's results.
 import icons { Icon }
 import widgets/dialog
+import widgets/tabs
 import ../desk
 import ../reports/outcome { Totals }
+import ../rules/round { Round }
+import ./allotment_list { AllotmentList }
 import ./candidate_sheet { CandidateSheet }
 import ./next_round { NextRound }
 import ./seat_map { SeatMap }
+
+table Report | label: Str {
+  seat_map   | "Seat map"
+  list       | "List and replies"
+}
 
 pub view RoundsScreen() {
   var picked: Size? = none
@@ -20,14 +28,7 @@ pub view RoundsScreen() {
       <RoundPicker round_at={@round_at} on.pick={@picked = value}/>
     </header>
     <Figures totals={Totals.of(round)}/>
-    <div>
-      <SeatMap
-        round={round}
-        replies={desk.current.replies_to(@round_at)}
-        marks_changes={@round_at > 0}
-        on.open={@opened = value}
-      />
-    </div>
+    <Reports round={round} round_at={@round_at} on.open={@opened = value}/>
   } else {
     <div class="empty"><h1>"No round has been run yet"</h1></div>
   }
@@ -35,6 +36,39 @@ pub view RoundsScreen() {
   if @opened is some(id) {
     <CandidateSheet id={id} round_at={@round_at} on.close={@opened = none}/>
   }
+}
+
+view Reports(round: Round, round_at: Size, on.open: Int) {
+  var shown = Report.seat_map
+
+  <div>
+    <tabs.Tabs
+      id="reports"
+      class="screen-only"
+      aria-label="Reports"
+      items={Report.all}
+      selected={@shown}
+      on.select={@shown = value}
+    >
+      view label(report) { {report.label} }
+    </tabs.Tabs>
+    <tabs.Panel id="reports">
+      match @shown {
+        :seat_map => <SeatMap
+          round={round}
+          replies={desk.current.replies_to(round_at)}
+          marks_changes={round_at > 0}
+          on.open={on.open(value)}
+        />
+        :list => <AllotmentList
+          key={round_at}
+          round={round}
+          number={round_at + 1}
+          on.open={on.open(value)}
+        />
+      }
+    </tabs.Panel>
+  </div>
 }
 
 view RoundPicker(round_at: Size, on.pick: Size) {

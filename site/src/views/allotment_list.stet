@@ -1,0 +1,85 @@
+// A round's list. While it's the latest, replies can be recorded on it, one by one or many at once.
+import icons { Icon }
+import extra/data_table { DataTable, FilterOption, column }
+import widgets/toasts
+import ../desk
+import ../reports/allotment_list { ListRow, list_csv }
+import ../reports/explanation { ordinal }
+import ../reports/outcome { Outcome }
+import ../rules/candidate { Decision }
+import ../rules/college { College }
+import ../rules/round { Round }
+import ./category { CategoryBadge }
+import ./download { download_csv }
+import ./reply { ReplyButtons, reply_label }
+
+fn columns(takes_replies: Bool) -> List<data_table.Column> {
+  outcomes = Outcome.all.map(it => FilterOption { value: it.name, label: it.label })
+  var shown: List<data_table.Column> = [
+    column("rank", "Rank"),
+    column("name", "Candidate", cell_class: "card-top"),
+    column("branch", "Branch", filter: true),
+    column("category", "Category", filter: true),
+    column("choice", "Choice"),
+    column("outcome", "Outcome", options: outcomes),
+  ]
+  if takes_replies { shown.push(column("reply", "Reply", has_data: false)) }
+  shown
+}
+
+pub view AllotmentList(round: Round, number: Int, on.open: Int) {
+  live is_latest = number == desk.current.rounds.size
+  live rows = round.list.map(ListRow.of)
+  live list = data_table.table(
+    @rows,
+    row => "{row.id}",
+    columns(@is_latest),
+    default_sort: "rank",
+    selectable: @is_latest,
+  )
+
+  fn reply_for_selected(decision: Decision) {
+    chosen = @list.rows_when_selected()
+    if desk.attempt((edit office) => for row in chosen { office.decide(row.id, decision) }) {
+      toasts.show("Recorded {chosen.size.with_noun("reply", "replies")}.", kind: :success)
+      @list.clear_selection()
+    }
+  }
+
+  <DataTable table={@list} label="Allotment list">
+    view cell(row, field) {
+      <Cell college={round.college} row={row} field={field} on.open={on.open(row.id)}/>
+    }
+    view buttons() {
+      if @is_latest and not @list.selected.is_empty() {
+        for decision in Decision.all {
+          <button on.click={reply_for_selected(decision)}>
+            "{reply_label(decision, true)} {@list.selected.size}"
+          </button>
+        }
+      }
+      <button class="ghost" on.click={download_csv("round-{number}-list", list_csv(round))}>
+        <Icon name={icons.download}/>"Download whole list"
+      </button>
+    }
+  </DataTable>
+}
+
+view Cell(college: College, row: ListRow, field: Str, on.open) {
+  match field {
+    "rank" => "{row.rank}"
+    "name" => <button class="link" on.click={on.open()}>{row.name}</button>
+    "branch" => <b>{row.branch}</b>
+    "category" => if row.category != "" {
+      <CategoryBadge college={college} category={row.category}/>
+    }
+    "choice" => "{row.choice.map(ordinal) else ""}"
+    "outcome" => {
+      <span class="status {row.outcome.tone}">{row.outcome.label}</span>
+      if row.left != "" { <small class="muted">" from {row.left}"</small> }
+    }
+    else => if desk.current.candidate(row.id) is some(candidate) {
+      <ReplyButtons candidate={candidate}/>
+    }
+  }
+}

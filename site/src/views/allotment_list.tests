@@ -1,0 +1,54 @@
+import test_tabs { css, in_row }
+import ../helpers { cells, last_download, open_with }
+import ../rules/fixtures { after_first_round, after_second_round }
+
+with test_tabs
+
+test "the list and its download say what everyone got" {
+  tab = open_with(after_second_round())
+  tab.click("List and replies")
+  expect cells(tab, 2) == ["10", "20", "30", "40", "50", "60", "70"]
+  expect cells(tab, 4) == ["", "CSE", "CSE", "CSE", "CSE", "ME", "ME"]
+  expect cells(tab, 5) == ["", "Open", "Open", "Open", "SC", "SC", "Open"]
+  expect cells(tab, 6) == ["", "1st", "1st", "1st", "1st", "2nd", "1st"]
+  expect cells(tab, 7)[..4]
+    == ["Withdrawn from CSE (Open)", "Kept", "Upgraded from ME (Open)", "New place"]
+
+  tab.click("Download whole list")
+  expect last_download(tab).lines()[1..4] == [
+    "10,Asha,,,,Withdrawn,CSE (Open)",
+    "20,Bala,CSE,Open,1,Kept,",
+    "30,Charu,CSE,Open,1,Upgraded,ME (Open)",
+  ]
+}
+
+test "someone with no place is told why, and can withdraw but not freeze" {
+  tab = open_with(after_first_round())
+  tab.click("List and replies")
+  tab.click("Gita")
+  expect tab.texts(css(".reason p")) == ["The only place went to rank 30. 2nd in line."]
+  expect tab.texts(css("dialog .reply button")) == ["Wait", "Withdraw"]
+}
+
+test "several replies are recorded together, or not at all" {
+  tab = open_with(after_first_round())
+  tab.click("List and replies")
+  for row in [2, 3, 4] { tab.click(css("tbody tr:nth-child({row}) input")) }
+  tab.click("Freeze 3")
+  expect tab.is_visible("Dev has no place to freeze.") and tab.is_visible("0 frozen")
+  tab.click(css("tbody tr:nth-child(4) input"))
+  tab.click("Freeze 2")
+  expect tab.is_visible("2 frozen") and not tab.is_visible("Freeze 2")
+
+  tab.click(in_row("Asha", "Withdraw"))
+  tab.click("Run round 2")
+  expect cells(tab, 4) == ["", "CSE", "ME", "CSE", "CSE", "ME", ""]
+}
+
+test "an earlier round's list takes no replies" {
+  tab = open_with(after_second_round())
+  tab.click("List and replies")
+  expect tab.count(css(".reply")) == 7
+  tab.click("Round 1")
+  expect tab.count(css(".reply, tbody input")) == 0
+}

@@ -1,0 +1,4 @@
+import browser
+
+// The mark at the start tells Excel that the file is in UTF-8.
+pub fn download_csv(name: Str, text: Str) { Files.download(File(["\u{feff}{text}"], "{name}.csv")) }
