@@ -4,7 +4,7 @@
 
 :root { --font-heading: "Iowan Old Style", "Palatino Linotype", Palatino, Charter, Georgia, serif }
 
-main.flow { max-width: 80rem }
+[role="tabpanel"] { padding-top: 0.9rem }
 .brand { font-family: var(--font-heading); font-size: 1.1rem; color: var(--primary-text) }
 
 /* Each category keeps one color on every screen. */

@@ -7,12 +7,14 @@ import ../reports/outcome { Totals }
 import ../rules/round { Round }
 import ./allotment_list { AllotmentList }
 import ./candidate_sheet { CandidateSheet }
+import ./closing_ranks { ClosingRanks }
 import ./next_round { NextRound }
 import ./seat_map { SeatMap }
 
-table Report | label: Str {
-  seat_map   | "Seat map"
-  list       | "List and replies"
+table Report    | label: Str {
+  seat_map      | "Seat map"
+  list          | "List and replies"
+  closing_ranks | "Closing ranks"
 }
 
 pub view RoundsScreen() {
@@ -65,6 +67,11 @@ view Reports(round: Round, round_at: Size, on.open: Int) {
           round={round}
           number={round_at + 1}
           on.open={on.open(value)}
+        />
+        :closing_ranks => <ClosingRanks
+          round={round}
+          previous={desk.current.rounds.get(Int(round_at) - 1)}
+          number={round_at + 1}
         />
       }
     </tabs.Panel>

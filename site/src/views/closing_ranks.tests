@@ -1,0 +1,29 @@
+import test_tabs { css }
+import ../helpers { last_download, open_with }
+import ../rules/fixtures { after_second_round }
+
+with test_tabs
+
+test "closing ranks, and how they moved since the round before" {
+  tab = open_with(after_second_round())
+  tab.click("Closing ranks")
+  expect tab.texts(css(".cutoff strong")) == ["40", "50", "70", "60"]
+  expect tab.texts(css(".was")) == ["was 20", "was 30"]
+  expect tab.texts(css(".detail"))
+    == ["from 20", "from 50", "No places", "from 70", "from 60", "No places"]
+
+  // Ranks 20 to 40, out of 70.
+  bar = tab.attribute(css("tr[aria-rowindex='2'] .cat-open i"), "style") else ""
+  expect bar.contains("left: 28.6%") and bar.contains("width: 28.6%")
+}
+
+test "an earlier round's closing ranks, and their download" {
+  tab = open_with(after_second_round())
+  tab.click("Closing ranks")
+  tab.click("Round 1")
+  expect tab.texts(css(".cutoff strong")) == ["20", "50", "30", "60"]
+  expect tab.is_visible("1 vacant") and tab.count(css(".was")) == 0
+  tab.click("Download closing ranks")
+  expect last_download(tab).lines()[1..4]
+    == ["CSE,Open,2,2,10,20", "CSE,SC,1,1,50,50", "CSE,ST,1,0,,"]
+}
