@@ -8,6 +8,7 @@ import ../rules/round { Round }
 import ./allotment_list { AllotmentList }
 import ./candidate_sheet { CandidateSheet }
 import ./closing_ranks { ClosingRanks }
+import ./movements { Movements }
 import ./next_round { NextRound }
 import ./seat_map { SeatMap }
 
@@ -15,6 +16,7 @@ table Report    | label: Str {
   seat_map      | "Seat map"
   list          | "List and replies"
   closing_ranks | "Closing ranks"
+  movements     | "Who moved"
 }
 
 pub view RoundsScreen() {
@@ -73,6 +75,7 @@ view Reports(round: Round, round_at: Size, on.open: Int) {
           previous={desk.current.rounds.get(Int(round_at) - 1)}
           number={round_at + 1}
         />
+        :movements => <Movements round={round} is_first={round_at == 0} on.open={on.open(value)}/>
       }
     </tabs.Panel>
   </div>

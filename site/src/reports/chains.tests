@@ -1,0 +1,26 @@
+import random
+import ../rules/candidate { Decision }
+import ../rules/fixtures { after_first_round, application }
+import ../rules/sample { sample_office }
+
+test "two who exchange places make one chain, which frees nothing" {
+  var office = after_first_round()
+  office.update_candidate(1, application("Asha", 10, "", "ME CSE"))
+  [ring] = chains(office.next_round()) else panic("there should be one chain")
+  expect ring.map(move => move.candidate.name) == ["Asha", "Charu"] and left_over(ring) is none
+}
+
+test "every move is in one chain, and takes the place that the one before it left" {
+  var office = sample_office(), rng = random.new(each(0..3))
+  for holder in office.candidates.filter(it => it.held is not none) {
+    office.decide(holder.id, Decision.all[rng.below(3)])
+  }
+
+  round = office.next_round()
+  found = chains(round)
+  expect found.flat_map(chain => chain).sorted_by(move => move.candidate.rank)
+    == round.list.filter(line => line.place != line.candidate.held)
+  for chain in found {
+    for at in 1..chain.size { expect chain[at].place == chain[at - 1].candidate.held }
+  }
+}

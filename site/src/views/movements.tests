@@ -1,0 +1,27 @@
+import test_tabs { css }
+import ../helpers { open_with }
+import ../rules/fixtures { after_first_round, after_second_round }
+
+with test_tabs
+
+test "a withdrawal starts one chain, and a converted place another" {
+  tab = open_with(after_second_round())
+  tab.click("Who moved")
+  expect tab.texts(css(".converted")) == ["Converted to Open: 1 ST in CSE."]
+  expect tab.count(css(".chain")) == 2
+  expect tab.texts(css(".move b, .move small")).chunks(2).map(words => words.join(" ")) == [
+    "Asha withdraws from CSE (Open)",
+    "Charu ME (Open) → CSE (Open)",
+    "Gita gets ME (Open)",
+    "Dev gets CSE (Open)",
+  ]
+}
+
+test "a chain says when nobody takes the place that it frees" {
+  var office = after_first_round()
+  office.decide(6, :withdraw)
+  office.run_round()
+  tab = open_with(office)
+  tab.click("Who moved")
+  expect tab.texts(css(".move b")) == ["Farid", "Nobody"] and tab.is_visible("takes ME (SC)")
+}
