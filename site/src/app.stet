@@ -1,19 +1,41 @@
 import icons { Icon }
+import router
 import site
 import widgets/dialog
 import widgets/toasts
 import ./desk
+import ./views/places { PlacesScreen }
 import ./views/rounds { RoundsScreen }
 
 const config = site.Config { base: "./" }
+
+table Screen | label: Str {
+  rounds     | "Rounds"
+  places     | "Places"
+}
+
+// The screen is named in the query string, so that any host of plain files can serve the page.
+live screen = Screen.from_name(router.query("screen") else "") else :rounds
 
 view Page() {
   <div class="shell">
     <header>
       <span class="brand"><Icon name={icons.graduation_cap}/>"Branch Allotment"</span>
+      <nav>
+        for other in Screen.all {
+          <a href="?screen={other.name}" aria-current={if other == @screen { "page" }}>
+            {other.label}
+          </a>
+        }
+      </nav>
       <div class="row screen-only"><UndoButtons/></div>
     </header>
-    <main class="flow"><RoundsScreen/></main>
+    <main class="flow">
+      match @screen {
+        :rounds => <RoundsScreen/>
+        :places => <PlacesScreen/>
+      }
+    </main>
   </div>
   <dialog.ConfirmDialog/>
   <toasts.ToastList/>

@@ -1,0 +1,1 @@
+.category-row { flex: 1; flex-wrap: nowrap }

@@ -1,0 +1,131 @@
+// The screen where staff say how many places there are, and in which order they convert.
+import icons { Icon }
+import extra/data_table { actions_column, column }
+import widgets/dialog
+import ../desk
+import ../rules/allot { holders }
+import ../rules/place { Place }
+import ../rules/refusal { Refusal }
+import ./branch_table { BranchRow, branch_columns, branch_rows, category_of }
+import ./category { category_class }
+import ./conversion_order { ConversionOrder }
+
+pub view PlacesScreen() {
+  live college = desk.current.college
+
+  <header>
+    <hgroup>
+      <h1>"Places"</h1>
+      <p>
+        "{@college.counts.total().with_noun("place", "places")} in {@college.branches.size.with_noun("branch", "branches")}."
+        if not desk.current.rounds.is_empty() {
+          " These include conversions so far, and changes apply from the next round."
+        }
+      </p>
+    </hgroup>
+  </header>
+  if @college.branches.is_empty() {
+    <p class="empty">"Start by adding a branch of study. You can then fill in its places."</p>
+  } else {
+    <Matrix/>
+  }
+  <div class="columns">
+    <section class="wide stack"><ConversionOrder/></section>
+    <section class="stack"><NewBranch/></section>
+    <section class="stack"><NewCategory/></section>
+  </div>
+}
+
+view Matrix() {
+  live college = desk.current.college
+  live columns = branch_columns(@college)
+    + [column("total", "Total", numeric: true, has_data: false), actions_column("Remove")]
+  live matrix = data_table.table(branch_rows(@college), row => row.code, @columns, is_paged: false)
+
+  <data_table.Table table={@matrix} label="Places" cards={false}>
+    view cell(row, field) {
+      match (field, category_of(field)) {
+        (_, some(category)) => <CountField place={Place { branch: row.code, category }}/>
+        ("code", _) => <BranchName row={row}/>
+        ("total", _) => <b class="total">"{@college.count_of(@college.places_in(row.code))}"</b>
+        else => <button
+          class="ghost icon"
+          aria-label="Remove {row.code}"
+          on.click={remove_branch(row.code)}
+        >
+          <Icon name={icons.trash_2}/>
+        </button>
+      }
+    }
+  </data_table.Table>
+}
+
+view BranchName(row: BranchRow) {
+  <div class="branch-name">
+    <b>{row.code}</b>
+    <input
+      aria-label="Name of {row.code}"
+      value={row.name}
+      on.change={desk.attempt((edit office) => office.rename_branch(row.code, value))}
+    />
+  </div>
+}
+
+view CountField(place: Place) {
+  live held = holders(desk.current.candidates, place)
+
+  <div class="count {category_class(desk.current.college, place.category)}">
+    <input
+      inputmode="numeric"
+      aria-label="Places in {place.label()}"
+      value="{desk.current.college.counts.get(place)}"
+      on.change={desk.attempt((edit office) => office.set_count(place, parse_count(value)))}
+    />
+    if @held > 0 { <small>"{@held} held"</small> }
+  </div>
+}
+
+fn parse_count(typed: Str) -> Size {
+  if typed.trim().to_int() is some(count) and 0 <= count <= 99_999 { return Size(count) }
+  fail Refusal("Enter a whole number of places, from 0 to 99,999.")
+}
+
+action remove_branch(code: Text) {
+  skip if running
+
+  detail = "Its places go, and it's taken off every candidate's choices."
+  if await dialog.confirm("Remove {code}?", detail, accept: "Remove branch", is_destructive: true) {
+    desk.attempt((edit office) => office.remove_branch(code))
+  }
+}
+
+view NewBranch() {
+  var code = ""
+  var name = ""
+
+  fn add() {
+    if not desk.attempt((edit office) => office.add_branch(@code, @name)) { return }
+    (@code, @name) = ("", "")
+    Window.focus("branch-code")
+  }
+
+  <h2>"New branch"</h2>
+  <form on.submit={add()}>
+    <label>"Branch code" <input id="branch-code" placeholder="IT" value={edit @code}/></label>
+    <label>"Branch name" <input placeholder="Information Technology" value={edit @name}/></label>
+    <footer><button disabled={@code.is_blank()}>"Add branch"</button></footer>
+  </form>
+}
+
+view NewCategory() {
+  var code = ""
+
+  <h2>"New reserved category"</h2>
+  <form on.submit={if desk.attempt((edit office) => office.add_category(@code)) { @code = "" }}>
+    <label>"Category code" <input placeholder="OBC-NCL" value={edit @code}/></label>
+    <small class="muted">
+      "Everyone tries Open first, and then their own categories in the order of the table's columns."
+    </small>
+    <footer><button disabled={@code.is_blank()}>"Add category"</button></footer>
+  </form>
+}

@@ -1,0 +1,60 @@
+import test_tabs { css }
+import ../helpers { open_with, seat_map }
+import ../rules/fixtures { after_first_round, after_second_round, small_office }
+
+with test_tabs
+
+const address = "/?screen=places"
+
+test "the counts, the totals and what's held, after a conversion" {
+  tab = open_with(after_second_round(), address)
+  expect (tab.value("Places in CSE (Open)"), tab.value("Places in CSE (ST)")) == ("3", "0")
+  expect tab.texts(css(".total")) == ["4", "2"]
+  expect tab.texts(css(".count small")) == ["3 held", "1 held", "1 held", "1 held"]
+  expect tab.texts(css(".category-row > span"))
+    == ["ST", "0 places", "Converts", "SC", "2 places", "Stays reserved"]
+}
+
+test "a count that's typed just before leaving the screen is used by the next round" {
+  tab = open_with(after_first_round(), address)
+  tab.type("Places in ME (Open)", "2")
+  tab.click("Rounds")
+  tab.click("Run round 2")
+  expect seat_map(tab) == "CSE Open 10 20 SC 50 ST ME Open 30 40 SC 60"
+}
+
+test "a count that's refused goes back to what it was" {
+  tab = open_with(after_first_round(), address)
+  for typed in ["", "-3", "two", "1"] {
+    tab.type("Places in CSE (Open)", typed)
+    tab.press("enter")
+    expect tab.value("Places in CSE (Open)") == "2" and tab.is_disabled("Undo")
+  }
+
+  expect tab.is_visible("CSE (Open) can't go below the 2 places already held.")
+}
+
+test "the conversion order decides which places convert" {
+  tab = open_with(after_first_round(), address)
+  tab.type("Convert unfilled places", "ST")
+  tab.drag(css(".category-row .badge", text: "SC"), css(".category-row .badge", text: "ST"))
+  expect tab.texts(css("option")) == ["None", "SC", "SC → ST"]
+  tab.click("Rounds")
+  expect tab.is_visible("If run now: 0 newly placed, 0 upgraded, 0 converted and 1 left vacant.")
+}
+
+test "branches and categories are added, renamed and removed" {
+  tab = open_with(small_office(), address)
+  tab.type("Branch code", "me")
+  tab.click("Add branch")
+  expect tab.is_visible("ME is already in use.") and tab.value("Branch code") == "me"
+  tab.click("Remove ME")
+  tab.click("Remove branch")
+  tab.press_in("Branch code", "enter")
+  tab.type("Name of me", "Metallurgy")
+  tab.click("Remove SC")
+  tab.click("Remove category")
+  tab.reload()
+  expect tab.texts(css(".total")) == ["3", "0"] and tab.value("Name of me") == "Metallurgy"
+  expect tab.is_visible("3 places in 2 branches.")
+}
