@@ -4,6 +4,7 @@ import site
 import widgets/dialog
 import widgets/toasts
 import ./desk
+import ./views/candidates { CandidatesScreen }
 import ./views/places { PlacesScreen }
 import ./views/rounds { RoundsScreen }
 
@@ -11,6 +12,7 @@ const config = site.Config { base: "./" }
 
 table Screen | label: Str {
   rounds     | "Rounds"
+  candidates | "Candidates"
   places     | "Places"
 }
 
@@ -33,6 +35,7 @@ view Page() {
     <main class="flow">
       match @screen {
         :rounds => <RoundsScreen/>
+        :candidates => <CandidatesScreen/>
         :places => <PlacesScreen/>
       }
     </main>

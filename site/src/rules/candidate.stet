@@ -1,8 +1,14 @@
 // A candidate, and the places that they ask for in a round.
 import json { Json }
 import ./place { Place, open_category }
+import ./refusal { Refusal }
 
-pub type Rank = Int where 1 <= it, "A rank is a whole number, from 1 up."
+pub type Rank = Int where 1 <= it
+
+pub fn parse_rank(typed: Str) -> Rank {
+  if typed.trim().to_int() is some(number) and Rank.of(number) is some(rank) { return rank }
+  fail Refusal("A rank is a whole number, from 1 up.")
+}
 
 // What a candidate has told the office to do in the next round. To float is to keep any place that
 // they hold while they try for a better one.

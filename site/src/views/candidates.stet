@@ -1,0 +1,149 @@
+// The screen that lists every candidate as they stand now.
+import fields
+import icons { Icon }
+import extra/data_table { DataTable, actions_column, column }
+import widgets/dialog
+import ../desk
+import ../rules/candidate { Candidate }
+import ./candidate_form { CandidateForm }
+import ./candidate_sheet { CandidateSheet }
+import ./category { CategoryBadge }
+
+data Row {
+  id: Int,
+  rank: Int,
+  name: Text,
+  categories: Text,
+  choices: Text,
+  holds: Text,
+  status: Text,
+}
+
+Row is fields.Fields
+
+fn Row.of(candidate: Candidate) -> Row {
+  Row {
+    id: candidate.id,
+    rank: candidate.rank,
+    name: candidate.label(),
+    categories: candidate.categories.join(" "),
+    choices: candidate.choices.join(" › "),
+    holds: candidate.held?.label() else "",
+    status: status(candidate.decision, candidate.held is not none),
+  }
+}
+
+table status(decision: candidate.Decision, has_place: Bool) -> Str {
+  :float    | true  => "Floating"
+  :float    | false => "Waiting"
+  :freeze   | _     => "Frozen"
+  :withdraw | _     => "Withdrawn"
+}
+
+type Popup = closed | adding | editing(Candidate) | explaining(id: Int)
+
+pub view CandidatesScreen() {
+  var popup = Popup.closed
+  live has_branches = not desk.current.college.branches.is_empty()
+
+  <header>
+    <hgroup>
+      <h1>"Candidates"</h1>
+      <p>
+        "{desk.current.candidates.size.with_noun("candidate", "candidates")}."
+        if not desk.current.rounds.is_empty() { " Changes apply from the next round." }
+      </p>
+    </hgroup>
+    <div class="row screen-only">
+      <button class="primary" disabled={not @has_branches} on.click={@popup = :adding}>
+        <Icon name={icons.plus}/>"Add candidate"
+      </button>
+    </div>
+  </header>
+  if not desk.current.candidates.is_empty() {
+    <CandidateTable on.popup={@popup = value}/>
+  } else if @has_branches {
+    <p class="empty">"Nobody has applied yet. Add candidates with the buttons above."</p>
+  } else {
+    <div class="empty">
+      <p>"Candidates need some branches to choose from."</p>
+      <a class="button" href="?screen=places">"Set up the places"</a>
+    </div>
+  }
+
+  match @popup {
+    :closed => {}
+    :adding => <CandidateForm key="new" existing={none} on.close={@popup = :closed}/>
+    :editing(candidate) => <CandidateForm
+      key={candidate.id}
+      existing={candidate}
+      on.close={@popup = :closed}
+    />
+    :explaining(id) => <CandidateSheet
+      id={id}
+      round_at={desk.current.rounds.size - 1}
+      on.close={@popup = :closed}
+    />
+  }
+}
+
+view CandidateTable(on.popup: Popup) {
+  live columns = [
+    column("rank", "Rank"),
+    column("name", "Candidate", cell_class: "card-top"),
+    column("categories", "Reserved categories"),
+    column("choices", "Choices", cell_class: "wrap"),
+    column("holds", "Holds"),
+    column("status", "Status", filter: true),
+    actions_column("Edit or remove", width: 96),
+  ]
+  live list = data_table.table(
+    desk.current.candidates.map(Row.of),
+    row => "{row.id}",
+    @columns,
+    default_sort: "rank",
+  )
+
+  fn start_editing(id: Int) {
+    if desk.current.candidate(id) is some(candidate) { on.popup(:editing(candidate)) }
+  }
+
+  <DataTable table={@list} label="Candidates">
+    view cell(row, field) {
+      match field {
+        "rank" => "{row.rank}"
+        "name" => <button class="link" on.click={on.popup(:explaining(row.id))}>{row.name}</button>
+        "categories" => for category in row.categories.words().list() {
+          <CategoryBadge college={desk.current.college} category={category}/>
+        }
+        "actions" => {
+          <button
+            class="ghost icon small"
+            aria-label="Edit {row.name}"
+            on.click={start_editing(row.id)}
+          >
+            <Icon name={icons.pencil}/>
+          </button>
+          <button class="ghost icon small" aria-label="Remove {row.name}" on.click={remove(row)}>
+            <Icon name={icons.trash_2}/>
+          </button>
+        }
+        else => "{@list.cell_text(row, field)}"
+      }
+    }
+  </DataTable>
+}
+
+action remove(row: Row) {
+  skip if running
+
+  detail = "They stay in the lists of rounds that have been run."
+  if await dialog.confirm(
+    "Remove {row.name}, rank {row.rank}?",
+    detail,
+    accept: "Remove candidate",
+    is_destructive: true,
+  ) {
+    desk.attempt((edit office) => office.remove_candidate(row.id))
+  }
+}

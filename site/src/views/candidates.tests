@@ -1,0 +1,73 @@
+import test_tabs { css, open_tab }
+import ../helpers { cells, open_with, seat_map }
+import ../rules/fixtures { after_first_round, after_second_round }
+
+with test_tabs
+
+const address = "/?screen=candidates"
+
+test "the table shows where everyone stands now" {
+  tab = open_with(after_second_round(), address)
+  expect cells(tab, 3) == ["", "SC", "", "", "SC", "SC", ""]
+  expect cells(tab, 4)[5..] == ["CSE › ME", "ME"]
+  expect cells(tab, 5)[3..] == ["CSE (Open)", "CSE (SC)", "ME (SC)", "ME (Open)"]
+  expect cells(tab, 6)
+    == ["Withdrawn", "Floating", "Floating", "Floating", "Floating", "Frozen", "Floating"]
+}
+
+test "an anonymous late entrant is added, and gets the empty ST place" {
+  tab = open_with(after_first_round(), address)
+  tab.click("Add candidate")
+  tab.type("Rank", "25")
+  for control in ["ST", "Choose ME", "Choose CSE"] { tab.click(control) }
+  tab.drag(css(".choice span", text: "2. Computing"), css(".choice span", text: "1. Mechanical"))
+  tab.click("Save and add another")
+  expect tab.value("Rank") == "" and not tab.is_checked("ST") and tab.count(css(".choice")) == 0
+  tab.click("Cancel")
+  expect (cells(tab, 2)[2], cells(tab, 4)[2]) == ("Candidate 8", "CSE › ME")
+  tab.click("Rounds")
+  tab.click("Run round 2")
+  expect seat_map(tab) == "CSE Open 10 20 SC 50 ST 25 ME Open 30 SC 60"
+}
+
+test "a mistake is explained, and what was typed is kept" {
+  tab = open_with(after_first_round(), address)
+  tab.click("Add candidate")
+  tab.type("Name (optional)", "Hari")
+  for (rank, problem) in [
+    ("0", "A rank is a whole number, from 1 up."),
+    ("20", "Rank 20 already belongs to Bala."),
+    ("21", "Choose at least one branch."),
+  ] {
+    tab.type("Rank", rank)
+    tab.click("Save")
+    expect tab.texts(css("form .alert")) == [problem] and tab.value("Name (optional)") == "Hari"
+  }
+
+  tab.press("escape")
+  expect cells(tab, 1).size == 7 and tab.is_disabled("Undo")
+}
+
+test "an edit can't cost a holder their place, or rewrite a past round" {
+  tab = open_with(after_first_round(), address)
+  tab.click("Edit Charu")
+  tab.click("Drop ME")
+  tab.click("Save")
+  expect tab.is_visible("Charu holds a place in ME (Open), so ME has to stay.")
+  tab.click("Choose ME")
+  tab.type("Rank", "99")
+  tab.click("Save")
+  expect cells(tab, 2).last() == "Charu" and cells(tab, 5).last() == "ME (Open)"
+  tab.click("Rounds")
+  expect seat_map(tab) == "CSE Open 10 20 SC 50 ST ME Open 30 SC 60"
+}
+
+test "saving an edit doesn't bring back someone whom another tab has removed" {
+  first = open_with(after_first_round(), address)
+  first.click("Edit Gita")
+  second = open_tab(address)
+  second.click("Remove Gita")
+  second.click("Remove candidate")
+  first.click("Save")
+  expect first.is_visible("That candidate has been removed.") and cells(second, 1).size == 6
+}
