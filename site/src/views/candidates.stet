@@ -4,10 +4,13 @@ import icons { Icon }
 import extra/data_table { DataTable, actions_column, column }
 import widgets/dialog
 import ../desk
+import ../reports/candidate_csv { candidates_csv }
 import ../rules/candidate { Candidate }
+import ./bulk_entry { ImportDialog, MakeUpDialog }
 import ./candidate_form { CandidateForm }
 import ./candidate_sheet { CandidateSheet }
 import ./category { CategoryBadge }
+import ./download { download_csv }
 
 data Row {
   id: Int,
@@ -40,7 +43,7 @@ table status(decision: candidate.Decision, has_place: Bool) -> Str {
   :withdraw | _     => "Withdrawn"
 }
 
-type Popup = closed | adding | editing(Candidate) | explaining(id: Int)
+type Popup = closed | adding | importing | making_up | editing(Candidate) | explaining(id: Int)
 
 pub view CandidatesScreen() {
   var popup = Popup.closed
@@ -55,6 +58,12 @@ pub view CandidatesScreen() {
       </p>
     </hgroup>
     <div class="row screen-only">
+      <button class="ghost" disabled={not @has_branches} on.click={@popup = :making_up}>
+        <Icon name={icons.dices}/>"Make some up"
+      </button>
+      <button class="ghost" disabled={not @has_branches} on.click={@popup = :importing}>
+        <Icon name={icons.upload}/>"Import"
+      </button>
       <button class="primary" disabled={not @has_branches} on.click={@popup = :adding}>
         <Icon name={icons.plus}/>"Add candidate"
       </button>
@@ -73,6 +82,8 @@ pub view CandidatesScreen() {
 
   match @popup {
     :closed => {}
+    :importing => <ImportDialog on.close={@popup = :closed}/>
+    :making_up => <MakeUpDialog on.close={@popup = :closed}/>
     :adding => <CandidateForm key="new" existing={none} on.close={@popup = :closed}/>
     :editing(candidate) => <CandidateForm
       key={candidate.id}
@@ -130,6 +141,14 @@ view CandidateTable(on.popup: Popup) {
         }
         else => "{@list.cell_text(row, field)}"
       }
+    }
+    view buttons() {
+      <button
+        class="ghost"
+        on.click={download_csv("candidates", candidates_csv(desk.current.candidates))}
+      >
+        <Icon name={icons.download}/>"Download all"
+      </button>
     }
   </DataTable>
 }
