@@ -5,6 +5,7 @@ import widgets/dialog
 import widgets/toasts
 import ./desk
 import ./views/candidates { CandidatesScreen }
+import ./views/file_menu { FileMenu, StorageWarnings }
 import ./views/places { PlacesScreen }
 import ./views/rounds { RoundsScreen }
 
@@ -30,9 +31,10 @@ view Page() {
           </a>
         }
       </nav>
-      <div class="row screen-only"><UndoButtons/></div>
+      <div class="row screen-only"><UndoButtons/><FileMenu/></div>
     </header>
     <main class="flow">
+      <StorageWarnings/>
       match @screen {
         :rounds => <RoundsScreen/>
         :candidates => <CandidatesScreen/>

@@ -2,6 +2,7 @@
 import storage
 import extra/undo { History }
 import widgets/toasts
+import ./rules/backup
 import ./rules/office { Office }
 import ./rules/refusal { Refusal }
 import ./rules/sample
@@ -9,9 +10,17 @@ import ./rules/sample
 var history = History<Office>.new(max_steps: 50)
 
 // Undo would erase another tab's work, so a change from there clears the history.
-live saved = storage.slot("office", sample.sample_office(), on.outside_change: @history.clear())
+live saved = storage.slot(
+  "office",
+  sample.sample_office(),
+  from_text: backup.read_office,
+  area: :unsent,
+  on.outside_change: @history.clear(),
+)
 
 pub live current: Office = @saved.value
+pub live is_unsaved = @saved.has_failed
+pub live is_unreadable = @saved.is_unreadable
 pub live can_undo = @history.can_undo()
 pub live can_redo = @history.can_redo()
 
@@ -34,6 +43,8 @@ pub fn attempt(make_change: fn(edit Office) fails Refusal) -> ignorable Bool {
 
   true
 }
+
+pub fn replace_with(replacement: Office) { attempt((edit office) => office = replacement) }
 
 pub fn undo_change() {
   @saved.read_again()

@@ -1,12 +1,12 @@
 import json
-import test_tabs { BrowserTab, css, open_blank_tab }
+import test_tabs { BrowserTab, css, open_tab }
 import ./rules/office { Office }
 
 // Opens the page in a browser that has this office saved.
 pub fn open_with(office: Office, address: Str = "/") -> BrowserTab {
-  tab = open_blank_tab()
-  tab.store(:local, "office", json.encode(office))
-  tab.visit(address)
+  tab = open_tab(address)
+  tab.store(:unsent, "office", json.encode(office))
+  tab.reload()
   tab
 }
 

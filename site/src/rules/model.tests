@@ -1,6 +1,8 @@
 // Compares whole seasons with the textbook algorithm, which shares no code with the real one. It
 // takes one application at a time, and converts one place at a time in the order that staff gave.
+import json
 import random { Rng }
+import ./backup
 import ./candidate { Candidate, Decision, Rank }
 import ./office { Application, Office }
 import ./place { Counts, Place }
@@ -90,4 +92,6 @@ test "every round of a season agrees with the textbook" (seed: Int) {
     expect office.candidates.map(candidate => candidate.held) == expected
     expect places.all(place => office.college.counts.get(place) == counts.get(place))
   }
+
+  expect backup.read_office(json.encode(office)) == office
 }

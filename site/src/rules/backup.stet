@@ -1,0 +1,30 @@
+// Reading an office from text that anyone may have edited.
+import json
+import ./candidate { Candidate }
+import ./college { College }
+import ./office { Office }
+import ./round { entrants }
+
+// Decoding tests the claims on Office and Round, so only the codes are left to check.
+pub fn read_office(text: Str) -> Office? {
+  found = try json.try_decode<Office>(text)
+  is_sound = codes_agree(found.college, found.candidates)
+    and found.rounds.all(round => codes_agree(round.college, entrants(round.list)))
+  if is_sound { found } else { none }
+}
+
+fn codes_agree(college: College, candidates: [Candidate]) -> Bool {
+  branches = college.branch_codes()
+  are_distinct(branches)
+    and are_distinct(college.categories())
+    and college.conversion_order.sorted() == college.reserved.sorted()
+    and candidates.all(
+      it => are_among(it.choices, branches) and are_among(it.categories, college.reserved)
+    )
+}
+
+fn are_distinct(codes: [Text]) -> Bool { Set.of(codes).size == codes.size }
+
+fn are_among(codes: [Text], known: [Text]) -> Bool {
+  are_distinct(codes) and codes.all(code => known.has(code))
+}
