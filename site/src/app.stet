@@ -6,6 +6,7 @@ import widgets/toasts
 import ./desk
 import ./views/candidates { CandidatesScreen }
 import ./views/file_menu { FileMenu, StorageWarnings }
+import ./views/guide { RulesButton }
 import ./views/places { PlacesScreen }
 import ./views/rounds { RoundsScreen }
 
@@ -31,7 +32,7 @@ view Page() {
           </a>
         }
       </nav>
-      <div class="row screen-only"><UndoButtons/><FileMenu/></div>
+      <div class="row screen-only"><UndoButtons/><RulesButton/><FileMenu/></div>
     </header>
     <main class="flow">
       <StorageWarnings/>

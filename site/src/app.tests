@@ -1,8 +1,50 @@
 import test_tabs { css, open_tab }
+import ./helpers { figures, open_with, seat_map }
+import ./rules/fixtures { after_second_round }
 
 with test_tabs
 
 test "a first visit shows all of the sample college's places" {
   tab = open_tab("/")
   expect tab.count(css(".group .tile")) == 100
+}
+
+test "a newcomer reads the rules, sets up a college and runs a round" {
+  tab = open_tab("/")
+  for control in ["Read the rules", "Close", "Start your own", "Replace"] { tab.click(control) }
+  expect tab.is_visible("Add some places first.") and not tab.is_visible("Start your own")
+
+  tab.click("0 places so far")
+  for (field, text) in [
+    ("Branch code", "IT"),
+    ("Category code", "SC"),
+    ("Places in IT (Open)", "1"),
+    ("Places in IT (SC)", "1"),
+  ] {
+    tab.type(field, text)
+    tab.press("enter")
+  }
+
+  for control in ["Rounds", "0 candidates so far", "Import"] { tab.click(control) }
+  tab.type("Rows from a spreadsheet", "Rank,Categories,Choices\n3,SC,IT\n2,,IT\n1,SC,IT")
+  for control in ["Add 3 candidates", "Rounds", "Run round 1"] { tab.click(control) }
+  expect seat_map(tab) == "IT Open 1 SC 3" and figures(tab) == ["2 of 2", "2", "0", "1", "0"]
+}
+
+test "every screen and report fits a phone" {
+  set_time_limit(120s)
+  tab = open_tab("/")
+  tab.resize(360, 800)
+  for control in [
+    "Run round 2", "List and replies", "Closing ranks", "Who moved", "Candidates", "Places",
+  ] {
+    tab.click(control)
+    expect not tab.overflows_horizontally(css("html"))
+  }
+}
+
+test "clicking and typing at random breaks nothing" {
+  set_time_limit(120s)
+  tab = open_with(after_second_round(), "/?screen={each("rounds", "candidates", "places")}")
+  tab.run_random_steps(60)
 }

@@ -18,7 +18,10 @@ live saved = storage.slot(
   on.outside_change: @history.clear(),
 )
 
+live welcomed = storage.slot("welcomed", false)
+
 pub live current: Office = @saved.value
+pub live is_new_here = not @welcomed.value
 pub live is_unsaved = @saved.has_failed
 pub live is_unreadable = @saved.is_unreadable
 pub live can_undo = @history.can_undo()
@@ -44,7 +47,12 @@ pub fn attempt(make_change: fn(edit Office) fails Refusal) -> ignorable Bool {
   true
 }
 
-pub fn replace_with(replacement: Office) { attempt((edit office) => office = replacement) }
+pub fn replace_with(replacement: Office) {
+  attempt((edit office) => office = replacement)
+  dismiss_welcome()
+}
+
+pub fn dismiss_welcome() { @welcomed.set(true) }
 
 pub fn undo_change() {
   @saved.read_again()

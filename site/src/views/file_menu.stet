@@ -17,15 +17,15 @@ pub view FileMenu() {
     view label() { "File" <Icon name={icons.chevron_down}/> }
     <MenuItem on.click={download_backup()}>"Download a backup"</MenuItem>
     <MenuItem on.click={@is_opening = true}>"Open a backup"</MenuItem>
-    <MenuItem on.click={ask_to_replace("an empty college", Office())}>
-      "Start an empty college"
-    </MenuItem>
+    <MenuItem on.click={start_empty_college()}>"Start an empty college"</MenuItem>
     <MenuItem on.click={ask_to_replace("the sample", sample_office())}>"Load the sample"</MenuItem>
   </Menu>
   if @is_opening { <OpenDialog on.close={@is_opening = false}/> }
 }
 
-pub fn download_backup() {
+pub fn start_empty_college() { ask_to_replace("an empty college", Office()) }
+
+fn download_backup() {
   Files.download(File([json.encode(desk.current)], "allotment.json"))
 }
 

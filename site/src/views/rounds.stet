@@ -8,6 +8,7 @@ import ../rules/round { Round }
 import ./allotment_list { AllotmentList }
 import ./candidate_sheet { CandidateSheet }
 import ./closing_ranks { ClosingRanks }
+import ./guide { FirstSteps, Welcome }
 import ./movements { Movements }
 import ./next_round { NextRound }
 import ./seat_map { SeatMap }
@@ -25,6 +26,7 @@ pub view RoundsScreen() {
   live latest = Size(max(desk.current.rounds.size - 1, 0))
   live round_at = min(@picked else @latest, @latest)
 
+  <Welcome/>
   <NextRound on.run={@picked = none}/>
   if desk.current.rounds.get(@round_at) is some(round) {
     <header>
@@ -34,7 +36,7 @@ pub view RoundsScreen() {
     <Figures totals={Totals.of(round)}/>
     <Reports round={round} round_at={@round_at} on.open={@opened = value}/>
   } else {
-    <div class="empty"><h1>"No round has been run yet"</h1></div>
+    <FirstSteps/>
   }
 
   if @opened is some(id) {
