@@ -22,3 +22,14 @@
 @media print { .screen-only { display: none !important } }
 
 .badge.category { color: var(--category); background: color-mix(in srgb, var(--category) 13%, var(--card)) }
+
+/* A dialog that's opened from the top bar would otherwise inherit the bar's single line. */
+dialog { white-space: normal }
+
+@media screen and (max-width: 40rem) {
+  .brand { font-size: 0.95rem; line-height: 1.05 }
+  .stats { grid-template-columns: repeat(3, 1fr); gap: 0.75rem }
+  .stats dd { font-size: 1.35rem }
+  [role="tablist"] { gap: 0.8rem }
+  [role="tab"], .stats dt { font-size: 0.8rem }
+}

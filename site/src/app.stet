@@ -12,11 +12,7 @@ import ./views/rounds { RoundsScreen }
 
 const config = site.Config { base: "./" }
 
-table Screen | label: Str {
-  rounds     | "Rounds"
-  candidates | "Candidates"
-  places     | "Places"
-}
+type Screen = rounds | candidates | places
 
 // The screen is named in the query string, so that any host of plain files can serve the page.
 live screen = Screen.from_name(router.query("screen") else "") else :rounds
@@ -26,11 +22,9 @@ view Page() {
     <header>
       <span class="brand"><Icon name={icons.graduation_cap}/>"Branch Allotment"</span>
       <nav>
-        for other in Screen.all {
-          <a href="?screen={other.name}" aria-current={if other == @screen { "page" }}>
-            {other.label}
-          </a>
-        }
+        <NavLink to={:rounds}><Icon name={icons.list_ordered}/>"Rounds"</NavLink>
+        <NavLink to={:candidates}><Icon name={icons.users}/>"Candidates"</NavLink>
+        <NavLink to={:places}><Icon name={icons.armchair}/>"Places"</NavLink>
       </nav>
       <div class="row screen-only"><UndoButtons/><RulesButton/><FileMenu/></div>
     </header>
@@ -45,6 +39,12 @@ view Page() {
   </div>
   <dialog.ConfirmDialog/>
   <toasts.ToastList/>
+}
+
+view NavLink(to: Screen, children: view()) {
+  <a href="?screen={to.name}" aria-current={if to == @screen { "page" }}>
+    children()
+  </a>
 }
 
 view UndoButtons() {

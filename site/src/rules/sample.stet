@@ -64,7 +64,7 @@ pub fn add_made_up(edit office: Office, count: Size, edit rng: Rng) {
     last_rank = office.candidates.last()?.rank else 1
     rank = last_rank.checked_add(rng.between(1, 12)) else fail Refusal("There are no ranks left.")
     office.add_candidate(Application {
-      name: "{given_names[rng.below(given_names.size)]} {Char(u8(rng.between('A', 'V')))}.",
+      name: "{given_names[rng.below(given_names.size)]} {Char(u8(rng.between('A', 'V')))}",
       rank: Rank(rank),
       categories: made_up_categories(office.college, edit rng),
       choices: made_up_choices(office.college, edit rng),

@@ -127,7 +127,7 @@ view CandidateTable(on.popup: Popup) {
         "categories" => for category in row.categories.words().list() {
           <CategoryBadge college={desk.current.college} category={category}/>
         }
-        "actions" => {
+        "actions" => <span class="row-buttons">
           <button
             class="ghost icon small"
             aria-label="Edit {row.name}"
@@ -138,7 +138,7 @@ view CandidateTable(on.popup: Popup) {
           <button class="ghost icon small" aria-label="Remove {row.name}" on.click={remove(row)}>
             <Icon name={icons.trash_2}/>
           </button>
-        }
+        </span>
         else => "{@list.cell_text(row, field)}"
       }
     }

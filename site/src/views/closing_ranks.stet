@@ -9,12 +9,8 @@ import ./category { category_class }
 import ./download { download_csv }
 
 pub view ClosingRanks(round: Round, previous: Round?, number: Int) {
-  live ranks = data_table.table(
-    branch_rows(round.college),
-    row => row.code,
-    branch_columns(round.college),
-    is_paged: false,
-  )
+  live ranks =
+    data_table.table(branch_rows(round.college), row => row.code, branch_columns(round.college))
 
   <div class="row">
     <p class="muted">
@@ -36,6 +32,7 @@ pub view ClosingRanks(round: Round, previous: Round?, number: Int) {
       }
     }
   </data_table.Table>
+  if @ranks.page_count > 1 { <data_table.Footer table={@ranks}/> }
 }
 
 view Cell(round: Round, previous: Round?, place: Place) {

@@ -1,5 +1,5 @@
 .welcome { display: flex; flex-wrap: wrap; align-items: center; gap: 0.25rem 1rem }
-.welcome p { flex: 1 1 24rem; margin: 0 }
+.welcome p { flex: 1 1 24rem; max-width: none; margin: 0 }
 
 .first-steps { align-items: stretch }
 

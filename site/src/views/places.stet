@@ -40,7 +40,7 @@ view Matrix() {
   live college = desk.current.college
   live columns = branch_columns(@college)
     + [column("total", "Total", numeric: true, has_data: false), actions_column("Remove")]
-  live matrix = data_table.table(branch_rows(@college), row => row.code, @columns, is_paged: false)
+  live matrix = data_table.table(branch_rows(@college), row => row.code, @columns)
 
   <data_table.Table table={@matrix} label="Places" cards={false}>
     view cell(row, field) {
@@ -58,6 +58,7 @@ view Matrix() {
       }
     }
   </data_table.Table>
+  if @matrix.page_count > 1 { <data_table.Footer table={@matrix}/> }
 }
 
 view BranchName(row: BranchRow) {
@@ -81,7 +82,7 @@ view CountField(place: Place) {
       value="{desk.current.college.counts.get(place)}"
       on.change={desk.attempt((edit office) => office.set_count(place, parse_count(value)))}
     />
-    if @held > 0 { <small>"{@held} held"</small> }
+    if not desk.current.rounds.is_empty() { <small>"{@held} held"</small> }
   </div>
 }
 
@@ -111,8 +112,8 @@ view NewBranch() {
 
   <h2>"New branch"</h2>
   <form on.submit={add()}>
-    <label>"Branch code" <input id="branch-code" placeholder="IT" value={edit @code}/></label>
-    <label>"Branch name" <input placeholder="Information Technology" value={edit @name}/></label>
+    <label>"Branch code" <input id="branch-code" placeholder="e.g. MIN" value={edit @code}/></label>
+    <label>"Branch name" <input placeholder="e.g. Mining" value={edit @name}/></label>
     <footer><button disabled={@code.is_blank()}>"Add branch"</button></footer>
   </form>
 }
@@ -122,7 +123,7 @@ view NewCategory() {
 
   <h2>"New reserved category"</h2>
   <form on.submit={if desk.attempt((edit office) => office.add_category(@code)) { @code = "" }}>
-    <label>"Category code" <input placeholder="OBC-NCL" value={edit @code}/></label>
+    <label>"Category code" <input placeholder="e.g. OBC-NCL" value={edit @code}/></label>
     <small class="muted">
       "Everyone tries Open first, and then their own categories in the order of the table's columns."
     </small>

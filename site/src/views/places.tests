@@ -10,7 +10,8 @@ test "the counts, the totals and what's held, after a conversion" {
   tab = open_with(after_second_round(), address)
   expect (tab.value("Places in CSE (Open)"), tab.value("Places in CSE (ST)")) == ("3", "0")
   expect tab.texts(css(".total")) == ["4", "2"]
-  expect tab.texts(css(".count small")) == ["3 held", "1 held", "1 held", "1 held"]
+  expect tab.texts(css(".count small"))
+    == ["3 held", "1 held", "0 held", "1 held", "1 held", "0 held"]
   expect tab.texts(css(".category-row > span"))
     == ["ST", "0 places", "Converts", "SC", "2 places", "Stays reserved"]
 }

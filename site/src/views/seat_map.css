@@ -66,3 +66,10 @@ button.tile:hover { translate: 0 -2px; border-color: var(--category) }
   .branch { grid-template-columns: 1fr }
   .branch-title { display: flex; flex-wrap: wrap; align-items: baseline; gap: 0 0.5rem }
 }
+
+@keyframes arrive { from { opacity: 0; translate: 0 -0.9rem } }
+
+@media (prefers-reduced-motion: no-preference) {
+  button.upgraded { animation: arrive 450ms ease-out backwards }
+  button.admitted { animation: arrive 450ms 300ms ease-out backwards }
+}
