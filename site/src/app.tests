@@ -48,3 +48,15 @@ test "clicking and typing at random breaks nothing" {
   tab = open_with(after_second_round(), "/?screen={each("rounds", "candidates", "places")}")
   tab.run_random_steps(60)
 }
+
+test "a round with over a thousand candidates fills every place, and is there after a reload" {
+  set_time_limit(120s)
+  tab = open_tab("/?screen=candidates")
+  tab.click("Make some up")
+  tab.type("How many, up to 1,000", "1000")
+  for control in ["Make them up", "Rounds", "Run round 2"] { tab.click(control) }
+  tab.reload()
+
+  // Of the 1,140, 11 have withdrawn and 100 have places.
+  expect (figures(tab)[0], figures(tab)[3]) == ("100 of 100", "1029")
+}

@@ -36,6 +36,9 @@ pub fn Candidate.qualifies_for(self, category: Str) -> Bool {
 // Returns 0 for a place in their favourite branch, 1 for the next, and so on. Having no place comes
 // after all of their choices, and so does a branch that they didn't list.
 pub fn Candidate.preference(self, place: Place?) -> Size {
+  claim result == @choices.size or (result < @choices.size and place?.branch == @choices[result])
+  claim every earlier in 0..min(result, @choices.size) { place?.branch != @choices[earlier] }
+
   some(known) = place else return @choices.size
   @choices.find(known.branch) else @choices.size
 }

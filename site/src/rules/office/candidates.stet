@@ -45,6 +45,12 @@ pub fn Office.remove_candidate(edit self, id: Int) {
 
 // A decision takes effect in the next round, so one that's recorded by mistake costs nothing yet.
 pub fn Office.decide(edit self, id: Int, decision: Decision) {
+  claim if fails { identical(self, old self) }
+  claim if succeeds {
+    @candidates
+      == (old @candidates).map(it => if it.id == id { Candidate { ..it, decision } } else { it })
+  }
+
   at = @position_of(id)
   if decision == :freeze and @candidates[at].held is none {
     fail Refusal("{@candidates[at].label()} has no place to freeze.")
