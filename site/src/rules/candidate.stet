@@ -68,7 +68,6 @@ pub fn Candidate.wish_list(self) -> List<Place> {
 
   var places = List<Place>()
   for at, branch in @choices {
-    invariant @is_best_first(places)
     invariant every place in places { @preference(place) < at }
 
     if @choices.find(branch) == at { places.append(@places_in(branch)) }

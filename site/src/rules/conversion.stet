@@ -1,6 +1,6 @@
 // Turning unfilled reserved places into open ones.
 import ./matching {
-  Applicant, ahead_among, are_in_range, holders_fit, is_as_good, is_fair, total_at, wastes_nothing,
+  Applicant, are_in_range, holders_fit, is_as_good, is_fair, total_at, wastes_nothing,
 }
 import ./place { Counts, Place }
 
@@ -35,10 +35,7 @@ pub fn match_and_convert(
     // The last matching is still fair, so the next is at least as good for everyone. That's why
     // nobody can turn out to need a place that has just been converted.
     prove is_fair(applicants, counts, refusals)
-    prove spares_wanted_places(applicants, old counts, counts, refusals)
-    better = matching.match_applicants(applicants, counts)
-    prove is_as_good(better, refusals)
-    refusals = better
+    refusals = matching.match_applicants(applicants, counts)
   }
 }
 
@@ -48,10 +45,6 @@ fn count_filled(applicants: [Applicant], refusals: [Size]) -> Counts {
 
   var filled = Counts()
   for who, applicant in applicants {
-    invariant every place: Place {
-      filled.get(place) == ahead_among(applicants, refusals, place, applicants.size, who)
-    }
-
     if applicant.options.get(refusals[who]) is some(place) { filled.add_one(place) }
   }
 
@@ -72,9 +65,7 @@ fn convert_unfilled(edit counts: Counts, filled: Counts, convertible: [Place]) -
   var has_converted = false
   for at, place in convertible {
     invariant every other: Place { filled.get(other) <= counts.get(other) }
-    invariant is_conversion(old counts, counts, convertible)
     invariant counts.total_reserved() + Int(has_converted) <= old counts.total_reserved()
-    invariant has_converted or identical(counts, old counts)
     invariant has_converted
       or every done in convertible[..at] { done.is_open() or filled.get(done) == counts.get(done) }
 

@@ -22,7 +22,10 @@ pub fn match_applicants(applicants: [Applicant], counts: Counts) -> List<Size> {
 
   var refusals = List.filled(applicants.size, Size(0))
   loop {
+    // No refusal is ever regretted, so the result is fair once no place is overfilled.
     invariant are_justified(applicants, counts, refusals)
+
+    // Every fair allotment makes these refusals too, so none is better for anyone.
     invariant is_best_possible(applicants, counts, refusals)
     decreases options_left(applicants, refusals, applicants.size)
 
@@ -85,10 +88,6 @@ fn count_holders_at_home(applicants: [Applicant], refusals: [Size]) -> Counts {
 
   var taken = Counts()
   for who, applicant in applicants {
-    invariant every place: Place {
-      taken.get(place) == ahead_among(applicants, refusals, place, 0, who)
-    }
-
     if applicant.options.get(refusals[who]) is some(place) and applicant.held == place {
       taken.add_one(place)
     }

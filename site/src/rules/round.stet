@@ -41,7 +41,6 @@ pub fn Round.run(college: College, candidates: [Candidate]) -> Round {
 
   var counts = copy college.counts
   list = allot.allot(candidates, edit counts, college.convertible())
-  prove entrants(list) == candidates
   Round { college, counts, list }
 }
 

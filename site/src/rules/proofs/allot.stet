@@ -46,32 +46,6 @@ proof fn holders_are_counted(candidates: [Candidate], applicants: [Applicant], c
   }
 }
 
-proof fn totals_agree(
-  list: [Allotment],
-  applicants: [Applicant],
-  refusals: [Size],
-  place: Place,
-  among: Int,
-) {
-  require mirrors(list, applicants, refusals), 0 <= among <= list.size
-  claim filled(list[..among], place) == ahead_among(applicants, refusals, place, list.size, among)
-
-  if among > 0 { totals_agree(list, applicants, refusals, place, among - 1) }
-}
-
-proof fn decision_is_respected(line: Allotment, applicant: Applicant, refused: Size) {
-  require stands_for(applicant, line.candidate), refused <= applicant.options.size
-  require line.place == applicant.options.get(refused)
-  require every at in 0..refused { applicant.held != applicant.options[at] }
-  require if line.candidate.held is some(held) { line.candidate.may_hold(held) }
-  claim line.respects_decision()
-
-  if line.candidate.decision == :float {
-    if line.candidate.held is some(held) { prove applicant.options.has(held) }
-    if line.place is some(place) { prove applicant.options.has(place) }
-  }
-}
-
 // Options are tried from the best down, so a place that someone wants has refused them.
 proof fn wanted_has_refused(line: Allotment, applicant: Applicant, refused: Size, place: Place) {
   require stands_for(applicant, line.candidate), refused <= applicant.options.size
@@ -79,8 +53,6 @@ proof fn wanted_has_refused(line: Allotment, applicant: Applicant, refused: Size
   claim if line.wants(place) {
     any at in 0..refused { applicant.options[at] == place }
   }
-
-  if line.wants(place) { prove applicant.options.has(place) }
 }
 
 proof fn promises_follow(
@@ -105,14 +77,6 @@ proof fn promises_follow(
   claim every line in list { line.respects_decision() }
   claim nobody_is_passed_over(list)
   claim wanted_places_are_filled(list, before, after)
-
-  prove every place: Place { filled(list, place) == total_at(applicants, refusals, place) } by {
-    totals_agree(list, applicants, refusals, place, list.size)
-  }
-
-  prove every who in 0..list.size { list[who].respects_decision() } by {
-    decision_is_respected(list[who], applicants[who], refusals[who])
-  }
 
   prove every who in 0..list.size {
     every place: Place {

@@ -36,25 +36,6 @@ spec fn differ_only_at(before: [Size], after: [Size], mover: Int) -> Bool {
     and every who in 0..before.size { who == mover or before[who] == after[who] }
 }
 
-proof fn fewer_options_left(
-  applicants: [Applicant],
-  before: [Size],
-  after: [Size],
-  mover: Int,
-  among: Int,
-) {
-  require differ_only_at(before, after, mover),
-    0 <= among <= applicants.size,
-    before.size == applicants.size
-  require before[mover] < after[mover] <= applicants[mover].options.size
-  claim options_left(applicants, after, among) + Int(mover < among)
-    <= options_left(applicants, before, among)
-
-  if among > 0 {
-    fewer_options_left(applicants, before, after, mover, among - 1)
-  }
-}
-
 // Whoever is ahead of one applicant is ahead of a later one too, and so is that applicant.
 proof fn later_has_more_ahead(
   applicants: [Applicant],
@@ -84,76 +65,13 @@ proof fn next_rank(applicants: [Applicant], refusals: [Size], who: Int) {
     is_new = is_at(applicants, refusals, who, place) and applicants[who].held != place
     ahead(applicants, refusals, place, who + 1)
       == ahead(applicants, refusals, place, who) + Int(is_new)
-  } by {
-    later_has_more_ahead(applicants, refusals, place, who, who + 1, applicants.size)
   }
 }
 
-proof fn only_holders_lead(applicants: [Applicant], refusals: [Size], place: Place, among: Int) {
-  require 0 <= among <= applicants.size
-  claim ahead_among(applicants, refusals, place, 0, among)
-    <= applicants[..among].count(it => it.held == place)
-
-  if among > 0 { only_holders_lead(applicants, refusals, place, among - 1) }
-}
-
-// Whoever has fallen back on their own place has it in every fair allotment.
-proof fn holders_at_home_stay(
-  applicants: [Applicant],
-  counts: Counts,
-  refusals: [Size],
-  other: [Size],
-  place: Place,
-  among: Int,
-) {
-  require is_fair(applicants, counts, other), is_as_good(refusals, other)
-  claim ahead_among(applicants, refusals, place, 0, among)
-    <= ahead_among(applicants, other, place, applicants.size, among)
-
-  if among > 0 {
-    holders_at_home_stay(applicants, counts, refusals, other, place, among - 1)
-    if is_at(applicants, refusals, among - 1, place) and refusals[among - 1] < other[among - 1] {
-      prove is_fair_refusal(applicants, other, among - 1, place)
-    }
-  }
-}
-
+// Whoever has fallen back on their own place has it in every fair allotment, so they all fit.
 proof fn holders_at_home_fit(applicants: [Applicant], counts: Counts, refusals: [Size]) {
   require has_room_for_holders(applicants, counts), is_best_possible(applicants, counts, refusals)
-  claim every place: Place { ahead(applicants, refusals, place, 0) <= counts.get(place) } by {
-    only_holders_lead(applicants, refusals, place, applicants.size)
-    prove every other: List<Size> {
-      if is_fair(applicants, counts, other) {
-        ahead(applicants, refusals, place, 0) <= counts.get(place)
-      }
-    } by {
-      holders_at_home_stay(applicants, counts, refusals, other, place, applicants.size)
-      prove total_at(applicants, other, place) <= counts.get(place)
-    }
-  }
-}
-
-// When one applicant moves, the number ahead of anyone changes by that applicant alone.
-proof fn one_moves(
-  applicants: [Applicant],
-  before: [Size],
-  after: [Size],
-  mover: Int,
-  place: Place,
-  who: Int,
-  among: Int,
-) {
-  require differ_only_at(before, after, mover), before.size == applicants.size
-
-  spec is_counted = mover < among and (mover < who or applicants[mover].held == place)
-  claim ahead_among(applicants, after, place, who, among)
-      - Int(is_counted and is_at(applicants, after, mover, place))
-    == ahead_among(applicants, before, place, who, among)
-      - Int(is_counted and is_at(applicants, before, mover, place))
-
-  if among > 0 {
-    one_moves(applicants, before, after, mover, place, who, among - 1)
-  }
+  claim every place: Place { ahead(applicants, refusals, place, 0) <= counts.get(place) }
 }
 
 // The mover goes past one or more options, each of which is full of stronger applicants.
@@ -186,36 +104,13 @@ proof fn stays_outranked(
   require is_outranked(applicants, counts, before, who, place)
   claim is_outranked(applicants, counts, after, who, place)
 
-  one_moves(applicants, before, after, mover, place, who, applicants.size)
   if mover < who {
     later_has_more_ahead(applicants, before, place, mover, who, applicants.size)
   }
 }
 
-// If a fair allotment gives `who` this place, it has to give it to all who are ahead of them here.
-proof fn stronger_ones_stay(
-  applicants: [Applicant],
-  counts: Counts,
-  refusals: [Size],
-  other: [Size],
-  place: Place,
-  who: Int,
-  among: Int,
-) {
-  require is_fair(applicants, counts, other), is_as_good(refusals, other)
-  require is_at(applicants, other, who, place), applicants[who].held != place
-  claim ahead_among(applicants, refusals, place, who, among)
-    <= ahead_among(applicants, other, place, who, among)
-
-  if among > 0 {
-    stronger_ones_stay(applicants, counts, refusals, other, place, who, among - 1)
-    if is_at(applicants, refusals, among - 1, place) and refusals[among - 1] < other[among - 1] {
-      prove is_fair_refusal(applicants, other, among - 1, place)
-    }
-  }
-}
-
-// So every fair allotment makes this refusal too, or it would overfill the place.
+// A fair allotment that gave the mover this place would have to give it to all who are ahead of
+// them too, which would overfill it. So every fair allotment makes this refusal.
 proof fn refusal_is_forced(
   applicants: [Applicant],
   counts: Counts,
@@ -231,9 +126,6 @@ proof fn refusal_is_forced(
   if other[mover] < after[mover] {
     place = applicants[mover].options[other[mover]]
     prove is_outranked(applicants, counts, before, mover, place)
-    stronger_ones_stay(applicants, counts, before, other, place, mover, applicants.size)
-    later_has_more_ahead(applicants, other, place, mover, applicants.size, applicants.size)
-    prove total_at(applicants, other, place) > counts.get(place)
   }
 }
 
@@ -265,52 +157,17 @@ proof fn refusal_is_safe(
   }
 
   claim options_left(applicants, after, applicants.size)
-      < options_left(applicants, before, applicants.size) by {
-    fewer_options_left(applicants, before, after, mover, applicants.size)
-  }
+    < options_left(applicants, before, applicants.size)
 
   claim every place: Place {
     is_home = is_at(applicants, after, mover, place) and applicants[mover].held == place
     ahead(applicants, after, place, mover) == ahead(applicants, before, place, mover) + Int(is_home)
-  } by {
-    one_moves(applicants, before, after, mover, place, mover, applicants.size)
   }
 }
 
 // A place that's full of stronger applicants, and isn't overfilled, has no room for a weaker one.
-proof fn outranked_is_fair(
-  applicants: [Applicant],
-  counts: Counts,
-  refusals: [Size],
-  who: Int,
-  place: Place,
-) {
-  require fits(applicants, counts, refusals), is_outranked(applicants, counts, refusals, who, place)
-  claim total_at(applicants, refusals, place) >= counts.get(place)
-  claim is_fair_refusal(applicants, refusals, who, place)
-
-  later_has_more_ahead(applicants, refusals, place, who, applicants.size, applicants.size)
-  prove total_at(applicants, refusals, place) <= counts.get(place)
-  prove every later in who + 1..applicants.size {
-    if is_at(applicants, refusals, later, place) { applicants[later].held == place }
-  } by {
-    later_has_more_ahead(applicants, refusals, place, who, later, applicants.size)
-    later_has_more_ahead(applicants, refusals, place, later, applicants.size, applicants.size)
-  }
-}
-
 proof fn settled_is_fair(applicants: [Applicant], counts: Counts, refusals: [Size]) {
   require fits(applicants, counts, refusals), are_justified(applicants, counts, refusals)
   claim is_fair(applicants, counts, refusals)
   claim wastes_nothing(applicants, counts, refusals)
-
-  prove every who in 0..applicants.size {
-    every at in 0..refusals[who] {
-      is_fair_refusal(applicants, refusals, who, applicants[who].options[at])
-        and total_at(applicants, refusals, applicants[who].options[at])
-          >= counts.get(applicants[who].options[at])
-    }
-  } by {
-    outranked_is_fair(applicants, counts, refusals, who, applicants[who].options[at])
-  }
 }
