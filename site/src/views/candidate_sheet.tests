@@ -50,3 +50,14 @@ test "someone who has been removed can still be explained" {
   expect tab.is_visible("This candidate has since been removed.") and not tab.is_visible("Withdraw")
   expect tab.texts(css("details[open] summary")) == ["Round 1. Got CSE (Open), their 1st choice."]
 }
+
+test "the sheet shows which reply is recorded, and what it will mean" {
+  tab = open_with(after_first_round())
+  tab.click("Rank 10, Asha, CSE (Open)")
+  expect tab.texts(css(".choice .badge")) == ["Allotted", "Not tried"]
+  expect tab.texts(css(".standing [aria-pressed=true], .standing p"))
+    == ["Float", "Keeps this branch, which is their first choice."]
+  tab.click("Freeze")
+  expect tab.texts(css(".standing [aria-pressed=true], .standing p"))
+    == ["Freeze", "Keeps exactly this place, and competes for no other."]
+}

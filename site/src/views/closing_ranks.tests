@@ -27,3 +27,17 @@ test "an earlier round's closing ranks, and their download" {
   expect last_download(tab).lines()[1..4]
     == ["CSE,Open,2,2,10,20", "CSE,SC,1,1,50,50", "CSE,ST,1,0,,"]
 }
+
+test "a third round is compared with the second, and a download counts converted places" {
+  var office = after_second_round()
+  office.decide(2, :withdraw)
+  office.set_conversion_depth(2)
+  office.run_round()
+
+  // Esha takes Bala's open place, and nobody wants the SC place that she leaves.
+  tab = open_with(office)
+  tab.click("Closing ranks")
+  expect tab.texts(css(".was")) == ["was 40"]
+  tab.click("Download closing ranks")
+  expect last_download(tab).lines()[1..3] == ["CSE,Open,4,3,30,50", "CSE,SC,0,0,,"]
+}

@@ -1,6 +1,7 @@
 import test_tabs { css, open_tab }
 import ../helpers { figures, open_with, seat_map }
 import ../rules/fixtures { after_first_round, after_second_round, small_office }
+import ../rules/place { Place }
 
 with test_tabs
 
@@ -64,4 +65,17 @@ test "one tab can't undo or take back a round that another has just run" {
   second.click("Run round 2")
   first.click("Take back")
   expect first.is_visible("Round 2 results") and first.is_disabled("Undo")
+}
+
+test "no figure is mistaken for another, in the forecast or the results" {
+  var office = after_first_round()
+  office.set_count(Place.open_in("CSE"), 6)
+  office.set_conversion_depth(2)
+  office.decide(7, :withdraw)
+
+  // Everyone gets an open place in CSE, which is new for Dev, and an upgrade for Charu and Farid.
+  tab = open_with(office)
+  expect tab.is_visible("If run now: 1 newly placed, 2 upgraded, 3 converted and 4 left vacant.")
+  tab.click("Run round 2")
+  expect figures(tab) == ["6 of 10", "1", "2", "0", "3"]
 }

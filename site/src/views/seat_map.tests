@@ -16,8 +16,8 @@ test "a later round picks out what changed" {
   tab = open_with(after_second_round())
   expect seat_map(tab) == "CSE Open +1 converted 20 30 40 SC 50 ME Open 70 SC 60"
   expect tab.texts(css(".group .admitted")) == ["40", "70"]
-  expect tab.texts(css(".group .upgraded")) == ["30"]
-  expect tab.texts(css(".group .freeze")) == ["60"]
+  expect tab.texts(css(".group .upgraded:has(.mark.up)")) == ["30"]
+  expect tab.texts(css(".group .tile:has(.mark:not(.up))")) == ["60"]
   expect figures(tab) == ["6 of 6", "2", "1", "0", "1"]
 }
 
