@@ -3,6 +3,7 @@ import router
 import site
 import widgets/dialog
 import widgets/toasts
+import widgets/tooltips
 import ./desk
 import ./views/candidates { CandidatesScreen }
 import ./views/file_menu { FileMenu, StorageWarnings }
@@ -39,6 +40,7 @@ view Page() {
   </div>
   <dialog.ConfirmDialog/>
   <toasts.ToastList/>
+  <tooltips.Tooltips/>
 }
 
 view NavLink(to: Screen, children: view()) {
@@ -51,7 +53,7 @@ view UndoButtons() {
   <button
     class="ghost icon"
     aria-label="Undo"
-    title="Undo"
+    data-tip="Undo"
     disabled={not desk.can_undo}
     on.click={desk.undo_change()}
   >
@@ -60,7 +62,7 @@ view UndoButtons() {
   <button
     class="ghost icon"
     aria-label="Redo"
-    title="Redo"
+    data-tip="Redo"
     disabled={not desk.can_redo}
     on.click={desk.redo_change()}
   >

@@ -127,7 +127,7 @@ view ChoicePicker(edit choices: List<Text>) {
           type="button"
           class="small"
           aria-label="Choose {branch.code}"
-          title={branch.name}
+          data-tip={branch.name}
           on.click={@choices.push(branch.code)}
         >
           <Icon name={icons.plus}/>{branch.code}

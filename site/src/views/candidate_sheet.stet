@@ -57,7 +57,7 @@ view Heading(candidate: Candidate, on.close) {
     <button
       class="ghost icon screen-only"
       aria-label="Print explanation"
-      title="Print"
+      data-tip="Print"
       on.click={Window.print()}
     >
       <Icon name={icons.printer}/>

@@ -62,7 +62,7 @@ pub view RulesButton() {
   <button
     class="ghost icon"
     aria-label="How it works"
-    title="How it works"
+    data-tip="How it works"
     on.click={@is_reading = true}
   >
     <Icon name={icons.info}/>

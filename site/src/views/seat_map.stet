@@ -81,7 +81,7 @@ view Seat(line: Allotment, place: Place, reply: Decision, marks_changes: Bool, o
   <button
     class="plain tile {@change.name} {reply.name}"
     aria-label={@description}
-    title={@description}
+    data-tip={@description}
     on.click={on.open()}
   >
     "{line.candidate.rank}"

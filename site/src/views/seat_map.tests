@@ -1,4 +1,4 @@
-import test_tabs { css }
+import test_tabs { css, role, wait }
 import ../helpers { figures, open_with, seat_map }
 import ../rules/fixtures { after_first_round, after_second_round, small_office }
 
@@ -26,4 +26,11 @@ test "many vacant places share one tile" {
   office.set_count(Place.open_in("CSE"), 60)
   office.run_round()
   expect open_with(office).is_visible("54 vacant")
+}
+
+test "resting on a tile names its holder" {
+  tab = open_with(after_first_round())
+  tab.hover(css(".tile", text: "50"))
+  wait(1s)
+  expect tab.texts(role(:tooltip)) == ["Rank 50, Esha, CSE (SC)"]
 }
