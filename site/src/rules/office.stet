@@ -29,6 +29,20 @@ pub type Office {
       was.held is none or any now in @candidates { now.id == was.id and now.held == was.held }
     }
   }
+  // A freeze or a withdrawal stands until staff record another decision.
+  claim every method except [decide, take_back_round] {
+    every was in old @candidates {
+      every now in @candidates { now.id != was.id or now.decision == was.decision }
+    }
+  }
+  // Nobody drops off the list, unless staff remove them.
+  claim every method except [remove_candidate, take_back_round] {
+    every was in old @candidates {
+      any now in @candidates { now.id == was.id }
+    }
+  }
+  // Past rounds never change.
+  claim every method except [run_round, take_back_round] { identical(@rounds, old @rounds) }
 
 pub Office is Json
 
@@ -65,6 +79,13 @@ pub fn Office.is_as_last_round_left_it(self) -> Bool {
 
 // Puts everything back as it was just before the last round was run.
 pub fn Office.take_back_round(edit self) {
+  claim match (old @rounds).last() {
+    some(last) => @rounds == (old @rounds)[..old @rounds.size - 1]
+      and identical(@college, last.college)
+      and @candidates == entrants(last.list)
+    none => identical(self, old self)
+  }
+
   round = @rounds.pop() else return
   @college = round.college
   @candidates = entrants(round.list)

@@ -3,12 +3,45 @@ part of office
 // What staff enter about a candidate.
 pub data Application { name: Text, rank: Rank, categories: List<Text>, choices: List<Text> }
 
+spec fn Application.describes(self, candidate: Candidate) -> Bool {
+  candidate.rank == @rank
+    and candidate.choices == @choices
+    and every code: Text { candidate.categories.has(code) == @categories.has(code) }
+}
+
+spec fn Application.asks_for(self, place: Place) -> Bool {
+  @choices.has(place.branch) and (place.is_open() or @categories.has(place.category))
+}
+
+// An application needs a rank that nobody else has, a choice, and codes that the college knows.
+spec fn Office.accepts(self, application: Application, id: Int) -> Bool {
+  (every other in @candidates { other.id == id or other.rank != application.rank })
+    and not application.choices.is_empty()
+    and are_known_once(application.choices, @college.branch_codes())
+    and are_known_once(application.categories, @college.reserved)
+}
+
+spec fn are_known_once(codes: [Text], known: [Text]) -> Bool {
+  every at, code in codes { known.has(code) and not codes[..at].has(code) }
+}
+
 pub fn Office.candidate(self, id: Int) -> Candidate? {
   @candidates.first_where(candidate => candidate.id == id)
 }
 
 pub fn Office.add_candidate(edit self, application: Application) {
+  claim succeeds == (old self).accepts(application, old @next_id)
   claim if fails { identical(self, old self) }
+  claim identical(@college, old @college)
+  claim every was in old @candidates { @candidates.has(was) }
+  claim if succeeds {
+    @candidates.size == old @candidates.size + 1 and any now in @candidates {
+      now.id == old @next_id
+        and application.describes(now)
+        and now.held is none
+        and now.decision == :float
+    }
+  }
 
   candidate = @checked(application, @next_id)
   insert_by_rank(edit @candidates, candidate)
@@ -16,7 +49,17 @@ pub fn Office.add_candidate(edit self, application: Application) {
 }
 
 pub fn Office.update_candidate(edit self, id: Int, application: Application) {
+  claim succeeds
+    == ((old self).accepts(application, id) and any was in old @candidates {
+      was.id == id and if was.held is some(place) { application.asks_for(place) }
+    })
+
   claim if fails { identical(self, old self) }
+  claim identical(@college, old @college) and @candidates.size == old @candidates.size
+  claim every was in old @candidates { was.id == id or @candidates.has(was) }
+  claim if succeeds {
+    any now in @candidates { now.id == id and application.describes(now) }
+  }
 
   at = @position_of(id)
   (held, decision) = (@candidates[at].held, @candidates[at].decision)
@@ -34,6 +77,14 @@ pub fn Office.update_candidate(edit self, id: Int, application: Application) {
 }
 
 pub fn Office.remove_candidate(edit self, id: Int) {
+  claim succeeds == any was in old @candidates { was.id == id and was.held is none }
+  claim if fails { identical(self, old self) }
+  claim identical(@college, old @college)
+  claim every was in old @candidates { was.id == id or @candidates.has(was) }
+  claim if succeeds {
+    every now in @candidates { now.id != id and (old @candidates).has(now) }
+  }
+
   at = @position_of(id)
   if @candidates[at].held is not none {
     name = @candidates[at].label()
@@ -45,6 +96,11 @@ pub fn Office.remove_candidate(edit self, id: Int) {
 
 // A decision takes effect in the next round, so one that's recorded by mistake costs nothing yet.
 pub fn Office.decide(edit self, id: Int, decision: Decision) {
+  claim succeeds == any was in old @candidates {
+    was.id == id and (decision != :freeze or was.held is not none)
+  }
+
+  claim identical(@college, old @college)
   claim if fails { identical(self, old self) }
   claim if succeeds {
     @candidates
@@ -65,9 +121,12 @@ fn Office.position_of(self, id: Int) -> Size {
 }
 
 fn Office.checked(self, application: Application, id: Int) -> Candidate {
+  claim succeeds == @accepts(application, id)
   claim if succeeds {
     result.id == id
+      and application.describes(result)
       and result.held is none
+      and result.decision == :float
       and every other in @candidates { other.id == id or other.rank != result.rank }
   }
 
