@@ -21,6 +21,11 @@ pub fn College.branch_name(self, code: Str) -> Text {
   @branches.first_where(branch => branch.code == code)?.name else code
 }
 
+pub fn College.offers(self, place: Place) -> Bool {
+  @branches.any(branch => branch.code == place.branch)
+    and (place.is_open() or @reserved.has(place.category))
+}
+
 pub fn College.places_in(self, branch: Str) -> List<Place> {
   @categories().map(category => Place { branch, category })
 }
@@ -50,6 +55,9 @@ pub fn College.add_branch(edit self, code: Str, name: Str) {
 pub fn College.add_category(edit self, code: Str) {
   check_new_code(code, @categories())
   @reserved.push(code)
+
+  // A backup's depth may go past the end of the order, and the new category mustn't convert.
+  @conversion_depth = @converting().size
   @conversion_order.push(code)
 }
 

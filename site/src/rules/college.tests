@@ -16,3 +16,9 @@ test "conversion goes as far down the order as its depth" {
   college.conversion_depth = 1
   expect college.convertible() == [Place { branch: "CE", category: "ST" }]
 }
+
+test "a new category doesn't convert, even if the depth went past the end of the order" {
+  var college = College { conversion_depth: 1 }
+  college.add_category("SC")
+  expect college.converting().is_empty()
+}

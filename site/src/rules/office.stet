@@ -43,6 +43,30 @@ pub type Office {
   }
   // Past rounds never change.
   claim every method except [run_round, take_back_round] { identical(@rounds, old @rounds) }
+  // Only these change the candidates, the counts or what converts, and each claims just how.
+  claim every method except [
+    add_candidate,
+    update_candidate,
+    remove_candidate,
+    decide,
+    remove_branch,
+    remove_category,
+    run_round,
+    take_back_round,
+  ] { @candidates == old @candidates }
+  claim every method except [
+    set_count,
+    remove_branch,
+    remove_category,
+    run_round,
+    take_back_round,
+  ] { identical(@college.counts, old @college.counts) }
+  claim every method except [
+    set_conversion_order,
+    set_conversion_depth,
+    remove_category,
+    take_back_round,
+  ] { @college.converting() == (old @college).converting() }
 
 pub Office is Json
 

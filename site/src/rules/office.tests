@@ -92,6 +92,14 @@ test "a count can't go below the places that are held" {
   expect holdings(office).contains("Charu CSE (Open), Dev ME (Open)")
 }
 
+test "a branch or a category that has been removed can't be given places" {
+  var office = small_office()
+  each(office.remove_branch("ME"), office.remove_category("SC"))
+  expect office.set_count(Place { branch: "ME", category: "SC" }, 9) fails Refusal {
+    reason: "The college has no ME (SC).",
+  }
+}
+
 test "a branch or a category can be removed only while nobody holds a place in it" {
   var office = after_first_round()
   expect office.remove_branch("ME") fails Refusal { .. }

@@ -1,6 +1,14 @@
 part of office
 
 pub fn Office.set_count(edit self, place: Place, count: Size) {
+  claim succeeds == (old @college.offers(place) and count >= holders(old @candidates, place))
+  claim every other: Place {
+    @college.counts.get(other)
+      == if succeeds and other == place { count } else { old @college.counts.get(other) }
+  }
+
+  // Another tab may have removed its branch or its category.
+  if not @college.offers(place) { fail Refusal("The college has no {place.label()}.") }
   held = holders(@candidates, place)
   if count < held {
     fail Refusal(
@@ -24,6 +32,20 @@ pub fn Office.rename_branch(edit self, code: Str, name: Str) {
 
 // The branch goes from everyone's choices too.
 pub fn Office.remove_branch(edit self, code: Str) {
+  claim succeeds == every was in old @candidates { was.held?.branch != code }
+  claim if fails { identical(self, old self) }
+  claim if succeeds {
+    @candidates == (old @candidates).map(it => Candidate {
+      ..it,
+      choices: it.choices.filter(other => other != code),
+    })
+  }
+
+  claim every place: Place {
+    @college.counts.get(place)
+      == if succeeds and place.branch == code { 0 } else { old @college.counts.get(place) }
+  }
+
   if @candidates.any(candidate => candidate.held is some(place) and place.branch == code) {
     fail Refusal("{code} can't be removed while someone holds a place in it.")
   }
@@ -35,6 +57,20 @@ pub fn Office.remove_branch(edit self, code: Str) {
 
 // The category goes from everyone's application too.
 pub fn Office.remove_category(edit self, code: Str) {
+  claim succeeds == every was in old @candidates { was.held?.category != code }
+  claim if fails { identical(self, old self) }
+  claim if succeeds {
+    @candidates == (old @candidates).map(it => Candidate {
+      ..it,
+      categories: it.categories.filter(other => other != code),
+    }) and @college.converting() == (old @college).converting().filter(other => other != code)
+  }
+
+  claim every place: Place {
+    @college.counts.get(place)
+      == if succeeds and place.category == code { 0 } else { old @college.counts.get(place) }
+  }
+
   if @candidates.any(candidate => candidate.held is some(place) and place.category == code) {
     fail Refusal("{code} can't be removed while someone holds a place in it.")
   }
@@ -49,6 +85,9 @@ pub fn Office.remove_category(edit self, code: Str) {
 fn without(codes: [Text], code: Str) -> List<Text> { codes.filter(other => other != code) }
 
 pub fn Office.set_conversion_order(edit self, order: [Text]) {
+  claim if fails { identical(self, old self) } else { @college.conversion_order == order }
+  claim @college.conversion_depth == old @college.conversion_depth
+
   if order.sorted() != @college.reserved.sorted() {
     fail Refusal("The order has to list each reserved category once.")
   }
@@ -57,5 +96,8 @@ pub fn Office.set_conversion_order(edit self, order: [Text]) {
 }
 
 pub fn Office.set_conversion_depth(edit self, depth: Size) {
+  claim @college.conversion_order == old @college.conversion_order
+  claim @college.converting().size == min(depth, @college.conversion_order.size)
+
   @college.conversion_depth = min(depth, @college.conversion_order.size)
 }
