@@ -6,7 +6,9 @@ import ./matching {
   wastes_nothing,
 }
 import ./place { Counts, Place }
-import ./promises { Allotment, filled, nobody_is_passed_over }
+import ./promises {
+  Allotment, filled, has_no_room_for, nobody_is_passed_over, refusals_are_justified,
+}
 
 part proofs/allot
 
@@ -23,6 +25,7 @@ pub fn allot(
   claim every line in result { line.respects_decision() }
   claim nobody_is_passed_over(result)
   claim wanted_places_are_filled(result, old counts, counts)
+  claim refusals_are_justified(result, old counts, counts)
   claim is_conversion(old counts, counts, convertible)
   claim every place in convertible {
     place.is_open() or filled(result, place) == counts.get(place)

@@ -48,6 +48,22 @@ pub fn Candidate.wants(self, place: Place, given: Place?) -> Bool {
   @decision == :float and @qualifies_for(place.category) and @preference(place) < @preference(given)
 }
 
+// Within a branch they try Open, whose turn is 0, and then their own categories in order.
+pub fn Candidate.turn(self, category: Str) -> Int {
+  if category == open_category { return 0 }
+  1 + Int(@categories.find(category) else @categories.size)
+}
+
+// Whether they apply for `place` before they settle for `given`. Unlike `wants`, this also holds
+// between two categories of one branch.
+pub fn Candidate.tries_before(self, place: Place, given: Place?) -> Bool {
+  if given is some(got) and got.branch == place.branch {
+    @decision == :float and @turn(place.category) < @turn(got.category)
+  } else {
+    @wants(place, given)
+  }
+}
+
 pub fn Candidate.may_hold(self, place: Place) -> Bool {
   @choices.has(place.branch) and @qualifies_for(place.category)
 }
@@ -58,6 +74,8 @@ pub fn Candidate.places_in(self, branch: Str) -> List<Place> {
     result.has(place) == (place.branch == branch and @qualifies_for(place.category))
   }
 
+  claim @skips_no_category(result)
+
   [Place.open_in(branch)] + @categories.map(category => Place { branch, category })
 }
 
@@ -65,6 +83,7 @@ pub fn Candidate.places_in(self, branch: Str) -> List<Place> {
 pub fn Candidate.wish_list(self) -> List<Place> {
   claim every place: Place { result.has(place) == @may_hold(place) }
   claim @is_best_first(result)
+  claim @skips_no_category(result)
 
   var places = List<Place>()
   for at, branch in @choices {
@@ -79,5 +98,16 @@ pub fn Candidate.wish_list(self) -> List<Place> {
 pub spec fn Candidate.is_best_first(self, places: [Place]) -> Bool {
   every later in 0..places.size {
     every earlier in 0..later { @preference(places[earlier]) <= @preference(places[later]) }
+  }
+}
+
+// Each place comes after those of its branch that have an earlier turn.
+pub spec fn Candidate.skips_no_category(self, places: [Place]) -> Bool {
+  every at in 0..places.size {
+    every place: Place {
+      if place.branch == places[at].branch and @turn(place.category) < @turn(places[at].category) {
+        any earlier in 0..at { places[earlier] == place }
+      }
+    }
   }
 }

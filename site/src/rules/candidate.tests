@@ -14,9 +14,22 @@ test "a candidate wants only a better branch, in a category of their own" {
   expect not asha.wants(Place.open_in("CE"), none)
 }
 
+test "within a branch, Open is tried first and then a candidate's own categories in order" {
+  bala = Candidate { ..asha, categories: ["SC", "PwD"] }
+  (given, expected) = each(("Open", ""), ("SC", "Open"), ("PwD", "Open SC"))
+  earlier = ["Open", "SC", "ST", "PwD"].filter(
+    category => bala.tries_before(
+      Place { branch: "ME", category },
+      Place { branch: "ME", category: given },
+    )
+  )
+  expect earlier.join(" ") == expected
+}
+
 test "someone who has frozen or withdrawn wants nothing" {
   settled = Candidate { ..asha, decision: each(Decision.freeze, Decision.withdraw) }
   expect not settled.wants(Place.open_in("ME"), Place.open_in("CSE"))
+  expect not settled.tries_before(Place.open_in("ME"), Place { branch: "ME", category: "SC" })
 }
 
 expect asha.label() == "Candidate 7"

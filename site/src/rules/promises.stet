@@ -46,3 +46,40 @@ pub fn nobody_is_passed_over(list: [Allotment]) -> Bool {
 }
 
 pub fn Allotment.wants(self, place: Place) -> Bool { @candidate.wants(place, @place) }
+
+pub fn Allotment.was_refused(self, place: Place) -> Bool { @candidate.tries_before(place, @place) }
+
+// A kind of place is full, and whoever is there has a better rank than `line` or held it already.
+pub spec fn has_no_room_for(
+  line: Allotment,
+  place: Place,
+  list: [Allotment],
+  counts: Counts,
+) -> Bool {
+  filled(list, place) == counts.get(place) and every other in list {
+    if other.place == place {
+      other.candidate.rank < line.candidate.rank or other.candidate.held == place
+    }
+  }
+}
+
+// Someone who floats is in a reserved place only if the branch's Open places have no room for them.
+pub spec fn open_places_come_first(list: [Allotment], counts: Counts) -> Bool {
+  every line in list {
+    if line.candidate.decision == :float and line.place is some(place) and not place.is_open() {
+      has_no_room_for(line, Place.open_in(place.branch), list, counts)
+    }
+  }
+}
+
+// Whatever someone tried before the place that they got had no room for them, and lost nothing to
+// conversion.
+pub spec fn refusals_are_justified(list: [Allotment], before: Counts, after: Counts) -> Bool {
+  every line in list {
+    every place: Place {
+      if line.was_refused(place) {
+        has_no_room_for(line, place, list, after) and after.get(place) >= before.get(place)
+      }
+    }
+  }
+}

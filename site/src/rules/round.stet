@@ -5,7 +5,10 @@ import ./allot { holdings_are_valid, is_merit_list, wanted_places_are_filled }
 import ./candidate { Candidate }
 import ./college { College }
 import ./place { Counts, Place }
-import ./promises { Allotment, no_count_is_exceeded, nobody_holds_two, nobody_is_passed_over }
+import ./promises {
+  Allotment, no_count_is_exceeded, nobody_holds_two, nobody_is_passed_over, open_places_come_first,
+  refusals_are_justified,
+}
 
 // A round that's read from a file is tested against these claims too.
 pub type Round {
@@ -27,6 +30,8 @@ pub fn Round.run(college: College, candidates: [Candidate]) -> Round {
   claim terminates
   claim entrants(result.list) == candidates and identical(result.college, college)
   claim wanted_places_are_filled(result.list, college.counts, result.counts)
+  claim refusals_are_justified(result.list, college.counts, result.counts)
+  claim open_places_come_first(result.list, result.counts)
   claim every branch: Text {
     result.counts.total_in(branch) == college.counts.total_in(branch)
   }

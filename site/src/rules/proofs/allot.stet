@@ -4,6 +4,7 @@ spec fn stands_for(applicant: Applicant, candidate: Candidate) -> Bool {
   match candidate.decision {
     :float => applicant.held == candidate.held
       and candidate.is_best_first(applicant.options)
+      and candidate.skips_no_category(applicant.options)
       and every place: Place { applicant.options.has(place) == candidate.may_hold(place) }
     :freeze => applicant.held == candidate.held and applicant.options.first() == candidate.held
     :withdraw => applicant.held is none and applicant.options.is_empty()
@@ -46,11 +47,11 @@ proof fn holders_are_counted(candidates: [Candidate], applicants: [Applicant], c
   }
 }
 
-// Options are tried from the best down, so a place that someone wants has refused them.
-proof fn wanted_has_refused(line: Allotment, applicant: Applicant, refused: Size, place: Place) {
+// Options are tried from the best down, so one that comes before their place has refused them.
+proof fn earlier_has_refused(line: Allotment, applicant: Applicant, refused: Size, place: Place) {
   require stands_for(applicant, line.candidate), refused <= applicant.options.size
   require line.place == applicant.options.get(refused)
-  claim if line.wants(place) {
+  claim if line.was_refused(place) {
     any at in 0..refused { applicant.options[at] == place }
   }
 }
@@ -77,15 +78,16 @@ proof fn promises_follow(
   claim every line in list { line.respects_decision() }
   claim nobody_is_passed_over(list)
   claim wanted_places_are_filled(list, before, after)
+  claim refusals_are_justified(list, before, after)
 
   prove every who in 0..list.size {
     every place: Place {
-      if list[who].wants(place) {
+      if list[who].was_refused(place) {
         is_fair_refusal(applicants, refusals, who, place)
           and total_at(applicants, refusals, place) == after.get(place) >= before.get(place)
       }
     }
   } by {
-    wanted_has_refused(list[who], applicants[who], refusals[who], place)
+    earlier_has_refused(list[who], applicants[who], refusals[who], place)
   }
 }
