@@ -41,8 +41,16 @@ pub fn College.converting(self) -> [Text] {
   @conversion_order[..min(@conversion_depth, @conversion_order.size)]
 }
 
+// Whether it's in one of the branches, and staff have let conversion go as far as its category.
+pub spec fn College.lets_convert(self, place: Place) -> Bool {
+  (any branch in @branches { branch.code == place.branch })
+    and any at, category in @conversion_order {
+      at < @conversion_depth and category == place.category
+    }
+}
+
 pub fn College.convertible(self) -> List<Place> {
-  claim every place in result { @converting().has(place.category) }
+  claim every place: Place { result.has(place) == @lets_convert(place) }
 
   @converting().flat_map(category => @places_of(category))
 }

@@ -6,8 +6,8 @@ import ./candidate { Candidate }
 import ./college { College }
 import ./place { Counts, Place }
 import ./promises {
-  Allotment, no_count_is_exceeded, nobody_holds_two, nobody_is_passed_over, open_places_come_first,
-  refusals_are_justified,
+  Allotment, filled, no_count_is_exceeded, nobody_holds_two, nobody_is_passed_over,
+  open_places_come_first, refusals_are_justified,
 }
 
 // A round that's read from a file is tested against these claims too.
@@ -40,8 +40,14 @@ pub fn Round.run(college: College, candidates: [Candidate]) -> Round {
   claim every place: Place {
     place.is_open()
       or result.counts.get(place) == college.counts.get(place)
-      or (result.counts.get(place) < college.counts.get(place)
-        and college.converting().has(place.category))
+      or (result.counts.get(place) < college.counts.get(place) and college.lets_convert(place))
+  }
+
+  // Every place that should convert does, so none of those is left empty.
+  claim every place: Place {
+    if college.lets_convert(place) and not place.is_open() {
+      filled(result.list, place) == result.counts.get(place)
+    }
   }
 
   var counts = copy college.counts
