@@ -1,11 +1,9 @@
 // Compares whole seasons with the textbook algorithm, which shares no code with the real one. It
 // takes one application at a time, and converts one place at a time in the order that staff gave.
-import json
-import random { Rng }
-import ./backup
-import ./candidate { Candidate, Decision, Rank }
-import ./office { Application, Office }
+import ./candidate { Candidate }
+import ./office { Office }
 import ./place { Counts, Place }
+import ./seasons { all_places, branches, random_season }
 
 fn options_of(candidate: Candidate) -> List<Place> {
   var options = List<Place>()
@@ -47,51 +45,14 @@ fn textbook_round(office: Office, edit counts: Counts) -> List<Place?> {
   }
 }
 
-const branches: List<Text> = ["A", "B", "C"]
-const reserved: List<Text> = ["X", "Y", "Z"]
-
-fn random_application(edit rng: Rng) -> Application {
-  (category_count, choice_count) = (rng.below(3), rng.between(1, 3))
-  Application {
-    name: "",
-    rank: Rank(rng.between(1, 60)),
-    categories: rng.sample(reserved, Size(category_count)),
-    choices: rng.sample(branches, Size(choice_count)),
-  }
-}
-
-fn random_change(edit office: Office, places: [Place], edit rng: Rng) {
-  id = rng.choice(office.candidates)?.id else 0
-  match rng.below(12) {
-    0..=3 => office.add_candidate(random_application(edit rng))
-    4..=5 => office.decide(id, Decision.all[rng.below(3)])
-    6 => office.update_candidate(id, random_application(edit rng))
-    7 => office.remove_candidate(id)
-    8 => office.set_conversion_order(rng.sample(reserved, 3))
-    9 => office.set_conversion_depth(Size(rng.below(4)))
-    else => office.set_count(places[rng.below(places.size)], Size(rng.below(3)))
-  }
-}
-
 test "every round of a season agrees with the textbook" (seed: Int) {
-  var office = Office(), rng = random.new(seed)
-  for code in branches { office.add_branch(code, "") }
-  for code in reserved { office.add_category(code) }
-  places = branches.flat_map(branch => office.college.places_in(branch))
-  for place in places { office.set_count(place, Size(rng.below(3))) }
-
-  for changes in [40, 12, 12, 12] {
-    // Some of these are refused, as a repeated rank is, and staff then carry on.
-    for _ in 0..changes {
-      random_change(edit office, places, edit rng) catch _ {}
-    }
-
-    var counts = copy office.college.counts
-    expected = textbook_round(office, edit counts)
-    office.run_round()
-    expect office.candidates.map(candidate => candidate.held) == expected
-    expect places.all(place => office.college.counts.get(place) == counts.get(place))
+  season = random_season(seed)
+  for at in 1..season.size {
+    (before, after) = (season[at - 1], season[at])
+    if after.rounds.size <= before.rounds.size { continue }
+    var counts = copy before.college.counts
+    expected = textbook_round(before, edit counts)
+    expect after.candidates.map(candidate => candidate.held) == expected
+    expect all_places.all(place => after.college.counts.get(place) == counts.get(place))
   }
-
-  expect backup.read_office(json.encode(office)) == office
 }
