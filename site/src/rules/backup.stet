@@ -5,11 +5,19 @@ import ./college { College }
 import ./office { Office }
 import ./round { entrants }
 
-// Decoding tests the claims on Office and Round, so only the codes are left to check.
+// Decoding tests the claims on Office and Round, and this checks the rest.
 pub fn read_office(text: Str) -> Office? {
+  claim if result is some(office) {
+    every round in office.rounds { round.refuses_fairly() and round.converts_correctly() }
+  }
+
   found = try json.try_decode<Office>(text)
   is_sound = codes_agree(found.college, found.candidates)
     and found.rounds.all(round => codes_agree(round.college, entrants(round.list)))
+    and found.college.counts.can_be_added_up()
+    and found.rounds.all(
+      round => round.college.counts.can_be_added_up() and round.is_reproducible()
+    )
   if is_sound { found } else { none }
 }
 

@@ -1,3 +1,6 @@
+import ./fixtures { after_first_round, after_second_round }
+import ./place { Counts, Place }
+import ./promises { Allotment }
 import ./seasons { random_season }
 
 test "whatever staff do, what's saved can be read back" (seed: Int) {
@@ -13,4 +16,66 @@ test "a backup from the first release still opens" {
   expect office.rounds.size == 3
   expect office.candidates.map(it => it.held?.branch else "-").join(" ")
     == "- CSE ME CSE CSE CSE ME -"
+}
+
+// A backup's fields without its rules, so that a test can edit it as anyone could.
+data Forgery is json.Json {
+  college: College,
+  candidates: List<Candidate>,
+  rounds: List<ForgedRound>,
+  next_id: Int,
+}
+
+data ForgedRound is json.Json { college: College, counts: Counts, list: List<Allotment> }
+
+fn Forgery.new(office: Office) -> Forgery {
+  untouched = json.try_decode<Forgery>(json.encode(office)) else panic("the format has changed")
+  if untouched.is_refused() { panic("it's refused before it has been edited") }
+  untouched
+}
+
+fn Forgery.is_refused(self) -> Bool { read_office(json.encode(self)) is none }
+
+const computing = Place.open_in("CSE")
+const computing_sc = Place { branch: "CSE", category: "SC" }
+const computing_st = Place { branch: "CSE", category: "ST" }
+
+test "a round that turns 6 places into 33 is refused" {
+  var file = Forgery(after_first_round())
+  file.rounds[0].counts.set(computing_st, 28)
+  file.college.counts = file.rounds[0].counts
+  expect file.is_refused()
+}
+
+test "a round that leaves a wanted place empty is refused" {
+  var file = Forgery(after_first_round())
+  file.rounds[0].list[5].place = none
+  file.candidates[5].held = none
+  expect file.is_refused()
+}
+
+test "a round that gives a better rank the reserved place, and a lower one Open, is refused" {
+  var office = fixtures.small_office()
+  for id in [3, 4] { office.remove_candidate(id) }
+  office.run_round()
+  var file = Forgery(office)
+  for (at, place) in [(1, computing_sc), (2, computing)] {
+    file.rounds[0].list[at].place = place
+    file.candidates[at].held = place
+  }
+
+  expect file.is_refused()
+}
+
+test "a round that converts too little or too much is refused" {
+  var file = Forgery(after_second_round())
+  (at, depth) = each((0, 1), (1, 0))
+  file.rounds[at].college.conversion_depth = Size(depth)
+  expect file.is_refused()
+}
+
+test "a round whose conversion would overflow is refused" {
+  var file = Forgery(after_second_round())
+  file.rounds[1].college.counts.set(computing_st, 1 << 56)
+  expect file.is_refused()
 }

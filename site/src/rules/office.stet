@@ -86,6 +86,8 @@ pub fn Office.run_round(edit self) {
     and identical(@college.counts, last.counts)
     and @candidates == last.list.map(with_new_place)
 
+  claim @rounds.last() is some(last) and last.refuses_fairly() and last.converts_correctly()
+
   round = @next_round()
   @candidates = round.list.map(with_new_place)
   @college.counts = round.counts

@@ -41,6 +41,25 @@ pub fn Counts.drop_category(edit self, code: Str) {
 
 pub fn Counts.total(self) -> Int { @numbers.values().sum() }
 
+pub fn Counts.agree_with(self, other: Counts) -> Bool {
+  claim if result {
+    every place: Place { @get(place) == other.get(place) }
+  }
+
+  claim if result {
+    every branch: Text { @total_in(branch) == other.total_in(branch) }
+  }
+
+  if @numbers != other.numbers { return false }
+  proof permutation_of_equal_maps(@numbers, other.numbers)
+  true
+}
+
+// A file may have counts so large that their total, or a conversion, would overflow.
+pub fn Counts.can_be_added_up(self) -> Bool {
+  Size.of(@numbers.values().sum(count => i128(count))) is not none
+}
+
 // Turns some of a branch's reserved places into open ones.
 pub fn Counts.convert(edit self, reserved: Place, count: Size) {
   proved require not reserved.is_open(), count <= @get(reserved)

@@ -29,30 +29,40 @@ pub fn Round.run(college: College, candidates: [Candidate]) -> Round {
   proved require is_merit_list(candidates), holdings_are_valid(candidates, college.counts)
   claim terminates
   claim entrants(result.list) == candidates and identical(result.college, college)
-  claim wanted_places_are_filled(result.list, college.counts, result.counts)
-  claim refusals_are_justified(result.list, college.counts, result.counts)
-  claim open_places_come_first(result.list, result.counts)
-  claim every branch: Text {
-    result.counts.total_in(branch) == college.counts.total_in(branch)
-  }
-
-  // A reserved count never grows, and shrinks only if staff have let its category convert.
-  claim every place: Place {
-    place.is_open()
-      or result.counts.get(place) == college.counts.get(place)
-      or (result.counts.get(place) < college.counts.get(place) and college.lets_convert(place))
-  }
-
-  // Every place that should convert does, so none of those is left empty.
-  claim every place: Place {
-    if college.lets_convert(place) and not place.is_open() {
-      filled(result.list, place) == result.counts.get(place)
-    }
-  }
+  claim result.refuses_fairly()
+  claim result.converts_correctly()
 
   var counts = copy college.counts
   list = allot.allot(candidates, edit counts, college.convertible())
   Round { college, counts, list }
+}
+
+// Whether it comes out the same when it's run again, which a round from a file may not.
+pub fn Round.is_reproducible(self) -> Bool {
+  claim if result { @refuses_fairly() and @converts_correctly() }
+
+  again = Round.run(@college, entrants(@list))
+  again.list == @list and again.counts.agree_with(@counts)
+}
+
+pub spec fn Round.refuses_fairly(self) -> Bool {
+  open_places_come_first(@list, @counts)
+    and wanted_places_are_filled(@list, @college.counts, @counts)
+    and refusals_are_justified(@list, @college.counts, @counts)
+}
+
+// Every branch keeps its total. A reserved count that staff have let convert shrinks to just the
+// places that were filled, and any other stays as it was.
+pub spec fn Round.converts_correctly(self) -> Bool {
+  (every branch: Text { @counts.total_in(branch) == @college.counts.total_in(branch) })
+    and every place: Place {
+      place.is_open()
+        or if @college.lets_convert(place) {
+          filled(@list, place) == @counts.get(place) <= @college.counts.get(place)
+        } else {
+          @counts.get(place) == @college.counts.get(place)
+        }
+    }
 }
 
 pub fn entrants(list: [Allotment]) -> List<Candidate> { list.map(line => line.candidate) }
