@@ -79,3 +79,28 @@ test "a round whose conversion would overflow is refused" {
   file.rounds[1].college.counts.set(computing_st, 1 << 56)
   expect file.is_refused()
 }
+
+test "someone can't hold less than the last round gave them, or more, or another place" {
+  var file = Forgery(after_first_round())
+  match each("less", "more", "another") {
+    "less" => file.candidates[0].held = none
+    "more" => file.candidates[3].held = computing
+    else => file.candidates[2].held = computing
+  }
+
+  file.college.counts.set(computing, 3)
+  expect file.is_refused()
+}
+
+test "a round can't be left out, or repeated" {
+  var file = Forgery(after_second_round())
+  kept: List<Int> = each([], [0], [1], [0, 0, 1])
+  file.rounds = kept.map(at => file.rounds[at])
+  expect file.is_refused()
+}
+
+test "someone who has no place can't have frozen" {
+  var file = Forgery(after_first_round())
+  file.candidates[3].decision = :freeze
+  expect file.is_refused()
+}

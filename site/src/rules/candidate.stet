@@ -29,6 +29,8 @@ pub fn Candidate.label(self) -> Text {
   if @name.is_blank() { "Candidate {@id}" } else { @name }
 }
 
+pub fn Candidate.has_frozen_nothing(self) -> Bool { @decision == :freeze and @held is none }
+
 pub fn Candidate.qualifies_for(self, category: Str) -> Bool {
   category == open_category or @categories.has(category)
 }

@@ -23,6 +23,15 @@ pub type Office {
   claim every round in @rounds {
     every line in round.list { line.candidate.id < @next_id }
   }
+  // Everyone holds just what the last round gave them, as they did when each later round began.
+  claim holds_what_was_given(@candidates, @rounds)
+  // allow(slow-guard): a season has only a few rounds.
+  claim every at, round in @rounds { holds_what_was_given(entrants(round.list), @rounds[..at]) }
+  // Only a place that's held can be frozen.
+  claim every candidate in @candidates { not candidate.has_frozen_nothing() }
+  claim every round in @rounds {
+    every line in round.list { not line.candidate.has_frozen_nothing() }
+  }
   // No edit between rounds takes a place from anyone.
   claim every method except [run_round, take_back_round] {
     every was in old @candidates {
@@ -69,6 +78,17 @@ pub type Office {
   ] { @college.converting() == (old @college).converting() }
 
 pub Office is Json
+
+// Before the first round, nobody holds anything.
+fn holds_what_was_given(candidates: [Candidate], rounds: [Round]) -> Bool {
+  last = rounds.last() else return candidates.all(it => it.held is none)
+  last.list.all(line => line.place is none or candidates.any(it => holds_place_of(it, line)))
+    and candidates.all(it => it.held is none or last.list.any(line => holds_place_of(it, line)))
+}
+
+fn holds_place_of(candidate: Candidate, line: Allotment) -> Bool {
+  candidate.id == line.candidate.id and candidate.held == line.place
+}
 
 pub fn Office.new(take college: College = College {}) -> Office {
   Office { college, candidates: [], rounds: [], next_id: 1 }
