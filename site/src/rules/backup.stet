@@ -12,27 +12,30 @@ pub fn read_office(text: Str) -> Office? {
   }
 
   found = try json.try_decode<Office>(text)
-  is_sound = codes_agree(found.college, found.candidates)
-    and found.rounds.all(round => codes_agree(round.college, entrants(round.list)))
-    and found.college.counts.can_be_added_up()
+  is_sound = is_well_formed(found.college, found.candidates)
     and found.rounds.all(
-      round => round.college.counts.can_be_added_up() and round.is_reproducible()
+      round => is_well_formed(round.college, entrants(round.list)) and round.is_reproducible()
     )
   if is_sound { found } else { none }
 }
 
-fn codes_agree(college: College, candidates: [Candidate]) -> Bool {
+fn is_well_formed(college: College, candidates: [Candidate]) -> Bool {
   branches = college.branch_codes()
   are_distinct(branches)
     and are_distinct(college.categories())
     and college.conversion_order.sorted() == college.reserved.sorted()
-    and candidates.all(
-      it => are_among(it.choices, branches) and are_among(it.categories, college.reserved)
-    )
+    and college.counts.places().all(place => college.offers(place))
+    and college.counts.can_be_added_up()
+    and candidates.all(it => are_among(it.choices, branches))
+    and candidates.all(it => are_in_order(it.categories, college.reserved))
 }
 
 fn are_distinct(codes: [Text]) -> Bool { Set.of(codes).size == codes.size }
 
 fn are_among(codes: [Text], known: [Text]) -> Bool {
   are_distinct(codes) and codes.all(code => known.has(code))
+}
+
+fn are_in_order(codes: [Text], known: [Text]) -> Bool {
+  known.filter(code => codes.has(code)) == codes
 }

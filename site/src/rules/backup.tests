@@ -104,3 +104,36 @@ test "someone who has no place can't have frozen" {
   file.candidates[3].decision = :freeze
   expect file.is_refused()
 }
+
+test "places can't be hidden in a branch or a category that the college doesn't have" {
+  var file = Forgery(after_first_round())
+  hidden = each(Place.open_in("EE"), Place { branch: "CSE", category: "OBC" })
+  if each(true, false) {
+    file.college.counts.set(hidden, 27)
+  } else {
+    file.rounds[0].college.counts.set(hidden, 27)
+    file.rounds[0].counts.set(hidden, 27)
+  }
+
+  expect file.is_refused()
+}
+
+test "a candidate's categories have to be the college's, once each and in its order" {
+  var file = Forgery(after_first_round())
+  file.candidates[3].categories = each(["OBC"], ["SC", "SC"], ["ST", "SC"])
+  expect file.is_refused()
+}
+
+test "a college can't repeat a code, or leave one out of its conversion order" {
+  var file = Forgery(after_first_round())
+  match each("branch", "category", "order") {
+    "branch" => file.college.branches.push(file.college.branches[0])
+    "category" => {
+      file.college.reserved.push("Open")
+      file.college.conversion_order.push("Open")
+    }
+    else => file.college.conversion_order.truncate(1)
+  }
+
+  expect file.is_refused()
+}

@@ -41,6 +41,9 @@ pub fn Counts.drop_category(edit self, code: Str) {
 
 pub fn Counts.total(self) -> Int { @numbers.values().sum() }
 
+// The kinds of place that there are any of.
+pub fn Counts.places(self) -> List<Place> { @numbers.keys().filter(place => @get(place) > 0) }
+
 pub fn Counts.agree_with(self, other: Counts) -> Bool {
   claim if result {
     every place: Place { @get(place) == other.get(place) }

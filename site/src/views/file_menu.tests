@@ -23,7 +23,7 @@ test "a backup brings back every round" {
   expect figures(tab) == ["6 of 6", "2", "1", "0", "1"]
 }
 
-test "a file that's damaged, overfills a category or repeats a choice is refused" {
+test "a file that's damaged, overfills a category, loses places or repeats a choice is refused" {
   good = json.encode(after_second_round())
   tab = open_with(small_office())
   open_backup(
@@ -31,6 +31,7 @@ test "a file that's damaged, overfills a category or repeats a choice is refused
     each(
       "Rank,Name",
       good.replace(`"Open"},3]`, `"Open"},2]`),
+      good.replace(`"ST"},1]`, `"ST"},72057594037927936]`),
       good.replace(`["ME"]`, `["ME","ME"]`),
     ),
   )
