@@ -68,6 +68,11 @@ pub spec fn Round.converts_correctly(self) -> Bool {
 pub fn entrants(list: [Allotment]) -> List<Candidate> { list.map(line => line.candidate) }
 
 pub fn Round.line_of(self, id: Int) -> Allotment? {
+  claim match result {
+    some(line) => @list.has(line) and line.candidate.id == id
+    none => every line in @list { line.candidate.id != id }
+  }
+
   @list.first_where(line => line.candidate.id == id)
 }
 

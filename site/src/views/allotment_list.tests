@@ -26,7 +26,9 @@ test "someone with no place is told why, and can withdraw but not freeze" {
   tab = open_with(after_first_round())
   tab.click("List and replies")
   tab.click("Gita")
-  expect tab.texts(css(".reason p")) == ["The only place went to rank 30. 2nd in line."]
+
+  // Dev is ahead of Gita, and so is Farid, who floats in ME (SC).
+  expect tab.texts(css(".reason p")) == ["The only place went to rank 30. 3rd in line."]
   expect tab.texts(css("dialog .reply button")) == ["Wait", "Withdraw"]
 }
 

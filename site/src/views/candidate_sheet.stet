@@ -2,7 +2,8 @@
 import icons { Icon }
 import widgets/dialog
 import ../desk
-import ../reports/explanation { as_choice, headline, outlook, steps }
+import ../reports/explanation { as_choice, headline, in_words, outlook }
+import ../reports/reasons { steps }
 import ../rules/candidate { Candidate }
 import ../rules/place { open_category }
 import ../rules/promises { Allotment }
@@ -93,7 +94,7 @@ view Steps(round: Round, line: Allotment) {
         for reason in step.reasons {
           <div class="reason">
             <CategoryBadge college={round.college} category={reason.category}/>
-            <p>{reason.text}</p>
+            <p>{in_words(reason.cause)}</p>
           </div>
         }
       </li>

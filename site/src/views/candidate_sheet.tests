@@ -10,11 +10,11 @@ test "a tile opens its holder's explanation, choice by choice" {
   expect tab.texts(css("summary")) == ["Round 1. Got ME (SC), their 2nd choice."]
   expect tab.texts(css(".choice > *")) == ["Computing", "No room", "Mechanical", "Allotted"]
 
-  // Charu and Dev are ahead of Farid for CSE. Esha isn't in line, since she's in CSE already.
+  // Charu and Dev are ahead of Farid for CSE (Open), and so is Esha, who floats in CSE (SC).
   expect tab.texts(css(".reason p")) == [
-    "Its 2 places went to better ranks, closing at 20. 3rd in line.",
+    "Its 2 places went to better ranks, closing at 20. 4th in line.",
     "The only place went to rank 50. 1st in line.",
-    "The only place went to rank 30.",
+    "The only place went to rank 30. 2nd in line.",
     "Got the only place.",
   ]
 }
