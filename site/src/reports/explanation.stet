@@ -9,6 +9,7 @@ pub fn headline(line: Allotment) -> Text {
   match (candidate.decision, candidate.held, line.place) {
     (:withdraw, some(held), _) => "Withdrew, and gave up {held.label()}."
     (:withdraw, none, _) => "Had withdrawn, and took no part."
+    (_, _, none) if candidate.choices.is_empty() => "Got no place, since they had no choices left."
     (_, _, none) => "Got no place, since none of their choices had room at their rank."
     (:freeze, _, some(place)) => "Froze {as_choice(candidate, place)}, and competed for no other."
     (:float, none, some(place)) => "Got {as_choice(candidate, place)}."
@@ -65,6 +66,7 @@ pub fn outlook(candidate: Candidate) -> Text {
     (:withdraw, some(_)) => "Gives up this place when the next round is run."
     (:withdraw | :freeze, none) => "Takes no part in later rounds."
     (:freeze, some(_)) => "Keeps exactly this place, and competes for no other."
+    (:float, none) if candidate.choices.is_empty() => "Has no choices left, so can't get a place."
     (:float, none) => "Competes for all of their choices in the next round."
     (:float, some(held)) if candidate.preference(held) == 0 =>
       "Keeps this branch, which is their first choice."

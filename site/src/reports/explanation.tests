@@ -1,5 +1,6 @@
 import ../rules/fixtures { after_first_round, after_second_round, application }
 import ../rules/seasons { all_places, random_season }
+import ../rules/model
 import ../rules/round { Round }
 import ./reasons { steps }
 
@@ -45,6 +46,14 @@ test "a late entrant is told that lower ranks kept their places" {
   ]
 }
 
+test "someone whose only choice was removed isn't told that it had no room" {
+  var office = fixtures.small_office()
+  office.remove_branch("ME")
+  expect office.candidate(7).map(outlook) == "Has no choices left, so can't get a place."
+  expect office.next_round().line_of(7).map(headline)
+    == "Got no place, since they had no choices left."
+}
+
 test "a better rank who floats in a reserved place is ahead in line for that branch's Open" {
   var office = fixtures.small_office()
   for id in [3, 4] { office.remove_candidate(id) }
@@ -76,6 +85,79 @@ test "whoever is 3rd in line gets the place or better once 3 more are added, and
       expect next.place is some(got) and (got == place or line.candidate.tries_before(got, place))
     }
   }
+}
+
+test "every sentence of every explanation is true of its round" (seed: Int) {
+  office = random_season(seed).last() else panic("a season is never empty")
+  for round in office.rounds {
+    for line in round.list {
+      expect is_true_headline(headline(line), line)
+      for step in steps(round, line) {
+        for reason in step.reasons {
+          place = Place { branch: step.branch, category: reason.category }
+          for sentence in in_words(reason.cause).split('.') {
+            expect sentence == "" or is_true_sentence(sentence.trim(), round, line, place)
+          }
+        }
+      }
+    }
+  }
+}
+
+// Reads a sentence as its listener would, and checks it against the list. It has its own idea of
+// who is in line, and doesn't use a Cause.
+fn is_true_sentence(sentence: Str, round: Round, line: Allotment, place: Place) -> Bool {
+  (rank, count) = (line.candidate.rank, Int(round.counts.get(place)))
+  there = round.list.filter(it => it.place == place).map(it => it.candidate)
+  better = Int(there.count(it => it.rank < rank))
+  last = Int(there.last_where(it => it.rank < rank)?.rank else rank)
+  kept = Int(there.count(it => it.rank > rank and it.held == place))
+  queue = round.list.filter(it => would_move_to(it, place))
+  (is_theirs, numbers) = (line.place == place, numbers_in(sentence))
+  match sentence.words().list().map(word => if word[0].is_digit() { "#" } else { word }).join(" ") {
+    "Held from an earlier round" => is_theirs and line.candidate.held == place
+    "Got the only place" => is_theirs and line.candidate.held != place and count == 1
+    "Stands # by rank for its # places" => is_theirs and numbers == [better + 1, count]
+    "There were no such places" => round.college.counts.get(place) == count == 0
+    "The only place went to rank #" => better == count == 1 and numbers == [last]
+    "Its # places went to better ranks, closing at #" =>
+      better == count and numbers == [count, last]
+    "# place went to rank #" | "# places went to better ranks, down to #" =>
+      better < count and numbers == [better, last]
+    "# place was kept from an earlier round by a lower rank" => kept == 1 and numbers == [kept]
+    "# places were kept from an earlier round by lower ranks" => kept > 1 and numbers == [kept]
+    "# in line" => queue.get(numbers[0] - 1) == line
+    else => false
+  }
+}
+
+fn would_move_to(line: Allotment, place: Place) -> Bool {
+  order = model.options_of(line.candidate)
+  at = order.find(place) else return false
+  not order[..=at].any(it => line.place == it)
+}
+
+fn is_true_headline(said: Str, line: Allotment) -> Bool {
+  Candidate { choices, decision, held, .. } = line.candidate
+  left = held.map(it => it.label()) else "nothing"
+  some(place) = line.place else {
+    if said == "Withdrew, and gave up {left}." { return decision == :withdraw }
+    if said.starts_with("Had withdrawn") { return decision == :withdraw and held is none }
+    return said.starts_with("Got no place")
+      and decision == :float
+      and said.ends_with("had room at their rank.") != choices.is_empty()
+  }
+
+  at = choices.find(place.branch) else return false
+  got = "{place.label()}, their {["1st", "2nd", "3rd"][at]} choice"
+  if said.starts_with("Froze {got},") { return decision == :freeze }
+  if decision != :float { return false }
+  some(was) = held else return said == "Got {got}."
+  if said == "Kept {got}." { return was == place }
+  if said == "Upgraded from {left} to {got}." { return choices[at + 1..].has(was.branch) }
+  said == "Stayed in {was.branch}, and moved from {was.category} to {place.category}."
+    and was.branch == place.branch
+    and was != place
 }
 
 fn numbers_in(text: Str) -> List<Int> {

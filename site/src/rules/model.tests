@@ -5,7 +5,7 @@ import ./office { Office }
 import ./place { Counts, Place }
 import ./seasons { all_places, branches, random_season }
 
-fn options_of(candidate: Candidate) -> List<Place> {
+pub fn options_of(candidate: Candidate) -> List<Place> {
   var options = List<Place>()
   if candidate.decision == :freeze and candidate.held is some(held) { options.push(held) }
   if candidate.decision != :float { return options }
