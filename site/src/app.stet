@@ -5,6 +5,7 @@ import widgets/dialog
 import widgets/toasts
 import widgets/tooltips
 import ./desk
+import ./rules/office { Office }
 import ./views/candidates { CandidatesScreen }
 import ./views/file_menu { FileMenu, StorageWarnings }
 import ./views/guide { RulesButton }
@@ -12,6 +13,10 @@ import ./views/places { PlacesScreen }
 import ./views/rounds { RoundsScreen }
 
 const config = site.Config { base: "./" }
+
+// These two go back on what the office has promised, so no handler calls them without asking.
+claim before desk.replace_with(_) { dialog.confirm returned true }
+claim before Office.take_back_round(_) { dialog.confirm returned true }
 
 type Screen = rounds | candidates | places
 

@@ -3,9 +3,10 @@ part of office
 // What staff enter about a candidate.
 pub data Application { name: Text, rank: Rank, categories: List<Text>, choices: List<Text> }
 
-spec fn Application.describes(self, candidate: Candidate) -> Bool {
+spec fn Application.describes(self, candidate: Candidate, college: College) -> Bool {
   candidate.rank == @rank
     and candidate.choices == @choices
+    and candidate.categories == college.reserved.filter(code => @categories.has(code))
     and every code: Text { candidate.categories.has(code) == @categories.has(code) }
 }
 
@@ -37,7 +38,7 @@ pub fn Office.add_candidate(edit self, application: Application) {
   claim if succeeds {
     @candidates.size == old @candidates.size + 1 and any now in @candidates {
       now.id == old @next_id
-        and application.describes(now)
+        and application.describes(now, @college)
         and now.held is none
         and now.decision == :float
     }
@@ -58,7 +59,7 @@ pub fn Office.update_candidate(edit self, id: Int, application: Application) {
   claim identical(@college, old @college) and @candidates.size == old @candidates.size
   claim every was in old @candidates { was.id == id or @candidates.has(was) }
   claim if succeeds {
-    any now in @candidates { now.id == id and application.describes(now) }
+    any now in @candidates { now.id == id and application.describes(now, @college) }
   }
 
   at = @position_of(id)
@@ -124,7 +125,7 @@ fn Office.checked(self, application: Application, id: Int) -> Candidate {
   claim succeeds == @accepts(application, id)
   claim if succeeds {
     result.id == id
-      and application.describes(result)
+      and application.describes(result, @college)
       and result.held is none
       and result.decision == :float
       and every other in @candidates { other.id == id or other.rank != result.rank }
