@@ -95,13 +95,25 @@ fn step(round: Round, line: Allotment, branch: Str) -> Step {
 
   if line.candidate.decision == :freeze { return Step { branch, verdict: :given } }
 
-  var reasons = List<Reason>()
-  for place in line.candidate.places_in(branch) {
-    reasons.push(Reason { category: place.category, cause: cause(round, line, place) })
-    if line.place == place { break }
+  reasons = places_tried(line, branch)
+    .map(place => Reason { category: place.category, cause: cause(round, line, place) })
+  Step { branch, verdict: if is_given { :given } else { :refused }, reasons }
+}
+
+// Their places in a branch that they applied to, as far as the one that they got.
+fn places_tried(line: Allotment, branch: Str) -> List<Place> {
+  claim if line.candidate.decision == :float
+      and line.respects_decision()
+      and (line.place?.branch == branch or line.wants(Place.open_in(branch))) {
+    every place: Place {
+      result.has(place)
+        == (place.branch == branch and (line.place == place or line.was_refused(place)))
+    }
   }
 
-  Step { branch, verdict: if is_given { :given } else { :refused }, reasons }
+  places = line.candidate.places_in(branch)
+  got = places.find_where(place => line.place == place) else return places
+  places[..=got]
 }
 
 fn cause(round: Round, line: Allotment, place: Place) -> Cause {
@@ -139,7 +151,6 @@ proof fn the_rest_were_kept(round: Round, line: Allotment, place: Place) {
   }
 
   if is_explainable(round, line) and line.was_refused(place) {
-    prove every at, it in round.list { entrants(round.list)[at] == it.candidate }
     prove every it in round.list {
       if it.place == place {
         it.candidate.rank < rank or (it.candidate.rank > rank and it.candidate.held == place)

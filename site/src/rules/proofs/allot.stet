@@ -88,6 +88,7 @@ proof fn promises_follow(
       }
     }
   } by {
+    // So what the matching promises of its refusals holds of this place.
     earlier_has_refused(list[who], applicants[who], refusals[who], place)
   }
 }
