@@ -27,8 +27,8 @@ Undo covers the last 50 changes, until the page is reloaded or another tab makes
 
 ## What's proved
 
-These hold for every round, whatever the candidates and places. The first four are written out in
-[promises.stet](site/src/rules/promises.stet), and a saved or opened file is checked against them too.
+**Every round**, whatever the candidates and places. See [promises.stet](site/src/rules/promises.stet)
+and [round.stet](site/src/rules/round.stet).
 
 - No candidate holds two places.
 - No category of any branch exceeds its count, as that stands after conversion.
@@ -36,26 +36,66 @@ These hold for every round, whatever the candidates and places. The first four a
   listed and qualify for. Someone who freezes keeps exactly their place, and a withdrawal gets none.
 - Nobody still competing is denied a branch that they prefer while a place in it, in a category that
   they qualify for, is newly given to a lower rank.
+- Someone who floats is in a reserved place only if the branch's Open places, and those of their earlier
+  categories, are full of better ranks and of people who held them already.
 - No place is left empty, and no reserved place is converted, while someone who is competing for it
   would rather have it.
-- Conversion keeps each branch's total, and takes only from the categories that staff chose.
+- Every unfilled place converts in the categories that staff chose, and none does in any other. Each
+  branch keeps its total.
 - A round always comes to an end. It starts from what everyone held, and they then hold what it gave.
 
-It's also proved that no edit to candidates or places takes a held place from anyone, that recording a
-decision changes no other candidate, and that the opening and closing ranks are worked out as the best
-and the last that hold a kind of place. Undo, taking back a round and the File menu are exceptions to
-the first of those, since they replace the whole state.
+**Every edit between rounds.** See [office.stet](site/src/rules/office.stet) and its parts.
+
+- Everyone goes on holding just what the last round gave them, and past rounds don't change.
+- A freeze or a withdrawal stands until staff record another decision for that candidate, or remove
+  them. Nobody leaves the list in any other way.
+- Adding, editing or removing a candidate, or recording a decision, changes no other candidate and
+  nothing about the college. It's accepted just when it's valid, and stores the rank, categories,
+  choices or decision that it was given.
+- A count changes only when it's set, or its branch or category is removed. Such a removal changes
+  nothing about a candidate but that code. What converts changes only when staff choose that, or remove
+  one of those categories.
+
+Undo, the File menu and taking back a round aren't edits, since they replace the whole state. It's proved
+that taking one back restores what it started from, and that no handler does that, or uses the File
+menu's way of replacing everything, without asking. That last proof relies on Stet's experimental model
+of pages.
+
+**Explanations.** Each choice has the right verdict, and someone who floated gets a reason for every
+place that they tried. The counts, ranks and place in line in each reason are true of the round. See
+[reasons.stet](site/src/reports/reasons.stet). The opening and closing ranks are the best and the last
+that hold a kind of place.
+
+These proofs stop at the values. Passing on what staff typed, putting facts into words and drawing them
+are only tested. They also say nothing of a call that panics, as one might on an absurdly large number.
+
+## What's checked as the page runs
+
+Whatever is read from a backup or from the browser's storage is refused unless each round comes out the
+same when it's run again, everyone holds what the round before gave them, only held places are frozen,
+and every code is the college's. It's proved that the rounds which pass keep the rules above. A backup
+isn't signed, so one that's been edited into another valid history, as by changing a reply, will open.
 
 ## What's only tested
 
-- That whole seasons, with random edits between rounds, give just what the textbook algorithm gives.
-  This covers the order in which categories are tried, and that every place that should convert does.
-- The explanations, places in line, totals, chains and forecast.
+On random seasons, with every kind of edit between rounds:
+
+- That each round gives just what the textbook algorithm gives, where several lists would keep the rules.
+- That the office reads back after every edit.
+- That each headline, and each sentence of a reason, is true of its round, and that whoever is told that
+  they're nth in line gets that place or better once n more are added.
+- A round's totals.
+
+On examples:
+
+- That forged backups are refused, and that one from the first release still opens.
+- The chains, the forecast, and what a reply is said to mean.
 - Forms, imports, downloads, saving, undo and two tabs at once.
 - All that's drawn, which page tests read back and compare with answers worked out by hand.
 
-By hand, with 3,000 candidates, 800 places and six rounds, no click took over 0.2 seconds, and the data
-took about half of a browser's 5 MB. If a save fails, the page says so and offers a backup.
+By hand, with 3,000 candidates, 800 places and six rounds, the page loaded in under half a second, a click
+took up to about 0.2 seconds, and the data took 3 of a browser's 5 MB. If a save fails, the page says so
+and offers a backup.
 
 ## Choices made where the brief is silent
 
@@ -72,7 +112,7 @@ The first three are the ones to check against a real college's rules.
   and someone who withdrew may rejoin, with no claim on the place that they gave up.
 - There's one merit list, and two candidates can't share a rank.
 - Someone who floats may be moved to another category in the same branch, such as from SC to Open,
-  which frees the reserved place. Someone who froze isn't.
+  which frees the reserved place. So they count as in line for it. Someone who froze isn't moved.
 - Candidates and places can be added or edited between rounds, and "worse" goes by a candidate's current
   choices. A late entrant never pushes out a holder, so a closing rank can be lower than one that was
   refused. A holder can't be removed, or lose the branch or category that they hold, until they've
@@ -84,7 +124,8 @@ The first three are the ones to check against a real college's rules.
 ## The code
 
 In site/src, `rules/` has the allotment and its proofs, `reports/` works out what's said about a round,
-`desk.stet` holds the state, and `views/` draws it.
+`desk.stet` holds the state, and `views/` draws it. Saved rounds are run again when they're read, so a
+change to how places are allotted has to keep the old way for the rounds that used it.
 
 It uses Stet's look, data tables, sortable lists, undo, uploads, icons, dialogs, toasts, tabs, menus and
 tooltips. It leaves out the combobox's MultiSelect, since a few categories are quicker to tick, and
