@@ -1,0 +1,22 @@
+import test_tabs { in_row, open_tab }
+import ./helpers { open_with }
+import ./rules/fixtures { after_first_round }
+
+with test_tabs
+
+test "a tab whose save failed doesn't go on to erase what another tab has saved" {
+  first = open_with(after_first_round())
+  first.type("Convert unfilled places", "ST")
+  first.set_storage_full(true)
+  for control in ["Run round 2", "Take back round 2", "Take back", "Undo"] { first.click(control) }
+  first.set_storage_full(false)
+
+  second = open_tab("/")
+  second.click("List and replies")
+  second.click(in_row("Asha", "Withdraw"))
+
+  controls: List<Text> = each(["Undo"], ["Redo"], ["Take back round 2", "Take back"])
+  for control in controls { first.click(control) }
+  second.reload()
+  expect second.is_visible("1 withdrawn") and first.is_visible("Download a backup now")
+}
