@@ -34,8 +34,12 @@ pub fn change(make_change: fn(edit Office) fails Refusal) fails Refusal {
   make_change(edit changed)
   if changed == @current { return }
   @history.record(@current)
-  @saved.set(changed)
+  save(changed)
 }
+
+// After a failed save, this tab doesn't hear what another saves. The slot's `set` would erase that,
+// while its `change` goes on failing.
+fn save(office: Office) { @saved.change(it => it = copy office) }
 
 // Makes a change, or shows why it was refused and returns false.
 pub fn attempt(make_change: fn(edit Office) fails Refusal) -> ignorable Bool {
@@ -57,11 +61,11 @@ pub fn dismiss_welcome() { @welcomed.set(true) }
 pub fn undo_change() {
   @saved.read_again()
   var earlier = copy @current
-  if @history.undo(edit earlier) { @saved.set(earlier) }
+  if @history.undo(edit earlier) { save(earlier) }
 }
 
 pub fn redo_change() {
   @saved.read_again()
   var later = copy @current
-  if @history.redo(edit later) { @saved.set(later) }
+  if @history.redo(edit later) { save(later) }
 }

@@ -15,8 +15,16 @@ test "a tab whose save failed doesn't go on to erase what another tab has saved"
   second.click("List and replies")
   second.click(in_row("Asha", "Withdraw"))
 
-  controls: List<Text> = each(["Undo"], ["Redo"], ["Take back round 2", "Take back"])
-  for control in controls { first.click(control) }
+  if each(true, false) {
+    first.type("Convert unfilled places", "None")
+    expect first.is_visible("Round 2 results") and first.is_visible("Download a backup now")
+  } else {
+    // These leave it with nothing unsaved, so it catches up.
+    controls: List<Text> = each(["Undo"], ["Redo"], ["Take back round 2", "Take back"])
+    for control in controls { first.click(control) }
+    expect first.is_visible("1 withdrawn") and first.is_disabled("Undo")
+  }
+
   second.reload()
-  expect second.is_visible("1 withdrawn") and first.is_visible("Download a backup now")
+  expect second.is_visible("1 withdrawn")
 }
