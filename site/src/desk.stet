@@ -1,4 +1,5 @@
 // The office that's open in this browser. Every change to it is saved, and can be undone.
+import router
 import storage
 import extra/undo { History }
 import widgets/toasts
@@ -26,6 +27,15 @@ pub live is_unsaved = @saved.has_failed
 pub live is_unreadable = @saved.is_unreadable
 pub live can_undo = @history.can_undo()
 pub live can_redo = @history.can_redo()
+
+live leaving = router.hold_before_leaving(@is_unsaved, "Leave without a backup?")
+
+// Only closing the page loses unsaved work, so a move to another screen goes ahead.
+task allow_other_screens {
+  run while @leaving.is_held
+
+  @leaving.go_on()
+}
 
 // The change is made to a copy, so one that's refused partway leaves nothing behind.
 pub fn change(make_change: fn(edit Office) fails Refusal) fails Refusal {

@@ -1,4 +1,4 @@
-import test_tabs { in_row, open_tab }
+import test_tabs { css, in_row, open_tab }
 import ./helpers { open_with }
 import ./rules/fixtures { after_first_round }
 
@@ -34,7 +34,8 @@ test "the browser asks before unsaved work is closed, but not between screens or
   tab.set_storage_full(true)
   tab.type("Convert unfilled places", "ST")
   for control in ["Places", "Rounds", "Run round 2"] { tab.click(control) }
-  expect tab.browser_messages().is_empty()
+  tab.back()
+  expect tab.texts(css("h1")) == ["Places"] and tab.browser_messages().is_empty()
 
   is_still_full = each(true, false)
   tab.set_storage_full(is_still_full)
