@@ -1,6 +1,6 @@
 import test_tabs { css, open_tab }
 import ../helpers { cells, open_with, seat_map }
-import ../rules/fixtures { after_first_round, after_second_round }
+import ../rules/fixtures { after_first_round, after_second_round, small_office }
 
 with test_tabs
 
@@ -70,4 +70,40 @@ test "saving an edit doesn't bring back someone whom another tab has removed" {
   second.click("Remove candidate")
   first.click("Save")
   expect first.is_visible("That candidate has been removed.") and cells(second, 1).size == 6
+}
+
+test "saving an edit doesn't undo what another tab has changed about that candidate" {
+  first = open_with(after_first_round(), address)
+  first.click("Edit Gita")
+  first.type("Name (optional)", "Geeta")
+  second = open_tab(address)
+  for control in ["Edit Gita", "ST", "Save"] { second.click(control) }
+  first.click("Save")
+  expect cells(second, 3).last() == "ST"
+  expect first.is_visible("Gita has been changed in another tab. Check them, and start again.")
+}
+
+test "an edit is still saved if another tab has only run a round and recorded a reply" {
+  first = open_with(small_office(), address)
+  first.click("Edit Asha")
+  first.type("Name (optional)", "Aasha")
+  second = open_tab("/")
+  for control in ["Run round 1", "Rank 10, Asha, CSE (Open)", "Freeze"] { second.click(control) }
+  first.click("Save")
+  expect [2, 5, 6].map(column => cells(first, column)[0]) == ["Aasha", "CSE (Open)", "Frozen"]
+}
+
+test "an edit or a removal doesn't land on someone else after another tab has replaced everyone" {
+  (start, finish) = each(("Edit Gita", "Save"), ("Remove Gita", "Remove candidate"))
+  first = open_with(small_office(), address)
+  first.click(start)
+  second = open_tab("/")
+  for control in ["File", "Load the sample", "Replace", "Take back round 1", "Take back"] {
+    second.click(control)
+  }
+
+  second.click("Candidates")
+  names = cells(second, 2)
+  first.click(finish)
+  expect cells(second, 2) == names
 }

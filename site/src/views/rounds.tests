@@ -79,3 +79,15 @@ test "no figure is mistaken for another, in the forecast or the results" {
   tab.click("Run round 2")
   expect figures(tab) == ["6 of 10", "1", "2", "0", "3"]
 }
+
+test "one tab can't take back a round that another has since corrected and run again" {
+  first = open_with(after_first_round())
+  first.click("Take back round 1")
+  second = open_tab("/")
+  for control in ["Take back round 1", "Take back"] { second.click(control) }
+  second.type("Convert unfilled places", "ST")
+  second.click("Run round 1")
+  first.click("Take back")
+  expect second.is_visible("Round 1 results")
+  expect first.is_visible("The rounds have been changed in another tab, so none was taken back.")
+}
