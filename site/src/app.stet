@@ -16,7 +16,7 @@ const config = site.Config { base: "./" }
 
 // These two go back on what the office has promised, so no handler calls them without asking.
 claim before desk.replace_with(_) { dialog.confirm returned true }
-claim before Office.take_back_round(_) { dialog.confirm returned true }
+claim before Office.take_back_round(_, _) { dialog.confirm returned true }
 
 type Screen = rounds | candidates | places
 

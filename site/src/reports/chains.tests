@@ -1,11 +1,11 @@
 import random
 import ../rules/candidate { Decision }
-import ../rules/fixtures { after_first_round, application }
+import ../rules/fixtures { after_first_round, application, with_id }
 import ../rules/sample { sample_office }
 
 test "two who exchange places make one chain, which frees nothing" {
   var office = after_first_round()
-  office.update_candidate(1, application("Asha", 10, "", "ME CSE"))
+  office.update_candidate(with_id(office, 1), application("Asha", 10, "", "ME CSE"))
   [ring] = chains(office.next_round()) else panic("there should be one chain")
   expect ring.map(move => move.candidate.name) == ["Asha", "Charu"] and left_over(ring) is none
 }

@@ -1,4 +1,4 @@
-import ../rules/fixtures { after_first_round, after_second_round, application }
+import ../rules/fixtures { after_first_round, after_second_round, application, with_id }
 import ../rules/seasons { all_places, random_season }
 import ../rules/model
 import ../rules/round { Round }
@@ -56,7 +56,7 @@ test "someone whose only choice was removed isn't told that it had no room" {
 
 test "a better rank who floats in a reserved place is ahead in line for that branch's Open" {
   var office = fixtures.small_office()
-  for id in [3, 4] { office.remove_candidate(id) }
+  for id in [3, 4] { office.remove_candidate(with_id(office, id)) }
   office.add_candidate(application("Hari", 55, "", "CSE"))
   office.run_round()
   expect said_to(office.rounds[0], 5)[0].ends_with("closing at 20. 1st in line.")

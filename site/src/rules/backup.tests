@@ -1,4 +1,4 @@
-import ./fixtures { after_first_round, after_second_round }
+import ./fixtures { after_first_round, after_second_round, with_id }
 import ./place { Counts, Place }
 import ./promises { Allotment }
 import ./seasons { random_season }
@@ -56,7 +56,7 @@ test "a round that leaves a wanted place empty is refused" {
 
 test "a round that gives a better rank the reserved place, and a lower one Open, is refused" {
   var office = fixtures.small_office()
-  for id in [3, 4] { office.remove_candidate(id) }
+  for id in [3, 4] { office.remove_candidate(with_id(office, id)) }
   office.run_round()
   var file = Forgery(office)
   for (at, place) in [(1, computing_sc), (2, computing)] {

@@ -1,11 +1,15 @@
 // A college that's small enough to work out by hand.
-import ./candidate { Rank }
+import ./candidate { Candidate, Rank }
 import ./college { College }
 import ./office { Application, Office }
 import ./place { Place }
 
 pub fn application(name: Str, rank: Rank, categories: Str, choices: Str) -> Application {
   Application { name, rank, categories: codes(categories), choices: codes(choices) }
+}
+
+pub fn with_id(office: Office, id: Int) -> Candidate {
+  office.candidate(id) else panic("nobody has the id {id}")
 }
 
 fn codes(text: Str) -> List<Text> { text.words().list().map(word => "{word}") }

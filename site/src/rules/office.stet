@@ -123,13 +123,14 @@ pub fn Office.is_as_last_round_left_it(self) -> Bool {
     and @college == College { ..last.college, counts: last.counts }
 }
 
-// Puts everything back as it was just before the last round was run.
-pub fn Office.take_back_round(edit self) {
-  claim match (old @rounds).last() {
-    some(last) => @rounds == (old @rounds)[..old @rounds.size - 1]
+// Puts everything back as it was just before the last round was run, if that's still `seen`.
+pub fn Office.take_back_round(edit self, seen: Round) fails Refusal {
+  claim succeeds == ((old @rounds).last() == seen)
+  claim if fails { identical(self, old self) }
+  claim if succeeds and (old @rounds).last() is some(last) {
+    @rounds == (old @rounds)[..old @rounds.size - 1]
       and identical(@college, last.college)
       and @candidates == entrants(last.list)
-    none => identical(self, old self)
   }
 
   round = @rounds.pop() else return

@@ -1,4 +1,4 @@
-import ./fixtures { after_first_round, application, small_office }
+import ./fixtures { after_first_round, application, small_office, with_id }
 
 fn holdings(office: Office) -> Text {
   office.candidates.filter_map(it => it.held.map(place => "{it.name} {place.label()}")).join(", ")
@@ -43,16 +43,18 @@ test "an application needs a rank of its own, and codes that the college has" {
 
 test "a holder can be edited, but not out of their place" {
   var office = after_first_round()
-  expect office.update_candidate(5, application("Esha", 50, "", "CSE")) fails Refusal {
-    reason: "Esha holds a place in CSE (SC), so SC has to stay.",
-  }
+  expect office.update_candidate(
+    with_id(office, 5),
+    application("Esha", 50, "", "CSE"),
+  ) fails Refusal { reason: "Esha holds a place in CSE (SC), so SC has to stay." }
 
-  expect office.update_candidate(5, application("Esha", 50, "SC", "ME")) fails Refusal {
-    reason: "Esha holds a place in CSE (SC), so CSE has to stay.",
-  }
+  expect office.update_candidate(
+    with_id(office, 5),
+    application("Esha", 50, "SC", "ME"),
+  ) fails Refusal { reason: "Esha holds a place in CSE (SC), so CSE has to stay." }
 
-  expect office.remove_candidate(5) fails Refusal { .. }
-  office.update_candidate(1, application("Asha", 99, "", "CSE"))
+  expect office.remove_candidate(with_id(office, 5)) fails Refusal { .. }
+  office.update_candidate(with_id(office, 1), application("Asha", 99, "", "CSE"))
   office.run_round()
   expect holdings(office).ends_with("Farid ME (SC), Asha CSE (Open)")
 }
@@ -68,7 +70,7 @@ test "taking back a round restores what it started from" {
   before = copy office
   office.run_round()
   office.decide(2, :freeze)
-  office.take_back_round()
+  office.take_back_round(copy office.rounds[1])
   expect office == before
 }
 
@@ -104,7 +106,7 @@ test "a branch or a category can be removed only while nobody holds a place in i
   var office = after_first_round()
   expect office.remove_branch("ME") fails Refusal { .. }
   expect office.remove_category("SC") fails Refusal { .. }
-  office.take_back_round()
+  office.take_back_round(copy office.rounds[0])
   office.remove_branch("ME")
   office.remove_category("SC")
   expect office.candidates.all(it => it.categories.is_empty() and not it.choices.has("ME"))

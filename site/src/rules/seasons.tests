@@ -1,6 +1,6 @@
 // Seasons of four rounds, with every kind of edit made at random between them.
 import random { Rng }
-import ./candidate { Decision, Rank }
+import ./candidate { Candidate, Decision, Rank }
 import ./office { Application, Office }
 import ./place { Place }
 
@@ -32,13 +32,15 @@ pub fn random_season(seed: Int) -> List<Office> {
   season
 }
 
+const stranger = Candidate { id: 0, name: "", rank: 1, categories: [], choices: [] }
+
 fn random_change(edit office: Office, edit rng: Rng) {
-  id = rng.choice(office.candidates)?.id else 0
+  someone: Candidate = rng.choice(office.candidates) else stranger
   match rng.below(13) {
     0..=3 => office.add_candidate(random_application(office, edit rng))
-    4..=5 => office.decide(id, Decision.all[rng.below(3)])
-    6 => office.update_candidate(id, random_application(office, edit rng))
-    7 => office.remove_candidate(id)
+    4..=5 => office.decide(someone.id, Decision.all[rng.below(3)])
+    6 => office.update_candidate(someone, random_application(office, edit rng))
+    7 => office.remove_candidate(someone)
     8 => office.set_conversion_order(pick(office.college.reserved, 3, edit rng))
     9 => office.set_conversion_depth(Size(rng.below(4)))
     10..=11 => office.set_count(all_places[rng.below(all_places.size)], Size(rng.below(3)))
@@ -54,7 +56,7 @@ fn rare_change(edit office: Office, edit rng: Rng) {
     2..=4 => office.add_branch(branch, "")
     5..=7 => office.add_category(category)
     8 => office.rename_branch(branch, "Renamed")
-    else => office.take_back_round()
+    else => if office.rounds.last() is some(last) { office.take_back_round(copy last) }
   }
 }
 

@@ -25,7 +25,7 @@ pub view CandidateForm(existing: Candidate?, on.close) {
       }
 
       match existing {
-        some(candidate) => office.update_candidate(candidate.id, application)
+        some(candidate) => office.update_candidate(candidate, application)
         none => office.add_candidate(application)
       }
     }) catch refusal {

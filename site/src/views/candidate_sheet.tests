@@ -1,6 +1,6 @@
 import test_tabs { css }
 import ../helpers { open_with, seat_map }
-import ../rules/fixtures { after_first_round, after_second_round }
+import ../rules/fixtures { after_first_round, after_second_round, with_id }
 
 with test_tabs
 
@@ -43,7 +43,7 @@ test "a withdrawal that's corrected before the round leaves no trace" {
 
 test "someone who has been removed can still be explained" {
   var office = after_second_round()
-  office.remove_candidate(1)
+  office.remove_candidate(with_id(office, 1))
   tab = open_with(office)
   tab.click("Round 1")
   tab.click("Rank 10, Asha, CSE (Open)")

@@ -135,7 +135,7 @@ view CandidateTable(on.popup: Popup) {
           >
             <Icon name={icons.pencil}/>
           </button>
-          <button class="ghost icon small" aria-label="Remove {row.name}" on.click={remove(row)}>
+          <button class="ghost icon small" aria-label="Remove {row.name}" on.click={remove(row.id)}>
             <Icon name={icons.trash_2}/>
           </button>
         </span>
@@ -153,16 +153,17 @@ view CandidateTable(on.popup: Popup) {
   </DataTable>
 }
 
-action remove(row: Row) {
+action remove(id: Int) {
   skip if running
 
+  seen = desk.current.candidate(id) else return
   detail = "They stay in the lists of rounds that have been run."
   if await dialog.confirm(
-    "Remove {row.name}, rank {row.rank}?",
+    "Remove {seen.label()}, rank {seen.rank}?",
     detail,
     accept: "Remove candidate",
     is_destructive: true,
   ) {
-    desk.attempt((edit office) => office.remove_candidate(row.id))
+    desk.attempt((edit office) => office.remove_candidate(seen))
   }
 }

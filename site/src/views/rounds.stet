@@ -103,6 +103,7 @@ view RoundPicker(round_at: Size, on.pick: Size) {
 action take_back(number: Size) {
   skip if running
 
+  seen = desk.current.rounds.last() else return
   detail = "Candidates and places go back to how they were just before it was run. "
     + "Replies and edits made since then are lost."
   if await dialog.confirm(
@@ -112,7 +113,7 @@ action take_back(number: Size) {
     is_destructive: true,
   ) {
     // Another tab may have run a round or taken one back while the question was open.
-    desk.attempt((edit office) => if office.rounds.size == number { office.take_back_round() })
+    desk.attempt((edit office) => if office.rounds.size == number { office.take_back_round(seen) })
   }
 }
 

@@ -26,6 +26,12 @@ spec fn are_known_once(codes: [Text], known: [Text]) -> Bool {
   every at, code in codes { known.has(code) and not codes[..at].has(code) }
 }
 
+// Whether `seen` shows all that staff have entered about them. A round or a reply may come between.
+spec fn is_shown_by(candidate: Candidate, seen: Candidate) -> Bool {
+  (candidate.id, candidate.name, candidate.rank) == (seen.id, seen.name, seen.rank)
+    and (candidate.categories, candidate.choices) == (seen.categories, seen.choices)
+}
+
 pub fn Office.candidate(self, id: Int) -> Candidate? {
   @candidates.first_where(candidate => candidate.id == id)
 }
@@ -49,22 +55,23 @@ pub fn Office.add_candidate(edit self, application: Application) {
   @next_id += 1
 }
 
-pub fn Office.update_candidate(edit self, id: Int, application: Application) {
+// `seen` is the candidate as staff were shown them, which another tab may have changed since.
+pub fn Office.update_candidate(edit self, seen: Candidate, application: Application) {
   claim succeeds
-    == ((old self).accepts(application, id) and any was in old @candidates {
-      was.id == id and if was.held is some(place) { application.asks_for(place) }
+    == ((old self).accepts(application, seen.id) and any was in old @candidates {
+      is_shown_by(was, seen) and if was.held is some(place) { application.asks_for(place) }
     })
 
   claim if fails { identical(self, old self) }
   claim identical(@college, old @college) and @candidates.size == old @candidates.size
-  claim every was in old @candidates { was.id == id or @candidates.has(was) }
+  claim every was in old @candidates { is_shown_by(was, seen) or @candidates.has(was) }
   claim if succeeds {
-    any now in @candidates { now.id == id and application.describes(now, @college) }
+    any now in @candidates { now.id == seen.id and application.describes(now, @college) }
   }
 
-  at = @position_of(id)
+  at = @position_of(seen.id)
   (held, decision) = (@candidates[at].held, @candidates[at].decision)
-  candidate = Candidate { ..@checked(application, id), held, decision }
+  candidate = Candidate { ..@checked(application, seen.id), held, decision }
   if held is some(place) and not candidate.may_hold(place) {
     needed = if candidate.choices.has(place.branch) { place.category } else { place.branch }
     fail Refusal("{candidate.label()} holds a place in {place.label()}, so {needed} has to stay.")
@@ -77,16 +84,16 @@ pub fn Office.update_candidate(edit self, id: Int, application: Application) {
   }
 }
 
-pub fn Office.remove_candidate(edit self, id: Int) {
-  claim succeeds == any was in old @candidates { was.id == id and was.held is none }
+pub fn Office.remove_candidate(edit self, seen: Candidate) {
+  claim succeeds == any was in old @candidates { is_shown_by(was, seen) and was.held is none }
   claim if fails { identical(self, old self) }
   claim identical(@college, old @college)
-  claim every was in old @candidates { was.id == id or @candidates.has(was) }
+  claim every was in old @candidates { is_shown_by(was, seen) or @candidates.has(was) }
   claim if succeeds {
-    every now in @candidates { now.id != id and (old @candidates).has(now) }
+    every now in @candidates { now.id != seen.id and (old @candidates).has(now) }
   }
 
-  at = @position_of(id)
+  at = @position_of(seen.id)
   if @candidates[at].held is not none {
     name = @candidates[at].label()
     fail Refusal("{name} holds a place. Record a withdrawal, and the next round will free it.")
