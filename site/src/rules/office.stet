@@ -124,7 +124,7 @@ pub fn Office.is_as_last_round_left_it(self) -> Bool {
 }
 
 // Puts everything back as it was just before the last round was run, if that's still `seen`.
-pub fn Office.take_back_round(edit self, seen: Round) fails Refusal {
+pub fn Office.take_back_round(edit self, seen: Round) {
   claim succeeds == ((old @rounds).last() == seen)
   claim if fails { identical(self, old self) }
   claim if succeeds and (old @rounds).last() is some(last) {
@@ -133,7 +133,11 @@ pub fn Office.take_back_round(edit self, seen: Round) fails Refusal {
       and @candidates == entrants(last.list)
   }
 
-  round = @rounds.pop() else return
+  if @rounds.last() != seen {
+    fail Refusal("The rounds have been changed in another tab, so none was taken back.")
+  }
+
+  round = @rounds.remove(@rounds.size - 1)
   @college = round.college
   @candidates = entrants(round.list)
 }

@@ -112,8 +112,7 @@ action take_back(number: Size) {
     accept: "Take back",
     is_destructive: true,
   ) {
-    // Another tab may have run a round or taken one back while the question was open.
-    desk.attempt((edit office) => if office.rounds.size == number { office.take_back_round(seen) })
+    desk.attempt((edit office) => office.take_back_round(seen))
   }
 }
 

@@ -69,7 +69,7 @@ pub fn Office.update_candidate(edit self, seen: Candidate, application: Applicat
     any now in @candidates { now.id == seen.id and application.describes(now, @college) }
   }
 
-  at = @position_of(seen.id)
+  at = @position_if_unchanged(seen)
   (held, decision) = (@candidates[at].held, @candidates[at].decision)
   candidate = Candidate { ..@checked(application, seen.id), held, decision }
   if held is some(place) and not candidate.may_hold(place) {
@@ -93,7 +93,7 @@ pub fn Office.remove_candidate(edit self, seen: Candidate) {
     every now in @candidates { now.id != seen.id and (old @candidates).has(now) }
   }
 
-  at = @position_of(seen.id)
+  at = @position_if_unchanged(seen)
   if @candidates[at].held is not none {
     name = @candidates[at].label()
     fail Refusal("{name} holds a place. Record a withdrawal, and the next round will free it.")
@@ -126,6 +126,15 @@ pub fn Office.decide(edit self, id: Int, decision: Decision) {
 fn Office.position_of(self, id: Int) -> Size {
   @candidates.find_where(candidate => candidate.id == id)
     else fail Refusal("That candidate has been removed.")
+}
+
+fn Office.position_if_unchanged(self, seen: Candidate) -> Size {
+  at = @position_of(seen.id)
+  if seen != (Candidate { ..@candidates[at], held: seen.held, decision: seen.decision }) {
+    fail Refusal("{seen.label()} has been changed in another tab. Check them, and start again.")
+  }
+
+  at
 }
 
 fn Office.checked(self, application: Application, id: Int) -> Candidate {
