@@ -39,3 +39,33 @@ test "made-up candidates join the end of the merit list" {
   tab.click("Make them up")
   expect cells(tab, 2).size == 12 and cells(tab, 2)[6] == "Gita"
 }
+
+test "choices that run on into a column with no heading aren't dropped" {
+  tab = open_with(small_office(), address)
+  tab.click("Import")
+  tab.type("Rows from a spreadsheet", "Rank,Categories,Choices,\n1,,CSE,\n2,,CSE,ME")
+  expect tab.texts(css(".alert li"))
+    == ["Line 3: “ME” has no heading. Put all of a candidate's choices in one cell."]
+  expect tab.is_disabled("Add 1 candidate")
+}
+
+test "an import says which columns it will leave out" {
+  tab = open_with(small_office(), address)
+  tab.click("Import")
+  tab.type("Rows from a spreadsheet", headings + "1,Hari,,CSE")
+  expect tab.count(css("dialog .alert")) == 0
+  tab.type("Rows from a spreadsheet", "Rank,Candidate,Categories,Choices,Choice 2\n1,Hari,,CSE,ME")
+  expect tab.texts(css("dialog .alert")) == ["These columns will be left out: Candidate, Choice 2."]
+  expect tab.is_enabled("Add 1 candidate")
+}
+
+test "when two files are dropped, the second isn't passed over in silence" {
+  tab = open_with(small_office(), address)
+  tab.click("Import")
+  for rank in [1, 2] {
+    tab.add_file("{rank}.csv", "text/csv", "{headings}{rank},,,ME".bytes)
+  }
+
+  tab.drop_files(css("textarea"), ["1.csv", "2.csv"])
+  expect tab.is_visible("Import one file at a time.") and tab.is_disabled("Add 0 candidates")
+}
