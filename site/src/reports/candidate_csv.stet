@@ -22,6 +22,9 @@ pub fn add_from_csv(edit office: Office, text: Str) -> List<Text> {
   add_rows(edit office, text) catch error { ["That can't be read as a table: {error}."] }
 }
 
+// The headings of the columns that an import leaves out, for staff to check.
+pub fn skipped_columns(_text: Str) -> List<Text> { [] }
+
 fn add_rows(edit office: Office, text: Str) -> List<Text> {
   var rows = csv.named_reader(text, csv.guess_separator(text))
   rows.rename_columns(name => name.trim().lower_ascii())

@@ -1,3 +1,4 @@
+import random
 import ../rules/fixtures { application, small_office }
 
 test "a download imports as it was, even with awkward names" {
@@ -19,4 +20,24 @@ test "any text either adds candidates or is refused, without a panic" (text: Tex
   var office = small_office()
   _ = add_from_csv(edit office, each("", "Rank,Name,Categories,Choices\n") + text)
   expect small_office().candidates.all(candidate => office.candidates.has(candidate))
+}
+
+test "whatever the columns, each cell is imported, or else staff are told of it" (seed: Int) {
+  var rng = random.new(seed), office = Office(small_office().college)
+  var columns: List<(Text, Text)> = [("Rank", "7"), ("categories", "SC"), (" CHOICES", "CSE")]
+  optional: List<(Text, Text)> = [
+    ("Name", "Hari"), ("Student", "Indu"), ("Choice 2", "ME"), ("", "ST"), (" ", "EE"), ("", " "),
+  ]
+  columns.append(rng.sample(optional, Size(rng.below(4))))
+  rng.shuffle(edit columns)
+  separator = each(",", "\t", ";")
+  text = columns.map(it => it.0).join(separator) + "\n" + columns.map(it => it.1).join(separator)
+
+  is_refused = not add_from_csv(edit office, text).is_empty()
+  expect is_refused
+    == columns.any(((heading, value)) => heading.is_blank() and not value.is_blank())
+  if is_refused { return }
+  imported = candidates_csv(office.candidates).lines()[1]
+  lost = columns.filter(((_, value)) => not imported.contains(value.trim()))
+  expect skipped_columns(text) == lost.map(it => it.0)
 }
