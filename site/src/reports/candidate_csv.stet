@@ -3,13 +3,16 @@ import csv
 import ../rules/candidate { Candidate, parse_rank }
 import ../rules/college { College, find_code }
 import ../rules/office { Application, Office }
+import ../rules/refusal { Refusal }
+
+const headings: List<Text> = ["Rank", "Name", "Categories", "Choices"]
 
 // These are the usual ways to write that someone has no reserved category.
 const unreserved_words: List<Text> = ["Open", "General", "GEN", "UR", "-"]
 
 pub fn candidates_csv(candidates: [Candidate]) -> Text {
   var sheet = csv.Writer.for_people(',')
-  sheet.write_row(["Rank", "Name", "Categories", "Choices"])
+  sheet.write_row(headings)
   for it in candidates {
     sheet.write_row(["{it.rank}", it.name, it.categories.join(" "), it.choices.join(" ")])
   }
@@ -23,7 +26,11 @@ pub fn add_from_csv(edit office: Office, text: Str) -> List<Text> {
 }
 
 // The headings of the columns that an import leaves out, for staff to check.
-pub fn skipped_columns(_text: Str) -> List<Text> { [] }
+pub fn skipped_columns(text: Str) -> List<Text> {
+  // A table that can't be read is reported by add_from_csv.
+  rows = csv.named_reader(text, csv.guess_separator(text)) catch _ { return [] }
+  rows.names.filter(name => not name.is_blank() and find_code(headings, name.trim()) is none)
+}
 
 fn add_rows(edit office: Office, text: Str) -> List<Text> {
   var rows = csv.named_reader(text, csv.guess_separator(text))
@@ -46,6 +53,12 @@ fn add_rows(edit office: Office, text: Str) -> List<Text> {
 }
 
 fn application_in(row: csv.Reader, college: College) -> Application {
+  for at, value in row.row {
+    if row.names[at].is_blank() and not value.is_blank() {
+      fail Refusal("“{value}” has no heading. Put all of a candidate's choices in one cell.")
+    }
+  }
+
   categories = codes_in(cell(row, "categories"), college.reserved)
   Application {
     name: cell(row, "name"),

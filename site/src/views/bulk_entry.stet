@@ -4,7 +4,7 @@ import uploads
 import widgets/dialog
 import widgets/toasts
 import ../desk
-import ../reports/candidate_csv { add_from_csv }
+import ../reports/candidate_csv { add_from_csv, skipped_columns }
 import ../rules/office { Office }
 import ../rules/refusal { Refusal }
 import ../rules/sample
@@ -23,11 +23,17 @@ fn preview(take office: Office, text: Str) -> Preview {
 pub view ImportDialog(on.close) {
   var text = ""
   live found = preview(desk.current, @text)
+  live skipped = skipped_columns(@text)
   live example = "Rank,Name,Categories,Choices\n"
     + "412,Asha K.,{desk.current.college.reserved.last() else ""},{desk.current.college.branch_codes().join(" ")}"
 
   action read(files: List<File>) {
     restart if running
+
+    if files.size > 1 {
+      toasts.show("Import one file at a time.", kind: :error)
+      return
+    }
 
     file = files.first() else return
     match await Files.read_text(file) {
@@ -63,6 +69,11 @@ pub view ImportDialog(on.close) {
         "Put spaces between codes, with the favourite branch first."
       </small>
       <Problems problems={@found.problems}/>
+      if not @skipped.is_empty() {
+        <p class="alert warning" role="status">
+          "These columns will be left out: {@skipped.join(", ")}."
+        </p>
+      }
       <footer>
         <uploads.FileButton accept=".csv,.tsv,.txt" multiple={false} on.files={read(value)}>
           "Choose a file"
