@@ -41,3 +41,11 @@ test "whatever the columns, each cell is imported, or else staff are told of it"
   lost = columns.filter(((_, value)) => not imported.contains(value.trim()))
   expect skipped_columns(text) == lost.map(it => it.0)
 }
+
+test "no-break spaces, and an old Mac's line endings, import as the usual ones do" {
+  plain = "Rank ,Name,Categories,Choices,Notes\n 4, Hari ,SC ST ,ME CSE,late\n"
+  text = each(plain.replace(" ", "\u{a0}"), plain.replace("\n", "\r"))
+  var office = Office(small_office().college)
+  expect add_from_csv(edit office, text) == [] and skipped_columns(text) == ["Notes"]
+  expect candidates_csv(office.candidates).lines()[1..] == ["4,Hari,SC ST,ME CSE"]
+}
