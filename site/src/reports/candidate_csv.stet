@@ -1,5 +1,6 @@
 // Candidates to and from a spreadsheet.
 import csv
+import unicode
 import ../rules/candidate { Candidate, parse_rank }
 import ../rules/college { College, find_code }
 import ../rules/office { Application, Office }
@@ -28,13 +29,20 @@ pub fn add_from_csv(edit office: Office, text: Str) -> List<Text> {
 // The headings of the columns that an import leaves out, for staff to check.
 pub fn skipped_columns(text: Str) -> List<Text> {
   // A table that can't be read is reported by add_from_csv.
-  rows = csv.named_reader(text, csv.guess_separator(text)) catch _ { return [] }
-  rows.names.filter(name => not name.is_blank() and find_code(headings, name.trim()) is none)
+  (sheet, separator) = repaired(text)
+  rows = csv.named_reader(sheet, separator) catch _ { return [] }
+  rows.names.filter(name => not name.is_blank() and find_code(headings, unicode.trim(name)) is none)
+}
+
+fn repaired(text: Str) -> (Text, csv.Separator) {
+  separator = csv.guess_separator(text)
+  (csv.repair(text, separator), separator)
 }
 
 fn add_rows(edit office: Office, text: Str) -> List<Text> {
-  var rows = csv.named_reader(text, csv.guess_separator(text))
-  rows.rename_columns(name => name.trim().lower_ascii())
+  (sheet, separator) = repaired(text)
+  var rows = csv.named_reader(sheet, separator)
+  rows.rename_columns(name => unicode.trim(name).lower_ascii())
 
   // Categories is required, since a misspelled heading would cost everyone their reservation.
   if not ["rank", "categories", "choices"].all(name => rows.names.has(name)) {
@@ -70,9 +78,11 @@ fn application_in(row: csv.Reader, college: College) -> Application {
   }
 }
 
-fn cell(row: csv.Reader, column: Str) -> Text { csv.unescape_formula(row.get(column) else "") }
+fn cell(row: csv.Reader, column: Str) -> Text {
+  csv.unescape_formula(unicode.trim(row.get(column) else ""))
+}
 
 fn codes_in(text: Str, known: [Text]) -> List<Text> {
   spaced = text.replace(",", " ").replace(";", " ").replace(">", " ")
-  spaced.words().list().map(word => find_code(known, word) else word)
+  unicode.words(spaced).map(word => find_code(known, word) else word)
 }
