@@ -25,3 +25,15 @@ test "a chain says when nobody takes the place that it frees" {
   tab.click("Who moved")
   expect tab.texts(css(".move b")) == ["Farid", "Nobody"] and tab.is_visible("takes ME (SC)")
 }
+
+test "a chain doesn't say that nobody takes a place that was converted and given to someone" {
+  var office = after_first_round()
+  office.decide(6, :withdraw)
+  office.set_conversion_order(["SC", "ST"])
+  office.set_conversion_depth(1)
+  office.run_round()
+  tab = open_with(office)
+  tab.click("Who moved")
+  expect tab.texts(css(".move b, .move small")).chunks(2).map(words => words.join(" "))
+    == ["Farid withdraws from ME (SC)", "ME (SC) converts to Open", "Dev gets ME (Open)"]
+}
