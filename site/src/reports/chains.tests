@@ -2,6 +2,7 @@ import random
 import ../rules/candidate { Decision }
 import ../rules/fixtures { after_first_round, application, with_id }
 import ../rules/sample { sample_office }
+import ../rules/seasons { all_places, random_season }
 
 test "two who exchange places make one chain, which frees nothing" {
   var office = after_first_round()
@@ -22,5 +23,15 @@ test "every move is in one chain, and takes the place that the one before it lef
     == round.list.filter(line => line.place != line.candidate.held)
   for chain in found {
     for at in 1..chain.size { expect chain[at].place == chain[at - 1].candidate.held }
+  }
+}
+
+test "each place that's left over at the end of a chain is vacant" (seed: Int) {
+  office = random_season(seed).last() else panic("a season is never empty")
+  for round in office.rounds {
+    ends = chains(round).filter_map(chain => left_over(chain))
+    for place in all_places {
+      expect ends.count(it => it == place) <= round.counts.get(place) - round.lines_at(place).size
+    }
   }
 }
