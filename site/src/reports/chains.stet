@@ -33,8 +33,12 @@ fn take_chain(edit moves: List<Allotment>, start: Size) -> List<Allotment> {
   }
 }
 
-// The place that a chain frees and nobody takes, if there is one.
-pub fn left_over(chain: [Allotment]) -> Place? {
-  left = (try chain.last()).candidate.held
-  if left == chain[0].place { none } else { left }
+pub type LeftOver = vacant(Place) | converted(Place)
+
+// What became of the place that a chain frees at its end, if there is one.
+pub fn left_over(round: Round, chain: [Allotment]) -> LeftOver? {
+  last = try chain.last()
+  left = try last.candidate.held
+  if chain[0].place == left { return none }
+  if round.college.converting().has(left.category) { :converted(left) } else { :vacant(left) }
 }

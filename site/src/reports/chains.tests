@@ -7,8 +7,10 @@ import ../rules/seasons { all_places, random_season }
 test "two who exchange places make one chain, which frees nothing" {
   var office = after_first_round()
   office.update_candidate(with_id(office, 1), application("Asha", 10, "", "ME CSE"))
-  [ring] = chains(office.next_round()) else panic("there should be one chain")
-  expect ring.map(move => move.candidate.name) == ["Asha", "Charu"] and left_over(ring) is none
+  round = office.next_round()
+  [ring] = chains(round) else panic("there should be one chain")
+  expect ring.map(move => move.candidate.name) == ["Asha", "Charu"]
+    and left_over(round, ring) is none
 }
 
 test "every move is in one chain, and takes the place that the one before it left" {
@@ -26,12 +28,20 @@ test "every move is in one chain, and takes the place that the one before it lef
   }
 }
 
-test "each place that's left over at the end of a chain is vacant" (seed: Int) {
+test "each place that's left over at the end of a chain is vacant or converted, as is said" (
+  seed: Int,
+) {
   office = random_season(seed).last() else panic("a season is never empty")
   for round in office.rounds {
-    ends = chains(round).filter_map(chain => left_over(chain))
+    ends = chains(round).filter_map(chain => left_over(round, chain))
     for place in all_places {
-      expect ends.count(it => it == place) <= round.counts.get(place) - round.lines_at(place).size
+      (had, has) = (round.college.counts.get(place), round.counts.get(place))
+      vacant = ends.count(it => it == :vacant(place))
+      converted = ends.count(it => it == :converted(place))
+      filled = round.lines_at(place).size
+      expect vacant <= has - filled and converted <= had - min(had, has)
+      held = round.list.count(line => line.candidate.held == place)
+      expect vacant + converted == held - min(held, filled)
     }
   }
 }

@@ -24,12 +24,14 @@ pub view Movements(round: Round, is_first: Bool, on.open: Int) {
       <p class="muted">
         "Read each row from the left. Each person takes the place that the one before them gave up."
       </p>
-      for at, chain in @found key at { <Chain chain={chain} on.open={on.open(value)}/> }
+      for at, chain in @found key at {
+        <Chain round={round} chain={chain} on.open={on.open(value)}/>
+      }
     }
   </div>
 }
 
-view Chain(chain: [Allotment], on.open: Int) {
+view Chain(round: Round, chain: [Allotment], on.open: Int) {
   <ol class="chain">
     for at, move in chain key move.candidate.id {
       <li>
@@ -42,10 +44,15 @@ view Chain(chain: [Allotment], on.open: Int) {
         </button>
       </li>
     }
-    if left_over(chain) is some(place) {
+    if left_over(round, chain) is some(end) {
       <li>
         <Icon name={icons.chevron_right}/>
-        <span class="move left-over"><b>"Nobody"</b><small>"takes {place.label()}"</small></span>
+        <span class="move left-over">
+          match end {
+            :vacant(place) => { <b>"Nobody"</b><small>"takes {place.label()}"</small> }
+            :converted(place) => { <b>{place.label()}</b><small>"converts to Open"</small> }
+          }
+        </span>
       </li>
     }
   </ol>
