@@ -107,3 +107,10 @@ test "an edit or a removal doesn't land on someone else after another tab has re
   first.click(finish)
   expect cells(second, 2) == names
 }
+
+test "Back asks before it throws away a half-filled form" {
+  tab = open_with(after_first_round())
+  for control in ["Candidates", "Add candidate", each("ST", "Choose ME")] { tab.click(control) }
+  tab.back()
+  expect tab.is_visible("New candidate") and tab.browser_messages() == ["Leave without saving?"]
+}
