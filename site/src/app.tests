@@ -60,3 +60,32 @@ test "a round with over a thousand candidates fills every place, and is there af
   // Of the 1,140, 11 have withdrawn and 100 have places.
   expect (figures(tab)[0], figures(tab)[3]) == ("100 of 100", "1029")
 }
+
+test "whatever is being typed, Back and a reload ask before it's lost" {
+  set_time_limit(120s)
+  (link, opener, field) = each(
+    ("Candidates", "Add candidate", "Rank"),
+    ("Candidates", "Edit Asha", "Name (optional)"),
+    ("Candidates", "Import", "Rows from a spreadsheet"),
+    ("Places", "", "Places in ME (Open)"),
+    ("Places", "", "Name of ME"),
+    ("Places", "", "Branch code"),
+    ("Places", "", "Branch name"),
+    ("Places", "", "Category code"),
+  )
+  tab = open_with(after_second_round())
+  tab.click(link)
+  if opener != "" { tab.click(opener) }
+
+  // Nothing has been typed yet.
+  tab.reload()
+  expect tab.browser_messages().is_empty()
+
+  for control in ["Rounds", link] { tab.click(control) }
+  if opener != "" { tab.click(opener) }
+  tab.type(field, "9")
+  tab.back()
+  expect tab.browser_messages() == ["Leave without saving?"] and tab.value(field) == "9"
+  tab.reload()
+  expect tab.browser_messages().last() == "Leave site?"
+}
