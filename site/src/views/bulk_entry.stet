@@ -8,6 +8,7 @@ import ../reports/candidate_csv { add_from_csv, skipped_columns }
 import ../rules/office { Office }
 import ../rules/refusal { Refusal }
 import ../rules/sample
+import ./unsaved { AskBeforeLeaving }
 
 const most_problems_shown = 5
 
@@ -50,6 +51,7 @@ pub view ImportDialog(on.close) {
     if is_added { on.close() }
   }
 
+  if not @text.is_blank() { <AskBeforeLeaving/> }
   <dialog.AlertDialog aria-label="Import candidates" on.close={on.close()}>
     <form on.submit={add_all()}>
       <h2>"Import candidates"</h2>

@@ -5,12 +5,15 @@ import widgets/dialog
 import ../desk
 import ../rules/candidate { Candidate, parse_rank }
 import ../rules/office { Application }
+import ./unsaved { AskBeforeLeaving }
 
 pub view CandidateForm(existing: Candidate?, on.close) {
   var name: Text = existing?.name else ""
   var rank = existing.map(it => "{it.rank}") else ""
   var categories: List<Text> = existing?.categories else []
   var choices: List<Text> = existing?.choices else []
+  live entered = (@name, @rank, @categories, @choices)
+  var at_first = @entered
   var problem = ""
   var notice = ""
 
@@ -43,6 +46,8 @@ pub view CandidateForm(existing: Candidate?, on.close) {
   }
 
   title = if existing is none { "New candidate" } else { "Edit candidate" }
+
+  if @entered != @at_first { <AskBeforeLeaving/> }
 
   // A stray click outside mustn't throw away a half-filled form.
   <dialog.AlertDialog aria-label={title} on.close={on.close()}>

@@ -110,6 +110,10 @@ test "an edit or a removal doesn't land on someone else after another tab has re
 
 test "Back asks before it throws away a half-filled form" {
   tab = open_with(after_first_round())
+
+  // A failed save has its own guard, which lets Back go to another screen.
+  tab.set_storage_full(each(false, true))
+  tab.type("Convert unfilled places", "ST")
   for control in ["Candidates", "Add candidate", each("ST", "Choose ME")] { tab.click(control) }
   tab.back()
   expect tab.is_visible("New candidate") and tab.browser_messages() == ["Leave without saving?"]

@@ -9,6 +9,7 @@ import ../rules/refusal { Refusal }
 import ./branch_table { BranchRow, branch_columns, branch_rows, category_of }
 import ./category { category_class }
 import ./conversion_order { ConversionOrder }
+import ./unsaved { AskBeforeLeaving, SavedField }
 
 pub view PlacesScreen() {
   live college = desk.current.college
@@ -64,10 +65,10 @@ view Matrix() {
 view BranchName(row: BranchRow) {
   <div class="branch-name">
     <b>{row.code}</b>
-    <input
+    <SavedField
       aria-label="Name of {row.code}"
-      value={row.name}
-      on.change={desk.attempt((edit office) => office.rename_branch(row.code, value))}
+      saved={row.name}
+      on.save={desk.attempt((edit office) => office.rename_branch(row.code, value))}
     />
   </div>
 }
@@ -76,11 +77,11 @@ view CountField(place: Place) {
   live held = holders(desk.current.candidates, place)
 
   <div class="count {category_class(desk.current.college, place.category)}">
-    <input
+    <SavedField
       inputmode="numeric"
       aria-label="Places in {place.label()}"
-      value="{desk.current.college.counts.get(place)}"
-      on.change={desk.attempt((edit office) => office.set_count(place, parse_count(value)))}
+      saved="{desk.current.college.counts.get(place)}"
+      on.save={desk.attempt((edit office) => office.set_count(place, parse_count(value)))}
     />
     if not desk.current.rounds.is_empty() { <small>"{@held} held"</small> }
   </div>
@@ -110,6 +111,7 @@ view NewBranch() {
     Window.focus("branch-code")
   }
 
+  if @code != "" or @name != "" { <AskBeforeLeaving/> }
   <h2>"New branch"</h2>
   <form on.submit={add()}>
     <label>"Branch code" <input id="branch-code" placeholder="e.g. MIN" value={edit @code}/></label>
@@ -121,6 +123,7 @@ view NewBranch() {
 view NewCategory() {
   var code = ""
 
+  if @code != "" { <AskBeforeLeaving/> }
   <h2>"New reserved category"</h2>
   <form on.submit={if desk.attempt((edit office) => office.add_category(@code)) { @code = "" }}>
     <label>"Category code" <input placeholder="e.g. OBC-NCL" value={edit @code}/></label>

@@ -22,6 +22,7 @@ test "a count that's typed just before leaving the screen is used by the next ro
   tab.click("Rounds")
   tab.click("Run round 2")
   expect seat_map(tab) == "CSE Open 10 20 SC 50 ST ME Open 30 40 SC 60"
+  expect tab.browser_messages().is_empty()
 }
 
 test "a count that's refused goes back to what it was" {
