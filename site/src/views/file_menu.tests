@@ -54,3 +54,17 @@ test "saved text that can't be read is reported" {
   tab.reload()
   expect tab.is_visible("What this browser had saved can't be read, so this is the sample.")
 }
+
+test "saved text that can't be read can be downloaded, whatever is done afterwards" {
+  tab = open_tab("/")
+  tab.click("File")
+  expect not tab.is_visible("Download what couldn't be read")
+  tab.store(:unsent, "office", "damaged")
+  tab.reload()
+
+  tab.set_storage_full(each(false, true))
+  if each(false, true) { tab.click("Run round 2") }
+  if each(false, true) { tab.reload() }
+  for control in ["File", "Download what couldn't be read"] { tab.click(control) }
+  expect last_download(tab) == "damaged"
+}
