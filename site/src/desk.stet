@@ -28,6 +28,15 @@ pub live is_unreadable = @saved.is_unreadable
 pub live can_undo = @history.can_undo()
 pub live can_redo = @history.can_redo()
 
+// Saved text that couldn't be read. The slot moves it to this key at the next save.
+pub var unread_text = Storage.get(:unsent, "office.unread")
+
+task keep_unread_text {
+  run while @is_unreadable
+
+  @unread_text = Storage.get(:unsent, "office")
+}
+
 live leaving = router.hold_before_leaving(@is_unsaved, "Leave without a backup?")
 
 // Only closing the page loses unsaved work, so a move to another screen goes ahead.

@@ -19,6 +19,11 @@ pub view FileMenu() {
     <MenuItem on.click={@is_opening = true}>"Open a backup"</MenuItem>
     <MenuItem on.click={start_empty_college()}>"Start an empty college"</MenuItem>
     <MenuItem on.click={ask_to_replace("the sample", sample_office())}>"Load the sample"</MenuItem>
+    if desk.unread_text is some(text) {
+      <MenuItem on.click={Files.download(File([text], "allotment-unread.json"))}>
+        "Download what couldn't be read"
+      </MenuItem>
+    }
   </Menu>
   if @is_opening { <OpenDialog on.close={@is_opening = false}/> }
 }
@@ -82,7 +87,8 @@ pub view StorageWarnings() {
     </div>
   } else if desk.is_unreadable {
     <p class="alert warning" role="alert">
-      "What this browser had saved can't be read, so this is the sample."
+      "What this browser had saved can't be read, so this is the sample. "
+      "The File menu downloads what was saved."
     </p>
   }
 }

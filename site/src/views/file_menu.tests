@@ -52,7 +52,9 @@ test "saved text that can't be read is reported" {
   tab = open_tab("/")
   tab.store(:unsent, "office", "damaged")
   tab.reload()
-  expect tab.is_visible("What this browser had saved can't be read, so this is the sample.")
+  expect tab.is_visible(
+    "What this browser had saved can't be read, so this is the sample. The File menu downloads what was saved."
+  )
 }
 
 test "saved text that can't be read can be downloaded, whatever is done afterwards" {
