@@ -1,6 +1,6 @@
 import test_tabs { css, in_row }
 import ../helpers { cells, last_download, open_with }
-import ../rules/fixtures { after_first_round, after_second_round }
+import ../rules/fixtures { after_first_round, after_second_round, with_id }
 
 with test_tabs
 
@@ -53,4 +53,12 @@ test "an earlier round's list takes no replies" {
   expect tab.count(css(".reply")) == 7
   tab.click("Round 1")
   expect tab.count(css(".reply, tbody input")) == 0
+}
+
+test "someone who has been removed doesn't block the replies of those selected with them" {
+  var office = after_first_round()
+  office.remove_candidate(with_id(office, 4))
+  tab = open_with(office)
+  for control in ["List and replies", "Select all rows shown", "Withdraw 6"] { tab.click(control) }
+  expect tab.is_visible("Recorded 6 replies.") and tab.is_visible("6 withdrawn")
 }
