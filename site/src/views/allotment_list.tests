@@ -62,3 +62,18 @@ test "someone who has been removed doesn't block the replies of those selected w
   for control in ["List and replies", "Select all rows shown", "Withdraw 6"] { tab.click(control) }
   expect tab.is_visible("Recorded 6 replies.") and tab.is_visible("6 withdrawn")
 }
+
+test "a reply goes to just those who are selected and still there" {
+  var office = after_first_round()
+  removed: List<Int> = each([], [7], [4, 7])
+  for id in removed { office.remove_candidate(with_id(office, id)) }
+  tab = open_with(office)
+  tab.click("List and replies")
+  selected: List<Int> = each([7], [1, 4, 7])
+  for id in selected { tab.click("Select {id * 10}") }
+
+  count = selected.count(id => not removed.has(id))
+  if count > 0 { tab.click("Withdraw {count}") }
+  expect tab.texts(css(".reply [aria-pressed=true]")).map(it => it == "Withdraw")
+    == office.candidates.map(it => selected.has(it.id))
+}
