@@ -38,10 +38,12 @@ pub view AllotmentList(round: Round, number: Int, on.open: Int) {
     selectable: @is_latest,
   )
 
+  // The list still has anyone who has been removed since the round, but they can't reply.
+  live chosen = desk.current.candidates.map(it => it.id).filter(id => @list.selected.has("{id}"))
+
   fn reply_for_selected(decision: Decision) {
-    chosen = @list.rows_when_selected()
-    if desk.attempt((edit office) => for row in chosen { office.decide(row.id, decision) }) {
-      toasts.show("Recorded {chosen.size.with_noun("reply", "replies")}.", kind: :success)
+    if desk.attempt((edit office) => for id in @chosen { office.decide(id, decision) }) {
+      toasts.show("Recorded {@chosen.size.with_noun("reply", "replies")}.", kind: :success)
       @list.clear_selection()
     }
   }
@@ -51,10 +53,10 @@ pub view AllotmentList(round: Round, number: Int, on.open: Int) {
       <Cell college={round.college} row={row} field={field} on.open={on.open(row.id)}/>
     }
     view buttons() {
-      if @is_latest and not @list.selected.is_empty() {
+      if @is_latest and not @chosen.is_empty() {
         for decision in Decision.all {
           <button on.click={reply_for_selected(decision)}>
-            "{reply_label(decision, true)} {@list.selected.size}"
+            "{reply_label(decision, true)} {@chosen.size}"
           </button>
         }
       }
