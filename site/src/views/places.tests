@@ -60,3 +60,14 @@ test "branches and categories are added, renamed and removed" {
   expect tab.texts(css(".total")) == ["3", "0"] and tab.value("Name of me") == "Metallurgy"
   expect tab.is_visible("3 places in 2 branches.")
 }
+
+test "a count that's raised from 0 and put back doesn't let an empty round be run" {
+  tab = open_with(after_first_round(), address)
+  for typed in ["1", "0"] {
+    tab.type("Places in ME (ST)", typed)
+    tab.press("enter")
+  }
+
+  tab.click("Rounds")
+  expect tab.is_disabled("Run round 2")
+}
