@@ -1,4 +1,5 @@
 import ./fixtures { after_first_round, application, small_office, with_id }
+import ./seasons { all_places, random_season }
 
 fn holdings(office: Office) -> Text {
   office.candidates.filter_map(it => it.held.map(place => "{it.name} {place.label()}")).join(", ")
@@ -128,4 +129,15 @@ test "a converted place stays open in later rounds" {
   office.add_candidate(application("Hari", 1, "ST", "CSE"))
   office.run_round()
   expect holdings(office).starts_with("Asha CSE (Open), Bala CSE (Open), Charu CSE (Open)")
+}
+
+test "setting a count is a change since the last round just when the number differs" (seed: Int) {
+  office = random_season(seed).last() else panic("a season is never empty")
+  for place in all_places.filter(it => office.college.offers(it)) {
+    var edited = copy office
+    for extra in [1, 0] {
+      edited.set_count(place, Size(office.college.counts.get(place) + extra))
+      expect edited.is_as_last_round_left_it() == (extra == 0)
+    }
+  }
 }

@@ -45,10 +45,7 @@ pub fn Counts.total(self) -> Int { @numbers.values().sum() }
 pub fn Counts.places(self) -> List<Place> { @numbers.keys().filter(place => @get(place) > 0) }
 
 pub fn Counts.agree_with(self, other: Counts) -> Bool {
-  claim if result {
-    every place: Place { @get(place) == other.get(place) }
-  }
-
+  claim result == every place: Place { @get(place) == other.get(place) }
   claim if result {
     every branch: Text { @total_in(branch) == other.total_in(branch) }
   }
