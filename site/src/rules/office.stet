@@ -120,7 +120,8 @@ fn with_new_place(line: Allotment) -> Candidate { Candidate { ..line.candidate, 
 pub fn Office.is_as_last_round_left_it(self) -> Bool {
   last = @rounds.last() else return false
   @candidates == last.list.map(with_new_place)
-    and @college == College { ..last.college, counts: last.counts }
+    and @college == College { ..last.college, counts: @college.counts }
+    and @college.counts.agree_with(last.counts)
 }
 
 // Puts everything back as it was just before the last round was run, if that's still `seen`.

@@ -44,15 +44,29 @@ pub fn Counts.total(self) -> Int { @numbers.values().sum() }
 // The kinds of place that there are any of.
 pub fn Counts.places(self) -> List<Place> { @numbers.keys().filter(place => @get(place) > 0) }
 
+// Unlike `==`, this doesn't tell a count that was set to 0 from one that was never set.
 pub fn Counts.agree_with(self, other: Counts) -> Bool {
   claim result == every place: Place { @get(place) == other.get(place) }
   claim if result {
     every branch: Text { @total_in(branch) == other.total_in(branch) }
   }
 
-  if @numbers != other.numbers { return false }
-  proof permutation_of_equal_maps(@numbers, other.numbers)
+  (ours, theirs) = (@without_zeros(), other.without_zeros())
+  if ours.numbers != theirs.numbers { return false }
+  proof permutation_of_equal_maps(ours.numbers, theirs.numbers)
   true
+}
+
+fn Counts.without_zeros(self) -> Counts {
+  claim every place: Place {
+    result.get(place) == @get(place) and result.numbers.has(place) == (@get(place) > 0)
+  }
+
+  claim every branch: Text { result.total_in(branch) == @total_in(branch) }
+
+  var numbers = copy @numbers
+  numbers.retain((_, count) => count > 0)
+  Counts { numbers }
 }
 
 // A file may have counts so large that their total, or a conversion, would overflow.
