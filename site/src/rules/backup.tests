@@ -137,3 +137,11 @@ test "a college can't repeat a code, or leave one out of its conversion order" {
 
   expect file.is_refused()
 }
+
+test "a backup with as many places as can be counted isn't made unreadable by adding one" {
+  var file = Forgery(after_first_round())
+  file.college.counts.set(computing_st, (1 << 56) - 5)
+  var office = read_office(json.encode(file)) else panic("it was refused")
+  expect office.set_count(computing, 3) fails _
+  expect read_office(json.encode(office)) == office
+}
