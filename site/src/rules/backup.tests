@@ -1,7 +1,8 @@
+import random
 import ./fixtures { after_first_round, after_second_round, with_id }
 import ./place { Counts, Place }
 import ./promises { Allotment }
-import ./seasons { random_season }
+import ./seasons { random_change, random_season }
 
 test "whatever staff do, what's saved can be read back" (seed: Int) {
   for office in random_season(seed) { expect read_office(json.encode(office)) == office }
@@ -144,4 +145,23 @@ test "a backup with as many places as can be counted isn't made unreadable by ad
   var office = read_office(json.encode(file)) else panic("it was refused")
   expect office.set_count(computing, 3) fails _
   expect read_office(json.encode(office)) == office
+}
+
+test "what's saved can be read back even if a backup's numbers were at their limits" (seed: Int) {
+  var file = Forgery(random_season(seed).last() else panic("a season is never empty"))
+  place = file.college.counts.places().first() else return
+  if each("places", "ids") == "places" {
+    others = file.college.counts.total() - file.college.counts.get(place)
+    file.college.counts.set(place, Size((1 << 56) - others))
+  } else {
+    file.next_id = Int.max_value() - 1
+  }
+
+  var office = read_office(json.encode(file)) else panic("it was refused")
+  var rng = random.new(seed)
+  for step in 1..=20 {
+    if step % 10 == 0 { office.run_round() }
+    random_change(edit office, edit rng) catch _ { continue }
+    expect read_office(json.encode(office)) == office
+  }
 }

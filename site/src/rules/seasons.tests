@@ -34,7 +34,7 @@ pub fn random_season(seed: Int) -> List<Office> {
 
 const stranger = Candidate { id: 0, name: "", rank: 1, categories: [], choices: [] }
 
-fn random_change(edit office: Office, edit rng: Rng) {
+pub fn random_change(edit office: Office, edit rng: Rng) {
   someone: Candidate = rng.choice(office.candidates) else stranger
   match rng.below(13) {
     0..=3 => office.add_candidate(random_application(office, edit rng))
