@@ -74,6 +74,15 @@ pub fn Counts.can_be_added_up(self) -> Bool {
   Size.of(@numbers.values().sum(count => i128(count))) is not none
 }
 
+// Whether they can still be added up once this count is set.
+pub fn Counts.can_hold(self, place: Place, count: Size) -> Bool {
+  claim result == (@total() - @get(place) + count <= 1 << 56)
+
+  var changed = copy self
+  changed.set(place, count)
+  changed.can_be_added_up()
+}
+
 // Turns some of a branch's reserved places into open ones.
 pub fn Counts.convert(edit self, reserved: Place, count: Size) {
   proved require not reserved.is_open(), count <= @get(reserved)

@@ -37,7 +37,7 @@ pub fn Office.candidate(self, id: Int) -> Candidate? {
 }
 
 pub fn Office.add_candidate(edit self, application: Application) {
-  claim succeeds == (old self).accepts(application, old @next_id)
+  claim succeeds == ((old self).accepts(application, old @next_id) and old @next_id < Int.max_value())
   claim if fails { identical(self, old self) }
   claim identical(@college, old @college)
   claim every was in old @candidates { @candidates.has(was) }
@@ -50,6 +50,7 @@ pub fn Office.add_candidate(edit self, application: Application) {
     }
   }
 
+  if @next_id == Int.max_value() { fail Refusal("There are no candidate numbers left.") }
   candidate = @checked(application, @next_id)
   insert_by_rank(edit @candidates, candidate)
   @next_id += 1

@@ -1,7 +1,7 @@
 part of office
 
 pub fn Office.set_count(edit self, place: Place, count: Size) {
-  claim succeeds == (old @college.offers(place) and count >= holders(old @candidates, place))
+  claim succeeds == (old @college.offers(place) and count >= holders(old @candidates, place) and (old @college.counts).can_hold(place, count))
   claim every other: Place {
     @college.counts.get(other)
       == if succeeds and other == place { count } else { old @college.counts.get(other) }
@@ -16,6 +16,7 @@ pub fn Office.set_count(edit self, place: Place, count: Size) {
     )
   }
 
+  if not @college.counts.can_hold(place, count) { fail Refusal("That's too many places in all.") }
   @college.counts.set(place, count)
 }
 
