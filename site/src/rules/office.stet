@@ -76,6 +76,16 @@ pub type Office {
     remove_category,
     take_back_round,
   ] { @college.converting() == (old @college).converting() }
+  // Only these change the branches, the order that categories are tried in, or that of conversion.
+  claim every method except [add_branch, rename_branch, remove_branch, take_back_round] {
+    @college.branches == old @college.branches
+  }
+  claim every method except [add_category, remove_category, take_back_round] {
+    @college.reserved == old @college.reserved
+  }
+  claim every method except [set_conversion_order, add_category, remove_category, take_back_round] {
+    @college.conversion_order == old @college.conversion_order
+  }
 
 pub Office is Json
 
@@ -105,6 +115,11 @@ pub fn Office.run_round(edit self) {
     and identical(last.college, old @college)
     and identical(@college.counts, last.counts)
     and @candidates == last.list.map(with_new_place)
+
+  // Nobody's rank, categories or choices are any different for the next round.
+  claim every at, was in old @candidates {
+    @candidates.get(at) is some(now) and was == (Candidate { ..now, held: was.held })
+  }
 
   claim @rounds.last() is some(last) and last.refuses_fairly() and last.converts_correctly()
 

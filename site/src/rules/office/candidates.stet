@@ -37,7 +37,8 @@ pub fn Office.candidate(self, id: Int) -> Candidate? {
 }
 
 pub fn Office.add_candidate(edit self, application: Application) {
-  claim succeeds == ((old self).accepts(application, old @next_id) and old @next_id < Int.max_value())
+  claim succeeds
+    == ((old self).accepts(application, old @next_id) and old @next_id < Int.max_value())
   claim if fails { identical(self, old self) }
   claim identical(@college, old @college)
   claim every was in old @candidates { @candidates.has(was) }

@@ -1,7 +1,10 @@
 part of office
 
 pub fn Office.set_count(edit self, place: Place, count: Size) {
-  claim succeeds == (old @college.offers(place) and count >= holders(old @candidates, place) and (old @college.counts).can_hold(place, count))
+  claim succeeds
+    == (old @college.offers(place)
+      and count >= holders(old @candidates, place)
+      and (old @college.counts).can_hold(place, count))
   claim every other: Place {
     @college.counts.get(other)
       == if succeeds and other == place { count } else { old @college.counts.get(other) }
