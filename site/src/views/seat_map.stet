@@ -58,7 +58,7 @@ view Group(
         <Seat
           line={line}
           place={place}
-          reply={replies.get(line.candidate.id) else :float}
+          reply={replies.get(line.candidate.id) else panic("a holder can't be removed")}
           marks_changes={marks_changes}
           on.open={on.open(line.candidate.id)}
         />
