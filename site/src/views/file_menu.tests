@@ -70,3 +70,17 @@ test "saved text that can't be read can be downloaded, whatever is done afterwar
   for control in ["File", "Download what couldn't be read"] { tab.click(control) }
   expect last_download(tab) == "damaged"
 }
+
+test "the warning of a failed save comes into view, and doesn't move what's being clicked" {
+  tab = open_with(small_office(), "/?screen=places")
+  tab.resize(each(1200, 360), 500)
+  is_full = each(false, true)
+  tab.set_storage_full(is_full)
+  tab.type("Places in CSE (Open)", "3")
+  for control in ["Remove ME", "Cancel"] { tab.click(control) }
+  expect tab.is_visible("Download a backup now") == is_full
+  tab.click("Category code")
+  if is_full {
+    expect 0.0 < tab.bounding_box("Download a backup now").y < 480.0
+  }
+}
