@@ -49,6 +49,13 @@ test "clicking and typing at random breaks nothing" {
   tab.run_random_steps(60)
 }
 
+test "clicking and typing at random breaks nothing when storage is full" {
+  set_time_limit(120s)
+  tab = open_with(after_second_round(), "/?screen=candidates")
+  tab.set_storage_full(true)
+  tab.run_random_steps(100)
+}
+
 test "a round with over a thousand candidates fills every place, and is there after a reload" {
   set_time_limit(120s)
   tab = open_tab("/?screen=candidates")
