@@ -35,12 +35,12 @@ view Page() {
       <div class="row screen-only"><UndoButtons/><RulesButton/><FileMenu/></div>
     </header>
     <main class="flow">
-      <StorageWarnings/>
       match @screen {
         :rounds => <RoundsScreen/>
         :candidates => <CandidatesScreen/>
         :places => <PlacesScreen/>
       }
+      <StorageWarnings/>
     </main>
   </div>
   <dialog.ConfirmDialog/>

@@ -16,6 +16,7 @@ live saved = storage.slot(
   sample.sample_office(),
   from_text: backup.read_office,
   area: :unsent,
+  shows_notice: false,
   on.outside_change: @history.clear(),
 )
 

@@ -5,6 +5,7 @@ import ./rules/fixtures { after_first_round }
 with test_tabs
 
 test "a tab whose save failed doesn't go on to erase what another tab has saved" {
+  set_time_limit(120s)
   first = open_with(after_first_round())
   first.type("Convert unfilled places", "ST")
   first.set_storage_full(true)

@@ -81,12 +81,12 @@ view OpenDialog(on.close) {
 
 pub view StorageWarnings() {
   if desk.is_unsaved {
-    <div class="alert danger row" role="alert">
+    <div class="alert danger row storage-warning screen-only" role="alert">
       "This browser couldn't save the last change, so it will be lost when the page is closed."
       <button on.click={download_backup()}>"Download a backup now"</button>
     </div>
   } else if desk.is_unreadable {
-    <p class="alert warning" role="alert">
+    <p class="alert warning storage-warning screen-only" role="alert">
       "What this browser had saved can't be read, so this is the sample. "
       "The File menu downloads what was saved."
     </p>

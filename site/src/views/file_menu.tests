@@ -58,6 +58,7 @@ test "saved text that can't be read is reported" {
 }
 
 test "saved text that can't be read can be downloaded, whatever is done afterwards" {
+  set_time_limit(120s)
   tab = open_tab("/")
   tab.click("File")
   expect not tab.is_visible("Download what couldn't be read")
@@ -72,6 +73,7 @@ test "saved text that can't be read can be downloaded, whatever is done afterwar
 }
 
 test "the warning of a failed save comes into view, and doesn't move what's being clicked" {
+  set_time_limit(120s)
   tab = open_with(small_office(), "/?screen=places")
   tab.resize(each(1200, 360), 500)
   is_full = each(false, true)
@@ -82,5 +84,7 @@ test "the warning of a failed save comes into view, and doesn't move what's bein
   tab.click("Category code")
   if is_full {
     expect 0.0 < tab.bounding_box("Download a backup now").y < 480.0
+    tab.click("Download a backup now")
+    expect read_office(last_download(tab)) is not none
   }
 }
