@@ -10,6 +10,26 @@ tried only in Chromium. It's meant for made-up or anonymous candidates.
     stet test --thorough --scripts    # runs the tests, some of them in Chromium
     stet release                      # writes site/dist, which works in any folder of a static host
 
+## Questions for the owner
+
+The brief doesn't settle these, and the proofs permit each result. Decide them before a real season.
+
+1. **Should a reserved place convert if nobody will take it?** It does, and for good. So a late ST
+   entrant may find no ST place, though the converted one stayed empty. And among the categories that
+   convert in a round, their order makes no difference. They could convert only as needed, in order.
+2. **Which place should someone with two categories use?** They take the one that the college added
+   first. So a lower rank who has only that category can get nothing while the other stays empty. The
+   page could let staff set that order, or fill as many places as it can.
+3. **Should a correction cost a holder their place?** One whose rank is corrected from 10 to 1000 keeps
+   it, and a category that was ticked by mistake can't be unticked while they hold a place in it. Staff
+   have to take back the round, or withdraw them for one. They could compete afresh instead.
+4. **Should someone who floats be moved from a reserved place to Open in the same branch?** They are,
+   even if the reserved place then stays empty while a lower rank waits for Open. They could stay put.
+5. **Should a freeze or a withdrawal be final?** Either can be changed, and a reply for many selected
+   rows replaces earlier ones without asking. They could be locked once a round has run.
+6. **Should a holder be able to reorder their choices?** They can, and "worse" goes by the new order, so
+   they may be moved to a branch that they first ranked lower. Choices could be locked after round 1.
+
 ## Using it
 
 It opens on a made-up college with one round done. **File** starts an empty one, and handles backups.
@@ -24,6 +44,12 @@ It opens on a made-up college with one round done. **File** starts an empty one,
    they have while trying for better. Then run the next round.
 
 Undo covers the last 50 changes, until the page is reloaded or another tab makes a change.
+
+The page asks before a link, Back or a reload loses what's being typed, but Cancel and Escape close a
+dialog at once. If a save fails, it says so, offers a backup and asks before it's closed. Should another
+tab save meanwhile, the first saves no new change until it's reloaded. If what was saved can't be read,
+the page shows the sample, and **File** downloads the unread text. If there's no room for a second copy of
+that text, nothing more is saved until the site's data is cleared in the browser.
 
 ## What's proved
 
@@ -43,6 +69,7 @@ and [round.stet](site/src/rules/round.stet).
 - Every unfilled place converts in the categories that staff chose, and none does in any other. Each
   branch keeps its total.
 - A round always comes to an end. It starts from what everyone held, and they then hold what it gave.
+  It changes nothing else about a candidate.
 
 **Every edit between rounds.** See [office.stet](site/src/rules/office.stet) and its parts.
 
@@ -52,6 +79,10 @@ and [round.stet](site/src/rules/round.stet).
 - Adding, editing or removing a candidate, or recording a decision, changes no other candidate and
   nothing about the college. It's accepted just when it's valid, and stores the rank, categories,
   choices or decision that it was given.
+- An edit or a removal is refused if the candidate's name, rank, categories or choices aren't those that
+  staff were shown, as when another tab has changed them. So is taking back any round but the one shown.
+- The branches, the order in which categories are tried and the conversion order change only by the edits
+  that are for them. What adding or renaming a branch, or adding a category, stores is only tested.
 - A count changes only when it's set, or its branch or category is removed. Such a removal changes
   nothing about a candidate but that code. What converts changes only when staff choose that, or remove
   one of those categories.
@@ -59,7 +90,7 @@ and [round.stet](site/src/rules/round.stet).
 Undo, the File menu and taking back a round aren't edits, since they replace the whole state. It's proved
 that taking one back restores what it started from, and that no handler does that, or uses the File
 menu's way of replacing everything, without asking. That last proof relies on Stet's experimental model
-of pages.
+of pages. Undo and Redo are outside it, and can go back past a round without asking.
 
 **Explanations.** Each choice has the right verdict, and someone who floated gets a reason for every
 place that they tried. The counts, ranks and place in line in each reason are true of the round. See
@@ -67,7 +98,7 @@ place that they tried. The counts, ranks and place in line in each reason are tr
 that hold a kind of place.
 
 These proofs stop at the values. Passing on what staff typed, putting facts into words and drawing them
-are only tested. They also say nothing of a call that panics, as one might on an absurdly large number.
+are only tested. They also say nothing of a call that panics.
 
 ## What's checked as the page runs
 
@@ -81,10 +112,10 @@ isn't signed, so one that's been edited into another valid history, as by changi
 On random seasons, with every kind of edit between rounds:
 
 - That each round gives just what the textbook algorithm gives, where several lists would keep the rules.
-- That the office reads back after every edit.
+- That the office reads back after every edit, even from a backup whose numbers are at their limits.
 - That each headline, and each sentence of a reason, is true of its round, and that whoever is told that
   they're nth in line gets that place or better once n more are added.
-- A round's totals.
+- A round's totals, and what's said of the place at the end of each chain.
 
 On examples:
 
@@ -94,12 +125,10 @@ On examples:
 - All that's drawn, which page tests read back and compare with answers worked out by hand.
 
 By hand, with 3,000 candidates, 800 places and six rounds, the page loaded in under half a second, a click
-took up to about 0.2 seconds, and the data took 3 of a browser's 5 MB. If a save fails, the page says so
-and offers a backup.
+took up to about 0.2 seconds, and the data took 3 of a browser's 5 MB. With 10,000 candidates, an import
+or a reload took about a second, and there was room to save only three rounds of them.
 
 ## Choices made where the brief is silent
-
-The first three are the ones to check against a real college's rules.
 
 - **Conversion.** Before each round, staff choose how many categories convert, from the top of their
   order, and a new college starts with none. Those convert again and again within the round, until none
@@ -119,7 +148,8 @@ The first three are the ones to check against a real college's rules.
   withdrawn and a round has run.
 - Past rounds never change. Taking one back restores everything to just before it was run. A round
   can't be run if nothing has changed since the last.
-- An import adds all of its rows or none.
+- An import adds all of its rows or none. It refuses a cell that has no heading, and names any columns
+  that it leaves out.
 
 ## The code
 

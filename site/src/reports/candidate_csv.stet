@@ -28,8 +28,9 @@ pub fn add_from_csv(edit office: Office, text: Str) -> List<Text> {
 
 // The headings of the columns that an import leaves out, for staff to check.
 pub fn skipped_columns(text: Str) -> List<Text> {
-  // A table that can't be read is reported by add_from_csv.
   (sheet, separator) = repaired(text)
+
+  // A table that can't be read is reported by add_from_csv.
   rows = csv.named_reader(sheet, separator) catch _ { return [] }
   rows.names.filter(name => not name.is_blank() and find_code(headings, unicode.trim(name)) is none)
 }
