@@ -10,26 +10,6 @@ tried only in Chromium. It's meant for made-up or anonymous candidates.
     stet test --thorough --scripts    # runs the tests, some of them in Chromium
     stet release                      # writes site/dist, which works in any folder of a static host
 
-## Questions for the owner
-
-The brief doesn't settle these, and the proofs permit each result. Decide them before a real season.
-
-1. **Should a reserved place convert if nobody will take it?** It does, and for good. So a late ST
-   entrant may find no ST place, though the converted one stayed empty. And among the categories that
-   convert in a round, their order makes no difference. They could convert only as needed, in order.
-2. **Which place should someone with two categories use?** They take the one that the college added
-   first. So a lower rank who has only that category can get nothing while the other stays empty. The
-   page could let staff set that order, or fill as many places as it can.
-3. **Should a correction cost a holder their place?** One whose rank is corrected from 10 to 1000 keeps
-   it, and a category that was ticked by mistake can't be unticked while they hold a place in it. Staff
-   have to take back the round, or withdraw them for one. They could compete afresh instead.
-4. **Should someone who floats be moved from a reserved place to Open in the same branch?** They are,
-   even if the reserved place then stays empty while a lower rank waits for Open. They could stay put.
-5. **Should a freeze or a withdrawal be final?** Either can be changed, and a reply for many selected
-   rows replaces earlier ones without asking. They could be locked once a round has run.
-6. **Should a holder be able to reorder their choices?** They can, and "worse" goes by the new order, so
-   they may be moved to a branch that they first ranked lower. Choices could be locked after round 1.
-
 ## Using it
 
 It opens on a made-up college with one round done. **File** starts an empty one, and handles backups.
@@ -43,13 +23,16 @@ It opens on a made-up college with one round done. **File** starts an empty one,
 4. Record who **freezes** their place and who **withdraws**. Everyone else **floats**: they keep what
    they have while trying for better. Then run the next round.
 
+A reply for selected rows asks first if it would change any freeze or withdrawal, and says how many of
+each. Staff can leave those and record the rest, replace them too, or cancel.
+
 Undo covers the last 50 changes, until the page is reloaded or another tab makes a change.
 
 The page asks before a link, Back or a reload loses what's being typed, but Cancel and Escape close a
 dialog at once. If a save fails, it says so, offers a backup and asks before it's closed. Should another
 tab save meanwhile, the first saves no new change until it's reloaded. If what was saved can't be read,
-the page shows the sample, and **File** downloads the unread text. If there's no room for a second copy of
-that text, nothing more is saved until the site's data is cleared in the browser.
+the page shows the sample, and **File** downloads the unread text or discards it for good. If there's no
+room for a second copy of that text, nothing more is saved until it's discarded.
 
 ## What's proved
 
@@ -130,26 +113,36 @@ or a reload took about a second, and there was room to save only three rounds of
 
 ## Choices made where the brief is silent
 
-- **Conversion.** Before each round, staff choose how many categories convert, from the top of their
-  order, and a new college starts with none. Those convert again and again within the round, until none
-  has an unfilled place. So the order decides which are released first from round to round. A converted
-  place stays open, even if an eligible candidate turns up later.
+- **Conversion.** Before each round, staff choose how many categories may convert, from the top of their
+  order, and a new college starts with none. Candidates are placed as if every unfilled place in those
+  were Open, including any that's left during the round. Each branch then converts only as many as its
+  Open holders need, in staff's order. The rest stay reserved, and may be filled or converted in a later
+  round. A converted place stays Open, even if it's given up or an eligible candidate turns up later.
+- **Rounds from earlier releases** converted every unfilled place in the chosen categories, and keep
+  those counts. One that's taken back and run again converts only what's needed.
 - **Categories.** Everyone tries a branch's Open places first, and then their own categories in the
-  order in which the college added them. Every category has its own places, so horizontal reservation
-  (PwD within SC, say) needs a category for each combination.
+  order in which the college added them. So a lower rank who has only the first can get nothing while
+  the second stays empty. Every category has its own places, so horizontal reservation (PwD within SC,
+  say) needs a category for each combination.
 - **Replies can be changed.** One takes effect in the next round. Someone who froze may float again,
   and someone who withdrew may rejoin, with no claim on the place that they gave up.
+- **A reply for selected rows** counts as recorded for those who had given it already. It leaves out
+  anyone whom another tab changes or removes while its question is open, and says so. A freeze is refused
+  for all of them if it would go to someone who has no place.
 - There's one merit list, and two candidates can't share a rank.
-- Someone who floats may be moved to another category in the same branch, such as from SC to Open,
-  which frees the reserved place. So they count as in line for it. Someone who froze isn't moved.
-- Candidates and places can be added or edited between rounds, and "worse" goes by a candidate's current
-  choices. A late entrant never pushes out a holder, so a closing rank can be lower than one that was
-  refused. A holder can't be removed, or lose the branch or category that they hold, until they've
-  withdrawn and a round has run.
+- Someone who floats may be moved to another category in the same branch, such as from SC to Open, even
+  if the reserved place then stays empty. So they count as in line for it. Someone who froze isn't moved.
+- Candidates and places can be added or edited between rounds. A holder can reorder their choices, and
+  "worse" goes by the new order. A corrected rank doesn't cost a holder their place, and a late entrant
+  never pushes one out, so a closing rank can be lower than one that was refused. A holder can't be
+  removed, or lose the branch or category that they hold, until they've withdrawn and a round has run.
 - Past rounds never change. Taking one back restores everything to just before it was run. A round
   can't be run if nothing has changed since the last.
 - An import adds all of its rows or none. It refuses a cell that has no heading, and names any columns
   that it leaves out.
+- **Discarding unread text** erases just the text that File offered, and then saves what's on screen,
+  unless that would overwrite what another tab has saved.
+- Backups aren't signed, and a season has to fit in the browser's 5 MB to be saved there.
 
 ## The code
 
