@@ -1,5 +1,5 @@
 import random
-import ./fixtures { after_first_round, after_second_round, with_id }
+import ./fixtures { after_first_round, after_second_round, civil_counts, with_id }
 import ./place { Counts, Place }
 import ./promises { Allotment }
 import ./seasons { random_change, random_season }
@@ -17,6 +17,12 @@ test "a backup from the first release still opens" {
   expect office.rounds.size == 3
   expect office.candidates.map(it => it.held?.branch else "-").join(" ")
     == "- CSE ME CSE CSE CSE ME -"
+}
+
+test "a backup whose round converted places that nobody took opens with its counts as they were" {
+  office = fixtures.converted_everything()
+  expect civil_counts(office.college.counts) == [5, 0, 0]
+  expect office.rounds.map(round => civil_counts(round.counts)) == [[5, 0, 0]]
 }
 
 // A backup's fields without its rules, so that a test can edit it as anyone could.

@@ -1,8 +1,9 @@
 // A college that's small enough to work out by hand.
+import ./backup { read_office }
 import ./candidate { Candidate, Rank }
 import ./college { College }
 import ./office { Application, Office }
-import ./place { Place }
+import ./place { Counts, Place }
 
 pub fn application(name: Str, rank: Rank, categories: Str, choices: Str) -> Application {
   Application { name, rank, categories: codes(categories), choices: codes(choices) }
@@ -54,4 +55,38 @@ pub fn after_second_round() -> Office {
   office.set_conversion_depth(1)
   office.run_round()
   office
+}
+
+// CE has 1 open place, 2 ST and 2 SC, and both may convert, in that order. There's a candidate for
+// each item of `categories`, and their ranks and ids count from 1.
+pub fn civil_office(categories: [Str]) -> Office {
+  var office = Office()
+  office.add_branch("CE", "Civil")
+  for category in ["ST", "SC"] { office.add_category(category) }
+  for (category, count) in [("Open", 1), ("ST", 2), ("SC", 2)] {
+    office.set_count(Place { branch: "CE", category }, count)
+  }
+
+  office.set_conversion_depth(2)
+  apply_for_civil(edit office, categories)
+  office
+}
+
+pub fn apply_for_civil(edit office: Office, categories: [Str]) {
+  for theirs in categories {
+    office.add_candidate(application("", Rank(office.candidates.size + 1), theirs, "CE"))
+  }
+}
+
+// CE's counts for Open, ST and SC.
+pub fn civil_counts(counts: Counts) -> List<Size> {
+  ["Open", "ST", "SC"].map(category => counts.get(Place { branch: "CE", category }))
+}
+
+// A release that converted every unfilled place wrote this, after one round of `civil_office` with
+// two candidates. Don't write it afresh, since it stands for what offices have already saved.
+const converted_everything_text: [u8] = embed "converted_everything.json"
+
+pub fn converted_everything() -> Office {
+  read_office(converted_everything_text.utf8_lossy()) else panic("it was refused")
 }
