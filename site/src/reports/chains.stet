@@ -1,6 +1,6 @@
 // A round's changes as chains. One person leaves a place, a second takes it and leaves their own,
 // a third takes that, and so on.
-import ../rules/place { Place }
+import ../rules/place { Counts, Place }
 import ../rules/promises { Allotment }
 import ../rules/round { Round }
 
@@ -35,10 +35,19 @@ fn take_chain(edit moves: List<Allotment>, start: Size) -> List<Allotment> {
 
 pub type LeftOver = vacant(Place) | converted(Place)
 
-// What became of the place that a chain frees at its end, if there is one.
-pub fn left_over(round: Round, chain: [Allotment]) -> LeftOver? {
-  last = try chain.last()
-  left = try last.candidate.held
-  if chain[0].place == left { return none }
-  if round.college.converting().has(left.category) { :converted(left) } else { :vacant(left) }
+// What became of the place that each chain frees at its end, if there is one. Where only some
+// places of a kind converted, they're said to be those of the earliest chains.
+pub fn left_overs(round: Round, found: [List<Allotment>]) -> List<LeftOver?> {
+  var freed = Counts(), ends = List<LeftOver?>()
+  for chain in found {
+    if chain.last()?.candidate.held is some(left) and chain[0].place != left {
+      freed.add_one(left)
+      converted = Int(round.college.counts.get(left)) - round.counts.get(left)
+      ends.push(if freed.get(left) <= converted { :converted(left) } else { :vacant(left) })
+    } else {
+      ends.push(none)
+    }
+  }
+
+  ends
 }

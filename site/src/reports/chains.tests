@@ -10,7 +10,7 @@ test "two who exchange places make one chain, which frees nothing" {
   round = office.next_round()
   [ring] = chains(round) else panic("there should be one chain")
   expect ring.map(move => move.candidate.name) == ["Asha", "Charu"]
-    and left_over(round, ring) is none
+    and left_overs(round, [ring]) == [none]
 }
 
 test "every move is in one chain, and takes the place that the one before it left" {
@@ -33,7 +33,7 @@ test "each place that's left over at the end of a chain is vacant or converted, 
 ) {
   office = random_season(seed).last() else panic("a season is never empty")
   for round in office.rounds {
-    ends = chains(round).filter_map(chain => left_over(round, chain))
+    ends = left_overs(round, chains(round)).filter_map(end => end)
     for place in all_places {
       (had, has) = (round.college.counts.get(place), round.counts.get(place))
       vacant = ends.count(it => it == :vacant(place))

@@ -8,7 +8,9 @@ import ./round { entrants }
 // Decoding tests the claims on Office and Round, and this checks the rest.
 pub fn read_office(text: Str) -> Office? {
   claim if result is some(office) {
-    every round in office.rounds { round.refuses_fairly() and round.converts_correctly() }
+    every round in office.rounds {
+      round.refuses_fairly() and (round.converts_correctly() or round.converts_everything())
+    }
   }
 
   found = try json.try_decode<Office>(text)

@@ -25,6 +25,27 @@ test "a backup whose round converted places that nobody took opens with its coun
   expect office.rounds.map(round => civil_counts(round.counts)) == [[5, 0, 0]]
 }
 
+test "an old round keeps its counts under a new one, unless it's taken back and run again" {
+  var office = fixtures.converted_everything()
+  fixtures.apply_for_civil(edit office, [""])
+  office.run_round()
+  expect read_office(json.encode(office)) == office
+  expect office.rounds.map(round => civil_counts(round.counts)) == [[5, 0, 0], [5, 0, 0]]
+
+  for at in [1, 0] { office.take_back_round(copy office.rounds[at]) }
+  office.run_round()
+  expect civil_counts(office.college.counts) == [2, 1, 2]
+}
+
+test "a season reads back though each of its rounds would differ under the other's rule" {
+  var office = fixtures.converted_everything()
+  office.set_count(Place { branch: "CE", category: "SC" }, 3)
+  fixtures.apply_for_civil(edit office, ["", "", "", ""])
+  office.run_round()
+  expect office.rounds.map(round => civil_counts(round.counts)) == [[5, 0, 0], [6, 0, 2]]
+  expect read_office(json.encode(office)) == office
+}
+
 // A backup's fields without its rules, so that a test can edit it as anyone could.
 data Forgery is json.Json {
   college: College,
@@ -79,6 +100,16 @@ test "a round that converts too little or too much is refused" {
   (at, depth) = each((0, 1), (1, 0))
   file.rounds[at].college.conversion_depth = Size(depth)
   expect file.is_refused()
+}
+
+test "a round whose counts follow neither rule of conversion is refused" {
+  var file = Forgery(fixtures.converted_everything())
+  (st, sc) = (each(0..=2), each(0..=2))
+  for (category, count) in [("Open", 5 - st - sc), ("ST", st), ("SC", sc)] {
+    file.rounds[0].counts.set(Place { branch: "CE", category }, Size(count))
+  }
+
+  expect file.is_refused() == ((st, sc) != (0, 0) and (st, sc) != (1, 2))
 }
 
 test "a round whose conversion would overflow is refused" {

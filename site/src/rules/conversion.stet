@@ -1,4 +1,5 @@
 // Turning unfilled reserved places into open ones.
+import ./college { College }
 import ./matching {
   Applicant, are_in_range, holders_fit, is_as_good, is_fair, total_at, wastes_nothing,
 }
@@ -76,6 +77,21 @@ fn convert_unfilled(edit counts: Counts, filled: Counts, convertible: [Place]) -
   }
 
   has_converted
+}
+
+// The counts once each branch has converted just enough for its open holders, in staff's order.
+pub fn convert_as_needed(college: College, filled: Counts) -> Counts {
+  var counts = copy college.counts
+  for category in college.converting() {
+    for place in college.places_of(category) {
+      open = Place.open_in(place.branch)
+      needed = Int(filled.get(open)) - counts.get(open)
+      unfilled = Int(counts.get(place)) - filled.get(place)
+      if needed > 0 and unfilled > 0 { counts.convert(place, Size(min(needed, unfilled))) }
+    }
+  }
+
+  counts
 }
 
 // Every branch has as many places as it had. Only an open count has grown, and only a convertible

@@ -33,7 +33,9 @@ fn textbook_matching(candidates: [Candidate], counts: Counts) -> List<Place?> {
   places
 }
 
-fn textbook_round(office: Office, edit counts: Counts) -> List<Place?> {
+// Everyone is placed as if every unfilled place converted.
+fn textbook_round(office: Office) -> List<Place?> {
+  var counts = copy office.college.counts
   order = office.college.conversion_order[..office.college.conversion_depth]
   convertible = order.flat_map(category => branches.map(branch => Place { branch, category }))
   loop {
@@ -45,13 +47,32 @@ fn textbook_round(office: Office, edit counts: Counts) -> List<Place?> {
   }
 }
 
+// Each open holder that a branch has no room for takes the first unfilled place in staff's order.
+fn textbook_counts(office: Office, places: [Place?]) -> Counts {
+  order = office.college.conversion_order[..office.college.conversion_depth]
+  var counts = copy office.college.counts
+  for branch in branches {
+    open = Place { branch, category: "Open" }
+    while counts.get(open) < places.count(place => place == open) {
+      unfilled = order
+          .map(category => Place { branch, category })
+          .first_where(it => places.count(place => place == it) < counts.get(it))
+        else panic("an open holder has no place")
+      counts.set(unfilled, counts.get(unfilled) - 1)
+      counts.add_one(open)
+    }
+  }
+
+  counts
+}
+
 test "every round of a season agrees with the textbook" (seed: Int) {
   season = random_season(seed)
   for at in 1..season.size {
     (before, after) = (season[at - 1], season[at])
     if after.rounds.size <= before.rounds.size { continue }
-    var counts = copy before.college.counts
-    expected = textbook_round(before, edit counts)
+    expected = textbook_round(before)
+    counts = textbook_counts(before, expected)
     expect after.candidates.map(candidate => candidate.held) == expected
     expect all_places.all(place => after.college.counts.get(place) == counts.get(place))
   }

@@ -83,3 +83,15 @@ pub spec fn refusals_are_justified(list: [Allotment], before: Counts, after: Cou
     }
   }
 }
+
+// If a category ends with an unfilled place in a branch, no later one has lost a place there.
+pub spec fn follows_order(order: [Text], before: Counts, after: Counts, list: [Allotment]) -> Bool {
+  every at, category in order {
+    every place: Place {
+      earlier = Place { branch: place.branch, category }
+      if after.get(place) < before.get(place) and not order[..=at].has(place.category) {
+        filled(list, earlier) >= after.get(earlier)
+      }
+    }
+  }
+}

@@ -4,9 +4,10 @@ import json { Json }
 import ./allot { holdings_are_valid, is_merit_list, wanted_places_are_filled }
 import ./candidate { Candidate }
 import ./college { College }
+import ./conversion { convert_as_needed }
 import ./place { Counts, Place }
 import ./promises {
-  Allotment, filled, no_count_is_exceeded, nobody_holds_two, nobody_is_passed_over,
+  Allotment, filled, follows_order, no_count_is_exceeded, nobody_holds_two, nobody_is_passed_over,
   open_places_come_first, refusals_are_justified,
 }
 
@@ -32,17 +33,50 @@ pub fn Round.run(college: College, candidates: [Candidate]) -> Round {
   claim result.refuses_fairly()
   claim result.converts_correctly()
 
+  Round.converting_everything(college, candidates).converting_as_needed()
+}
+
+// This decides who gets what. Earlier releases stopped here, and saved these counts.
+fn Round.converting_everything(college: College, candidates: [Candidate]) -> Round {
+  proved require is_merit_list(candidates), holdings_are_valid(candidates, college.counts)
+  claim terminates
+  claim entrants(result.list) == candidates and identical(result.college, college)
+  claim result.refuses_fairly()
+  claim result.converts_everything()
+
   var counts = copy college.counts
   list = allot.allot(candidates, edit counts, college.convertible())
   Round { college, counts, list }
 }
 
-// Whether it comes out the same when it's run again, which a round from a file may not.
-pub fn Round.is_reproducible(self) -> Bool {
-  claim if result { @refuses_fairly() and @converts_correctly() }
+// The same list, but the places that nobody took stay reserved.
+fn Round.converting_as_needed(take self) -> Round {
+  proved require @refuses_fairly(), @converts_everything()
+  claim terminates
+  claim identical(result.list, @list) and identical(result.college, @college)
+  claim result.refuses_fairly()
+  claim result.converts_correctly()
 
-  again = Round.run(@college, entrants(@list))
-  again.list == @list and again.counts.agree_with(@counts)
+  var taken = Counts()
+  for line in @list {
+    if line.place is some(place) { taken.add_one(place) }
+  }
+
+  counts = convert_as_needed(@college, taken)
+  Round { ..self, counts }
+}
+
+// Whether it comes out the same when it's run again, which a round from a file may not. A file
+// doesn't say which release ran a round, so its counts may be those of either rule.
+pub fn Round.is_reproducible(self) -> Bool {
+  claim if result {
+    @refuses_fairly() and (@converts_correctly() or @converts_everything())
+  }
+
+  again = Round.converting_everything(@college, entrants(@list))
+  again.list == @list
+    and (again.counts.agree_with(@counts)
+      or again.converting_as_needed().counts.agree_with(@counts))
 }
 
 pub spec fn Round.refuses_fairly(self) -> Bool {
@@ -51,9 +85,26 @@ pub spec fn Round.refuses_fairly(self) -> Bool {
     and refusals_are_justified(@list, @college.counts, @counts)
 }
 
-// Every branch keeps its total. A reserved count that staff have let convert shrinks to just the
-// places that were filled, and any other stays as it was.
+// Every branch keeps its total, and its open count grows only as far as its holders need. A
+// reserved count can only shrink, if staff have let it convert, and in their order.
 pub spec fn Round.converts_correctly(self) -> Bool {
+  (every branch: Text { @counts.total_in(branch) == @college.counts.total_in(branch) })
+    and follows_order(@college.conversion_order, @college.counts, @counts, @list)
+    and every place: Place {
+      (had, has) = (@college.counts.get(place), @counts.get(place))
+      if place.is_open() {
+        has == max(had, filled(@list, place))
+      } else if @college.lets_convert(place) {
+        has <= had
+      } else {
+        has == had
+      }
+    }
+}
+
+// The rule of earlier releases. Every branch keeps its total. A reserved count that staff have let
+// convert shrinks to just the places that were filled, and any other stays as it was.
+pub spec fn Round.converts_everything(self) -> Bool {
   (every branch: Text { @counts.total_in(branch) == @college.counts.total_in(branch) })
     and every place: Place {
       place.is_open()

@@ -39,5 +39,10 @@ test "a third round is compared with the second, and a download counts converted
   tab.click("Closing ranks")
   expect tab.texts(css(".was")) == ["was 40"]
   tab.click("Download closing ranks")
-  expect last_download(tab).lines()[1..3] == ["CSE,Open,4,3,30,50", "CSE,SC,0,0,,"]
+  expect last_download(tab).lines()[1..3] == ["CSE,Open,3,3,30,50", "CSE,SC,1,0,,"]
+
+  // Round 2 converted the ST place.
+  for control in ["Round 2", "Download closing ranks"] { tab.click(control) }
+  expect last_download(tab).lines()[1..4]
+    == ["CSE,Open,3,3,20,40", "CSE,SC,1,1,50,50", "CSE,ST,0,0,,"]
 }

@@ -1,6 +1,6 @@
 // What a round changed: the places that it converted, and who moved into whose place.
 import icons { Icon }
-import ../reports/chains { left_over }
+import ../reports/chains { LeftOver, left_overs }
 import ../reports/outcome { Outcome, conversions }
 import ../rules/promises { Allotment }
 import ../rules/round { Round }
@@ -9,6 +9,7 @@ pub view Movements(round: Round, is_first: Bool, on.open: Int) {
   live converted =
     conversions(round).map(it => "{it.count} {it.place.category} in {it.place.branch}")
   live found = chains.chains(round).sorted_by(chain => -chain.size)
+  live ends = left_overs(round, @found)
 
   <div class="stack">
     if not @converted.is_empty() {
@@ -25,13 +26,13 @@ pub view Movements(round: Round, is_first: Bool, on.open: Int) {
         "Read each row from the left. Each person takes the place that the one before them gave up."
       </p>
       for at, chain in @found key at {
-        <Chain round={round} chain={chain} on.open={on.open(value)}/>
+        <Chain chain={chain} left_over={@ends[at]} on.open={on.open(value)}/>
       }
     }
   </div>
 }
 
-view Chain(round: Round, chain: [Allotment], on.open: Int) {
+view Chain(chain: [Allotment], left_over: LeftOver?, on.open: Int) {
   <ol class="chain">
     for at, move in chain key move.candidate.id {
       <li>
@@ -44,7 +45,7 @@ view Chain(round: Round, chain: [Allotment], on.open: Int) {
         </button>
       </li>
     }
-    if left_over(round, chain) is some(end) {
+    if left_over is some(end) {
       <li>
         <Icon name={icons.chevron_right}/>
         <span class="move left-over">

@@ -1,6 +1,6 @@
 import test_tabs { css }
 import ../helpers { open_with }
-import ../rules/fixtures { after_first_round, after_second_round }
+import ../rules/fixtures { after_first_round, after_second_round, civil_office }
 
 with test_tabs
 
@@ -36,4 +36,18 @@ test "a chain doesn't say that nobody takes a place that was converted and given
   tab.click("Who moved")
   expect tab.texts(css(".move b, .move small")).chunks(2).map(words => words.join(" "))
     == ["Farid withdraws from ME (SC)", "ME (SC) converts to Open", "Dev gets ME (Open)"]
+}
+
+test "of the places that are given up, only those that converted are said to" {
+  var office = civil_office(["", "ST", "ST", "SC", ""])
+  office.set_conversion_depth(0)
+  office.run_round()
+  for id in [2, 3, 4] { office.decide(id, :withdraw) }
+  office.set_conversion_depth(2)
+  office.run_round()
+  tab = open_with(office)
+  tab.click("Who moved")
+  expect tab.texts(css(".converted")) == ["Converted to Open: 1 ST in CE."]
+  expect tab.texts(css(".left-over b, .left-over small")).chunks(2).map(words => words.join(" "))
+    == ["CE (ST) converts to Open", "Nobody takes CE (ST)", "Nobody takes CE (SC)"]
 }

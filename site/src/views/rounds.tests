@@ -69,7 +69,8 @@ test "one tab can't undo or take back a round that another has just run" {
 
 test "no figure is mistaken for another, in the forecast or the results" {
   var office = after_first_round()
-  office.set_count(Place.open_in("CSE"), 6)
+  office.set_count(Place.open_in("CSE"), 3)
+  office.set_count(Place { branch: "CSE", category: "ST" }, 4)
   office.set_conversion_depth(2)
   office.decide(7, :withdraw)
 
