@@ -10,7 +10,7 @@ pub data College is Json {
   reserved: List<Text> = [],  // A candidate who has several of these tries them in this order.
   counts: Counts = Counts(),
   conversion_order: List<Text> = [],
-  conversion_depth: Size = 0,  // This many categories convert, from the start of that order.
+  conversion_depth: Size = 0,  // This many categories may convert, from the start of that order.
 }
 
 pub fn College.categories(self) -> List<Text> { [open_category] + @reserved }
@@ -36,7 +36,7 @@ pub fn College.places_of(self, category: Str) -> List<Place> {
 
 pub fn College.count_of(self, places: [Place]) -> Int { places.sum(place => @counts.get(place)) }
 
-// The categories whose unfilled places convert when a round is run.
+// The categories whose unfilled places may convert when a round is run.
 pub fn College.converting(self) -> [Text] {
   @conversion_order[..min(@conversion_depth, @conversion_order.size)]
 }

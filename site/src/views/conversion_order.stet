@@ -14,7 +14,8 @@ pub view ConversionOrder() {
   } else {
     <p class="muted">
       "Drag the categories into order, and choose how far down it conversion goes. "
-      "A place converts to Open only when no eligible candidate wants it, and then stays open."
+      "A place converts to Open only when no eligible candidate wants it and someone then takes it. "
+      "It stays open for good, and the rest stay reserved."
     </p>
     <Sortable
       items={@college.conversion_order}
@@ -46,7 +47,7 @@ view CategoryRow(code: Str) {
       {@college.count_of(@college.places_of(code)).with_noun("place", "places")}
     </span>
     if @college.converting().has(code) {
-      <span class="status warning end">"Converts"</span>
+      <span class="status warning end">"May convert"</span>
     } else {
       <span class="status end">"Stays reserved"</span>
     }

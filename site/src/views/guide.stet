@@ -95,7 +95,8 @@ view Rules(on.close) {
           "Nobody who's still competing sees a place that they prefer, and qualify for, newly given to a lower rank."
         </li>
         <li>
-          "A reserved place converts to Open only if staff allow it and no eligible candidate wants it."
+          "A reserved place converts to Open only if staff allow it, no eligible candidate wants it, and "
+          "someone then takes it. Each branch converts them in staff's order, and the rest stay reserved."
         </li>
       </ul>
       <p class="muted">"Your data stays in this browser. The File menu downloads a backup."</p>

@@ -13,7 +13,7 @@ test "the counts, the totals and what's held, after a conversion" {
   expect tab.texts(css(".count small"))
     == ["3 held", "1 held", "0 held", "1 held", "1 held", "0 held"]
   expect tab.texts(css(".category-row > span"))
-    == ["ST", "0 places", "Converts", "SC", "2 places", "Stays reserved"]
+    == ["ST", "0 places", "May convert", "SC", "2 places", "Stays reserved"]
 }
 
 test "a count that's typed just before leaving the screen is used by the next round" {

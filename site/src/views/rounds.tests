@@ -1,6 +1,6 @@
 import test_tabs { css, open_tab }
-import ../helpers { figures, open_with, seat_map }
-import ../rules/fixtures { after_first_round, after_second_round, small_office }
+import ../helpers { figures, last_download, open_with, seat_map }
+import ../rules/fixtures { after_first_round, after_second_round, civil_office, small_office }
 import ../rules/place { Place }
 
 with test_tabs
@@ -91,4 +91,39 @@ test "one tab can't take back a round that another has since corrected and run a
   first.click("Take back")
   expect second.is_visible("Round 1 results")
   expect first.is_visible("The rounds have been changed in another tab, so none was taken back.")
+}
+
+test "every report shows that a place which nobody takes stays reserved" {
+  tab = open_with(civil_office(["", ""]))
+  expect tab.is_visible("If run now: 2 newly placed, 0 upgraded, 1 converted and 3 left vacant.")
+  tab.click("Run round 1")
+  tab.reload()
+  expect seat_map(tab) == "CE Open +1 converted 1 2 ST SC"
+  expect ["open", "1", "2"].map(it => tab.count(css(".group.cat-{it} .vacant"))) == [0, 1, 2]
+  expect figures(tab) == ["2 of 5", "2", "0", "0", "1"]
+
+  for control in ["Closing ranks", "Download closing ranks"] { tab.click(control) }
+  expect tab.texts(css(".detail")) == ["from 1", "1 vacant", "2 vacant"]
+  expect last_download(tab).lines()[1..] == ["CE,Open,2,2,1,2", "CE,ST,1,0,,", "CE,SC,2,0,,"]
+  tab.click("Who moved")
+  expect tab.texts(css(".converted")) == ["Converted to Open: 1 ST in CE."]
+}
+
+test "a round that converted every place stays so, until it's taken back and run again" {
+  var office = fixtures.converted_everything()
+  fixtures.apply_for_civil(edit office, [""])
+  tab = open_with(office)
+  tab.click("Run round 2")
+  tab.reload()
+  expect seat_map(tab) == "CE Open 1 2 3" and figures(tab)[0] == "3 of 5"
+  tab.click("Round 1")
+  expect seat_map(tab) == "CE Open +4 converted 1 2"
+
+  for control in [
+    "Take back round 2", "Take back", "Take back round 1", "Take back", "Run round 1",
+  ] {
+    tab.click(control)
+  }
+
+  expect seat_map(tab) == "CE Open +1 converted 1 2 ST SC"
 }
