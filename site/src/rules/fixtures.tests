@@ -90,3 +90,12 @@ const converted_everything_text: [u8] = embed "converted_everything.json"
 pub fn converted_everything() -> Office {
   read_office(converted_everything_text.utf8_lossy()) else panic("it was refused")
 }
+
+// Of three holders, the first has withdrawn, the second has frozen and the third floats.
+pub fn with_each_reply() -> Office {
+  var office = civil_office(["", "", ""])
+  office.run_round()
+  office.decide(1, :withdraw)
+  office.decide(2, :freeze)
+  office
+}

@@ -1,0 +1,69 @@
+// One reply for many candidates, which replaces a freeze or a withdrawal only if staff agree.
+import ./candidate { Candidate, Decision }
+import ./office { Office }
+
+// `seen` has the selected candidates as they stood when staff gave the reply.
+pub data BulkReply { decision: Decision, seen: List<Candidate> }
+
+pub type OnClash = leave | replace
+
+pub data Clashes { withdrawals: Size = 0, freezes: Size = 0 }
+
+// What staff have to be asked about.
+pub fn BulkReply.clashes(self) -> Clashes {
+  claim result.withdrawals == @seen.count(it => it.decision == :withdraw and @decision != :withdraw)
+  claim result.freezes == @seen.count(it => it.decision == :freeze and @decision != :freeze)
+
+  Clashes {
+    withdrawals: @seen.count(it => @clashes_with(it) and it.decision == :withdraw),
+    freezes: @seen.count(it => @clashes_with(it) and it.decision == :freeze),
+  }
+}
+
+fn BulkReply.clashes_with(self, candidate: Candidate) -> Bool {
+  candidate.decision != :float and candidate.decision != @decision
+}
+
+spec fn BulkReply.goes_to(self, candidate: Candidate, on_clash: OnClash) -> Bool {
+  @seen.has(candidate)
+    and (on_clash == :replace or candidate.decision == :float or candidate.decision == @decision)
+}
+
+// `changed_meanwhile` counts those who were left out because they're no longer as they were seen.
+pub data Tally { recorded: Int, changed_meanwhile: Int }
+
+pub fn BulkReply.record(self, edit office: Office, on_clash: OnClash) -> Tally {
+  // A freeze or a withdrawal changes only if staff were asked about it, and chose to replace it.
+  claim every at, was in old office.candidates {
+    was.decision == :float
+      or office.candidates.get(at) == was
+      or (on_clash == :replace and @seen.has(was))
+  }
+
+  claim succeeds == every was in old office.candidates {
+    not (@goes_to(was, on_clash) and @decision == :freeze and was.held is none)
+  }
+
+  claim if succeeds {
+    result.recorded == (old office.candidates).count(it => @goes_to(it, on_clash))
+      and office.candidates == (old office.candidates).map(it => if @goes_to(it, on_clash) {
+        Candidate { ..it, decision: @decision }
+      } else {
+        it
+      })
+  }
+
+  claim identical(office.college, old office.college)
+
+  var tally = Tally { recorded: 0, changed_meanwhile: @seen.size }
+  for candidate in copy office.candidates {
+    if not @seen.has(candidate) { continue }
+    tally.changed_meanwhile -= 1
+    if on_clash == :replace or not @clashes_with(candidate) {
+      office.decide(candidate.id, @decision)
+      tally.recorded += 1
+    }
+  }
+
+  tally
+}
