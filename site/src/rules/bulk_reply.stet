@@ -20,6 +20,12 @@ pub fn BulkReply.clashes(self) -> Clashes {
   }
 }
 
+// A freeze for someone who is waiting is refused whatever staff answer, so it would change nothing.
+pub fn BulkReply.needs_asking(self) -> Bool {
+  is_refused = @decision == :freeze and @seen.any(it => it.decision == :float and it.held is none)
+  not is_refused and @seen.any(it => @clashes_with(it))
+}
+
 fn BulkReply.clashes_with(self, candidate: Candidate) -> Bool {
   candidate.decision != :float and candidate.decision != @decision
 }

@@ -1,17 +1,15 @@
 // A round's list. While it's the latest, replies can be recorded on it, one by one or many at once.
 import icons { Icon }
 import extra/data_table { DataTable, FilterOption, column }
-import widgets/toasts
 import ../desk
 import ../reports/allotment_list { ListRow, list_csv }
 import ../reports/explanation { ordinal }
 import ../reports/outcome { Outcome }
-import ../rules/candidate { Decision }
 import ../rules/college { College }
 import ../rules/round { Round }
 import ./category { CategoryBadge }
 import ./download { download_csv }
-import ./reply { ReplyButtons, reply_label }
+import ./reply { BulkReplyButtons, ReplyButtons }
 
 fn columns(takes_replies: Bool) -> List<data_table.Column> {
   outcomes = Outcome.all.map(it => FilterOption { value: it.name, label: it.label })
@@ -39,14 +37,7 @@ pub view AllotmentList(round: Round, number: Int, on.open: Int) {
   )
 
   // The list still has anyone who has been removed since the round, but they can't reply.
-  live chosen = desk.current.candidates.map(it => it.id).filter(id => @list.selected.has("{id}"))
-
-  fn reply_for_selected(decision: Decision) {
-    if desk.attempt((edit office) => for id in @chosen { office.decide(id, decision) }) {
-      toasts.show("Recorded {@chosen.size.with_noun("reply", "replies")}.", kind: :success)
-      @list.clear_selection()
-    }
-  }
+  live chosen = desk.current.candidates.filter(it => @list.selected.has("{it.id}"))
 
   <DataTable table={@list} label="Allotment list">
     view cell(row, field) {
@@ -54,11 +45,7 @@ pub view AllotmentList(round: Round, number: Int, on.open: Int) {
     }
     view buttons() {
       if @is_latest and not @chosen.is_empty() {
-        for decision in Decision.all {
-          <button on.click={reply_for_selected(decision)}>
-            "{reply_label(decision, true)} {@chosen.size}"
-          </button>
-        }
+        <BulkReplyButtons chosen={@chosen} on.record={@list.clear_selection()}/>
       }
       <button class="ghost" on.click={download_csv("round-{number}-list", list_csv(round))}>
         <Icon name={icons.download}/>"Download whole list"

@@ -1,5 +1,8 @@
-// The buttons that record what a candidate has decided.
+// The buttons that record what candidates have decided.
+import widgets/dialog
+import widgets/toasts
 import ../desk
+import ../rules/bulk_reply { BulkReply, OnClash, Tally }
 import ../rules/candidate { Candidate, Decision }
 
 pub view ReplyButtons(candidate: Candidate) {
@@ -16,6 +19,61 @@ pub view ReplyButtons(candidate: Candidate) {
       </button>
     }
   </div>
+}
+
+pub view BulkReplyButtons(chosen: [Candidate], on.record) {
+  var asking: BulkReply? = none
+
+  fn start(decision: Decision) {
+    reply = BulkReply { decision, seen: chosen }
+    if reply.needs_asking() { @asking = reply } else { record(reply, :leave) }
+  }
+
+  fn record(reply: BulkReply, on_clash: OnClash) {
+    var tally = Tally { recorded: 0, changed_meanwhile: 0 }
+    is_recorded = desk.attempt((edit office) => tally = reply.record(edit office, on_clash))
+    @asking = none
+    if is_recorded {
+      toasts.show(in_words(tally), kind: :success)
+      on.record()
+    }
+  }
+
+  for decision in Decision.all {
+    <button on.click={start(decision)}>"{reply_label(decision, true)} {chosen.size}"</button>
+  }
+  if @asking is some(reply) {
+    <ClashDialog reply={reply} on.answer={record(reply, value)} on.close={@asking = none}/>
+  }
+}
+
+fn in_words(tally: Tally) -> Text {
+  recorded = "Recorded {tally.recorded.with_noun("reply", "replies")}."
+  if tally.changed_meanwhile == 0 { return recorded }
+  left_out = tally.changed_meanwhile.with_noun("candidate", "candidates")
+  "{recorded} Left out {left_out} whom another tab has changed."
+}
+
+view ClashDialog(reply: BulkReply, on.answer: OnClash, on.close) {
+  live clashes = reply.clashes()
+  live withdrawals = @clashes.withdrawals.with_noun("withdrawal", "withdrawals")
+  live freezes = @clashes.freezes.with_noun("freeze", "freezes")
+
+  <dialog.AlertDialog aria-label="Replace earlier replies?" on.close={on.close()}>
+    <div class="stack">
+      <h2>"Replace earlier replies?"</h2>
+      <p>
+        "Recording {reply_label(reply.decision, true)} for the {reply.seen.size} selected would change "
+        <b>"{@withdrawals} and {@freezes}"</b>"."
+      </p>
+      <button on.click={on.answer(:leave)}>"Leave those, and record the rest"</button>
+      // This may open under the second half of a double click, which isn't an answer.
+      <button class="danger" on.click={if event.click_count < 2 { on.answer(:replace) }}>
+        "Replace those too"
+      </button>
+      <button autofocus on.click={on.close()}>"Cancel"</button>
+    </div>
+  </dialog.AlertDialog>
 }
 
 pub table reply_label(decision: Decision, has_place: Bool) -> Str {
