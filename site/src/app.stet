@@ -18,6 +18,9 @@ const config = site.Config { base: "./" }
 claim before desk.replace_with(_) { dialog.confirm returned true }
 claim before Office.take_back_round(_, _) { dialog.confirm returned true }
 
+// Nor does any discard unread text without asking, since that can't be undone.
+claim before desk.discard_unread(_) { dialog.confirm returned true }
+
 type Screen = rounds | candidates | places
 
 // The screen is named in the query string, so that any host of plain files can serve the page.

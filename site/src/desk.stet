@@ -8,6 +8,8 @@ import ./rules/office { Office }
 import ./rules/refusal { Refusal }
 import ./rules/sample
 
+const text_keys: List<Text> = ["office", "office.unread"]
+
 var history = History<Office>.new(max_steps: 50)
 
 // Undo would erase another tab's work, so a change from there clears the history.
@@ -38,6 +40,45 @@ task keep_unread_text {
   @unread_text = Storage.get(:unsent, "office")
 }
 
+// Another tab may discard that text, or move it.
+live other_tabs = storage.watch("office", on.outside_change: find_unread_text())
+
+fn find_unread_text() {
+  // A slot whose save has failed doesn't know what's stored now, so this reads it.
+  if (@is_unreadable or @is_unsaved)
+      and Storage.get(:unsent, "office") is some(text)
+      and backup.read_office(text) is none {
+    @unread_text = text
+  } else {
+    @unread_text = Storage.get(:unsent, "office.unread")
+  }
+}
+
+// Erases `seen` wherever it's still stored, and saves what's on screen if that erases nothing else.
+pub fn discard_unread(seen: Str) fails Refusal {
+  // A tab that has an earlier release open may have put aside what this one can read.
+  if backup.read_office(seen) is some(work) and work != @current {
+    fail Refusal(
+      "That text can be read now, so it's been kept. Download it, and open it as a backup first."
+    )
+  }
+
+  on_screen = copy @current
+  for key in text_keys {
+    if Storage.get(:unsent, key) == seen and not Storage.set(:unsent, key, none) {
+      fail Refusal("This browser wouldn't discard that text.")
+    }
+  }
+
+  if Storage.get(:unsent, "office") is none {
+    @saved.set(on_screen)
+  } else if @is_unsaved {
+    save(on_screen)
+  }
+
+  find_unread_text()
+}
+
 live leaving = router.hold_before_leaving(@is_unsaved, "Leave without a backup?")
 
 // Only closing the page loses unsaved work, so a move to another screen goes ahead.
@@ -59,7 +100,20 @@ pub fn change(make_change: fn(edit Office) fails Refusal) fails Refusal {
 
 // After a failed save, this tab doesn't hear what another saves. The slot's `set` would erase that,
 // while its `change` goes on failing.
-fn save(office: Office) { @saved.change(it => it = copy office) }
+fn save(office: Office) {
+  stored: List<Text?> = if @is_unsaved {
+    text_keys.map(key => Storage.get(:unsent, key))
+  } else {
+    []
+  }
+
+  @saved.change(it => it = copy office)
+
+  // Such a slot also remembers unread text, and puts it aside again even if it has been discarded.
+  if stored is [_, aside] and not stored.has(Storage.get(:unsent, "office.unread")) {
+    _ = Storage.set(:unsent, "office.unread", aside)
+  }
+}
 
 // Makes a change, or shows why it was refused and returns false.
 pub fn attempt(make_change: fn(edit Office) fails Refusal) -> ignorable Bool {

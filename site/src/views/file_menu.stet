@@ -5,6 +5,7 @@ import json
 import uploads
 import widgets/dialog
 import widgets/menus { Menu, MenuItem }
+import widgets/toasts
 import ../desk
 import ../rules/backup { read_office }
 import ../rules/office { Office }
@@ -23,6 +24,7 @@ pub view FileMenu() {
       <MenuItem on.click={Files.download(File([text], "allotment-unread.json"))}>
         "Download what couldn't be read"
       </MenuItem>
+      <MenuItem on.click={ask_to_discard(text)}>"Discard what couldn't be read"</MenuItem>
     }
   </Menu>
   if @is_opening { <OpenDialog on.close={@is_opening = false}/> }
@@ -42,6 +44,20 @@ action ask_to_replace(description: Text, replacement: Office) {
     "The places, candidates and rounds that are here will go. Download a backup first to keep them."
   if await dialog.confirm(question, detail, accept: "Replace", is_destructive: true) {
     desk.replace_with(replacement)
+  }
+}
+
+action ask_to_discard(seen: Text) {
+  skip if running
+
+  detail = "It will be gone for good, so download it first if you may need it. What's on screen will then be saved."
+  if await dialog.confirm(
+    "Discard what couldn't be read?",
+    detail,
+    accept: "Discard",
+    is_destructive: true,
+  ) {
+    desk.discard_unread(seen) catch refusal { toasts.show(refusal.reason, kind: :error) }
   }
 }
 

@@ -88,3 +88,151 @@ test "the warning of a failed save comes into view, and doesn't move what's bein
     expect read_office(last_download(tab)) is not none
   }
 }
+
+const download_unread = "Download what couldn't be read"
+const discard_unread = "Discard what couldn't be read"
+
+fn open_unreadable(text: Str) -> BrowserTab {
+  tab = open_tab("/?screen=places")
+  tab.store(:unsent, "office", text)
+  tab.reload()
+  tab
+}
+
+fn start_college(tab: BrowserTab, branch: Str) {
+  for control in ["File", "Start an empty college", "Replace"] { tab.click(control) }
+  add_branch(tab, branch)
+}
+
+fn add_branch(tab: BrowserTab, code: Str) {
+  tab.type("Branch code", code)
+  tab.press("enter")
+}
+
+fn saved_branches(tab: BrowserTab) -> Text? {
+  read_office(try tab.stored(:unsent, "office"))?.college.branch_codes().join(" ")
+}
+
+fn offers_unread(tab: BrowserTab) -> Bool {
+  tab.click("File")
+  is_offered = tab.is_visible(download_unread) or tab.is_visible(discard_unread)
+  tab.press("escape")
+  is_offered
+}
+
+test "unread text that leaves no room to save is discarded only once staff agree" {
+  set_time_limit(120s)
+  text = "x".repeat(3_000_000)
+  tab = open_unreadable(text)
+  start_college(tab, "CE")
+  expect tab.is_visible("Download a backup now")
+
+  for control in ["File", discard_unread] { tab.click(control) }
+  expect tab.has_text(css("dialog"), "gone for good")
+  for control in ["Cancel", "File", download_unread] { tab.click(control) }
+  expect last_download(tab) == text and offers_unread(tab)
+
+  for control in ["File", discard_unread, "Discard"] { tab.click(control) }
+  expect tab.count(css(".storage-warning")) == 0 and not offers_unread(tab)
+  tab.reload()
+  expect tab.is_visible("Remove CE") and not offers_unread(tab)
+  expect tab.browser_messages().is_empty()
+}
+
+test "wherever unread text is kept, discarding it saves what's on screen, and saving then works" {
+  set_time_limit(120s)
+  tab = open_unreadable("damaged")
+  work = each("none", "saved", "unsaved", "partly saved")
+  tab.set_storage_full(work == "unsaved")
+  if work != "none" {
+    start_college(tab, "CE")
+    tab.set_storage_full(work != "saved")
+    add_branch(tab, "ME")
+    tab.set_storage_full(false)
+  }
+
+  expected = if work == "none" { "CSE ECE EEE ME CE CHE" } else { "CE ME" }
+  for control in ["File", discard_unread, "Discard"] { tab.click(control) }
+  expect saved_branches(tab) == expected and tab.count(css(".storage-warning")) == 0
+  expect tab.is_disabled("Undo") == (work == "none")
+  add_branch(tab, "IT")
+  expect saved_branches(tab) == "{expected} IT" and not offers_unread(tab)
+  expect tab.stored_keys(:unsent).all(key => tab.stored(:unsent, key) != "damaged")
+}
+
+test "discarding doesn't erase what another tab saves while the question is open" {
+  set_time_limit(120s)
+  first = open_unreadable("damaged")
+  has_unsaved_work = each(false, true)
+  if has_unsaved_work {
+    first.set_storage_full(true)
+    start_college(first, "CE")
+    first.set_storage_full(false)
+  }
+
+  for control in ["File", discard_unread] { first.click(control) }
+  second = open_tab("/?screen=places")
+  if each(false, true) {
+    for control in ["File", discard_unread, "Discard"] { second.click(control) }
+  }
+
+  start_college(second, "IT")
+  first.click("Discard")
+  expect saved_branches(first) == "IT" and not offers_unread(first) and not offers_unread(second)
+  expect first.is_visible("Download a backup now") == has_unsaved_work
+  expect first.is_visible(if has_unsaved_work { "Remove CE" } else { "Remove IT" })
+
+  // The text doesn't come back with the next change.
+  add_branch(first, "ME")
+  expect saved_branches(first) == if has_unsaved_work { "IT" } else { "IT ME" }
+  expect first.stored(:unsent, "office.unread") is none
+}
+
+test "discarding doesn't erase a save that this tab hasn't heard of, readable or not" {
+  tab = open_unreadable("damaged")
+  for control in ["File", discard_unread] { tab.click(control) }
+  newer = each(json.encode(small_office()), "also damaged")
+  tab.store(:unsent, "office", newer, is_heard: false)
+  tab.click("Discard")
+  expect tab.stored(:unsent, "office") == newer
+  expect offers_unread(tab) == (newer == "also damaged")
+}
+
+test "text that was put aside but can be read isn't discarded until it has been opened" {
+  text = json.encode(after_second_round())
+  tab = open_with(small_office())
+  tab.store(:unsent, "office.unread", text)
+  for control in ["File", discard_unread, "Discard"] { tab.click(control) }
+  expect tab.stored(:unsent, "office.unread") == text
+  expect tab.has_text(css("body"), "That text can be read now")
+
+  open_backup(tab, text)
+  for control in ["Replace", "File", discard_unread, "Discard"] { tab.click(control) }
+  expect tab.stored(:unsent, "office") == text and not offers_unread(tab)
+}
+
+test "if storage is full even without the unread text, work is saved once there's room" {
+  set_time_limit(120s)
+  tab = open_unreadable("damaged")
+  tab.set_storage_full(true)
+  start_college(tab, "CE")
+  for control in ["File", discard_unread] { tab.click(control) }
+
+  // Another tab may have discarded it first, and been unable to save too.
+  if each(false, true) { tab.store(:unsent, "office", none) }
+  is_still_full = each(false, true)
+  tab.set_storage_full(is_still_full)
+  tab.click("Discard")
+  expect tab.is_visible("Download a backup now") == is_still_full and not offers_unread(tab)
+
+  tab.set_storage_full(false)
+  add_branch(tab, "ME")
+  expect saved_branches(tab) == "CE ME" and tab.stored(:unsent, "office.unread") is none
+}
+
+test "older unread text is offered in its turn, and isn't discarded unseen" {
+  tab = open_unreadable("damaged")
+  tab.store(:unsent, "office.unread", "older")
+  for control in ["File", discard_unread, "Discard", "File", download_unread] { tab.click(control) }
+  expect last_download(tab) == "older"
+}
