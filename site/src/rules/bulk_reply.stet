@@ -22,6 +22,14 @@ pub fn BulkReply.clashes(self) -> Clashes {
 
 // A freeze for someone who is waiting is refused whatever staff answer, so it would change nothing.
 pub fn BulkReply.needs_asking(self) -> Bool {
+  claim result
+    == (@clashes() != Clashes {} and every it in @seen {
+      not (@goes_to(it, :leave)
+        and @decision == :freeze
+        and it.decision != :freeze
+        and it.held is none)
+    })
+
   is_refused = @decision == :freeze and @seen.any(it => it.decision == :float and it.held is none)
   not is_refused and @seen.any(it => @clashes_with(it))
 }
@@ -62,7 +70,17 @@ pub fn BulkReply.record(self, edit office: Office, on_clash: OnClash) -> Tally {
   claim identical(office.college, old office.college)
 
   var tally = Tally { recorded: 0, changed_meanwhile: @seen.size }
-  for candidate in copy office.candidates {
+  for at, candidate in copy office.candidates {
+    invariant office.candidates.size == old office.candidates.size
+    invariant every who, was in old office.candidates {
+      office.candidates[who]
+        == if who < at and @goes_to(was, on_clash) {
+          Candidate { ..was, decision: @decision }
+        } else {
+          was
+        }
+    }
+
     if not @seen.has(candidate) { continue }
     tally.changed_meanwhile -= 1
     if on_clash == :replace or not @clashes_with(candidate) {

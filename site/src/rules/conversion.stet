@@ -81,17 +81,82 @@ fn convert_unfilled(edit counts: Counts, filled: Counts, convertible: [Place]) -
 
 // The counts once each branch has converted just enough for its open holders, in staff's order.
 pub fn convert_as_needed(college: College, filled: Counts) -> Counts {
-  var counts = copy college.counts
-  for category in college.converting() {
-    for place in college.places_of(category) {
-      open = Place.open_in(place.branch)
-      needed = Int(filled.get(open)) - counts.get(open)
-      unfilled = Int(counts.get(place)) - filled.get(place)
-      if needed > 0 and unfilled > 0 { counts.convert(place, Size(min(needed, unfilled))) }
+  claim terminates
+  claim converts_no_extra(college.counts, result, filled)
+  claim every place: Place {
+    if college.lets_convert(place) {
+      has_given_enough(place, result, filled)
+    } else {
+      result.get(place) >= college.counts.get(place)
     }
   }
 
+  claim is_in_order(college, result, filled)
+
+  var counts = copy college.counts
+  for at, category in college.converting() {
+    invariant converts_no_extra(college.counts, counts, filled)
+    invariant every place: Place {
+      if college.lets_convert(place) and college.conversion_order[..at].has(place.category) {
+        has_given_enough(place, counts, filled)
+      } else {
+        counts.get(place) >= college.counts.get(place)
+      }
+    }
+
+    invariant is_in_order(college, counts, filled)
+
+    convert_needed_among(edit counts, filled, college.places_of(category))
+  }
+
   counts
+}
+
+fn convert_needed_among(edit counts: Counts, filled: Counts, places: [Place]) {
+  claim terminates
+  claim converts_no_extra(old counts, counts, filled)
+  claim every place in places { has_given_enough(place, counts, filled) }
+  claim every place: Place {
+    counts.get(place) >= old counts.get(place)
+      or (places.has(place) and not has_given_enough(place, old counts, filled))
+  }
+
+  for at, place in places {
+    invariant converts_no_extra(old counts, counts, filled)
+    invariant every done in places[..at] { has_given_enough(done, counts, filled) }
+
+    open = Place.open_in(place.branch)
+    needed = Int(filled.get(open)) - counts.get(open)
+    unfilled = Int(counts.get(place)) - filled.get(place)
+    if needed > 0 and unfilled > 0 { counts.convert(place, Size(min(needed, unfilled))) }
+  }
+}
+
+// Every branch keeps its total. No open count grows past its holders, and no reserved one shrinks
+// below them.
+pub spec fn converts_no_extra(before: Counts, after: Counts, filled: Counts) -> Bool {
+  (every branch: Text { after.total_in(branch) == before.total_in(branch) })
+    and every place: Place {
+      (had, has, held) = (before.get(place), after.get(place), filled.get(place))
+      if place.is_open() { had <= has <= max(had, held) } else { min(had, held) <= has <= had }
+    }
+}
+
+// It has no unfilled place left, or its branch needs no more.
+pub spec fn has_given_enough(place: Place, counts: Counts, filled: Counts) -> Bool {
+  open = Place.open_in(place.branch)
+  counts.get(place) <= filled.get(place) or filled.get(open) <= counts.get(open)
+}
+
+pub spec fn is_in_order(college: College, after: Counts, filled: Counts) -> Bool {
+  every at, category in college.conversion_order {
+    every place: Place {
+      earlier = Place { branch: place.branch, category }
+      after.get(place) >= college.counts.get(place)
+        or college.conversion_order[..=at].has(place.category)
+        or after.get(earlier) <= filled.get(earlier)
+    }
+  }
 }
 
 // Every branch has as many places as it had. Only an open count has grown, and only a convertible

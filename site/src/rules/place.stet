@@ -104,6 +104,37 @@ pub spec fn Counts.total_in(self, branch: Str) -> Int {
   @numbers.entry_list().sum(it => if it.key.branch == branch { Int(it.value) } else { 0 })
 }
 
+// If none of a branch's other counts is larger, then nor is their total.
+pub proof fn others_add_up_to_no_more(less: Counts, more: Counts, left_out: Place) {
+  require every place: Place {
+    place.branch != left_out.branch or less.get(place) <= more.get(place)
+  }
+
+  claim less.total_in(left_out.branch) - less.get(left_out)
+    <= more.total_in(left_out.branch) - more.get(left_out)
+  decreases less.numbers.size
+
+  if less.numbers.keys().last() is some(place) {
+    others_add_up_to_no_more(less.without(place), more.without(place), left_out)
+  }
+}
+
+spec fn Counts.without(self, place: Place) -> Counts {
+  claim result.numbers.size == @numbers.size - Int(@numbers.has(place))
+  claim every other: Place {
+    result.get(other) == if other == place { 0 } else { @get(other) }
+  }
+
+  claim every branch: Text {
+    result.total_in(branch)
+      == @total_in(branch) - if branch == place.branch { @get(place) } else { 0 }
+  }
+
+  var numbers = copy @numbers
+  _ = numbers.swap_remove(place)
+  Counts { numbers }
+}
+
 pub spec fn Counts.total_reserved(self) -> Int {
   claim result >= 0
 

@@ -84,6 +84,18 @@ pub spec fn refusals_are_justified(list: [Allotment], before: Counts, after: Cou
   }
 }
 
+// No branch that has lost a reserved place is left with an empty open one.
+pub spec fn loses_no_reservation_for_nothing(
+  list: [Allotment],
+  before: Counts,
+  after: Counts,
+) -> Bool {
+  every place: Place {
+    open = Place.open_in(place.branch)
+    if after.get(place) < before.get(place) { filled(list, open) == after.get(open) }
+  }
+}
+
 // If a category ends with an unfilled place in a branch, no later one has lost a place there.
 pub spec fn follows_order(order: [Text], before: Counts, after: Counts, list: [Allotment]) -> Bool {
   every at, category in order {

@@ -5,10 +5,10 @@ import ./allot { holdings_are_valid, is_merit_list, wanted_places_are_filled }
 import ./candidate { Candidate }
 import ./college { College }
 import ./conversion { convert_as_needed }
-import ./place { Counts, Place }
+import ./place { Counts, Place, others_add_up_to_no_more }
 import ./promises {
-  Allotment, filled, follows_order, no_count_is_exceeded, nobody_holds_two, nobody_is_passed_over,
-  open_places_come_first, refusals_are_justified,
+  Allotment, filled, follows_order, loses_no_reservation_for_nothing, no_count_is_exceeded,
+  nobody_holds_two, nobody_is_passed_over, open_places_come_first, refusals_are_justified,
 }
 
 // A round that's read from a file is tested against these claims too.
@@ -32,8 +32,21 @@ pub fn Round.run(college: College, candidates: [Candidate]) -> Round {
   claim entrants(result.list) == candidates and identical(result.college, college)
   claim result.refuses_fairly()
   claim result.converts_correctly()
+  claim loses_no_reservation_for_nothing(result.list, college.counts, result.counts)
 
-  Round.converting_everything(college, candidates).converting_as_needed()
+  round = Round.converting_everything(college, candidates).converting_as_needed()
+
+  // A branch keeps its total, so one whose open count hasn't grown has lost nothing.
+  prove every place: Place {
+    open = Place.open_in(place.branch)
+    if round.counts.get(open) == college.counts.get(open) {
+      round.counts.get(place) >= college.counts.get(place)
+    }
+  } by {
+    others_add_up_to_no_more(round.counts, college.counts, place)
+  }
+
+  round
 }
 
 // This decides who gets what. Earlier releases stopped here, and saved these counts.
@@ -62,7 +75,19 @@ fn Round.converting_as_needed(take self) -> Round {
     if line.place is some(place) { taken.add_one(place) }
   }
 
+  prove every place: Place {
+    taken.get(place) == filled(@list, place) <= @counts.get(place)
+  }
+
   counts = convert_as_needed(@college, taken)
+
+  // A branch that was still short would have converted everything, and that was enough.
+  prove every place: Place { taken.get(place) <= counts.get(place) } by {
+    if place.is_open() and counts.get(place) < taken.get(place) {
+      others_add_up_to_no_more(counts, @counts, place)
+    }
+  }
+
   Round { ..self, counts }
 }
 
