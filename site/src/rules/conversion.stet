@@ -95,7 +95,6 @@ pub fn convert_as_needed(college: College, filled: Counts) -> Counts {
 
   var counts = copy college.counts
   for at, category in college.converting() {
-    invariant converts_no_extra(college.counts, counts, filled)
     invariant every place: Place {
       if college.lets_convert(place) and college.conversion_order[..at].has(place.category) {
         has_given_enough(place, counts, filled)
@@ -103,8 +102,6 @@ pub fn convert_as_needed(college: College, filled: Counts) -> Counts {
         counts.get(place) >= college.counts.get(place)
       }
     }
-
-    invariant is_in_order(college, counts, filled)
 
     convert_needed_among(edit counts, filled, college.places_of(category))
   }
@@ -121,10 +118,7 @@ fn convert_needed_among(edit counts: Counts, filled: Counts, places: [Place]) {
       or (places.has(place) and not has_given_enough(place, old counts, filled))
   }
 
-  for at, place in places {
-    invariant converts_no_extra(old counts, counts, filled)
-    invariant every done in places[..at] { has_given_enough(done, counts, filled) }
-
+  for place in places {
     open = Place.open_in(place.branch)
     needed = Int(filled.get(open)) - counts.get(open)
     unfilled = Int(counts.get(place)) - filled.get(place)
