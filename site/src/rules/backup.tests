@@ -112,6 +112,29 @@ test "a round whose counts follow neither rule of conversion is refused" {
   expect file.is_refused() == ((st, sc) != (0, 0) and (st, sc) != (1, 2))
 }
 
+test "any season opens if its last round converted everything, and can be carried on" (seed: Int) {
+  var file = Forgery(random_season(seed).last() else panic("a season is never empty"))
+  edit last = file.rounds[file.rounds.size - 1]
+  for place in last.college.convertible() {
+    unfilled = last.counts.get(place) - last.list.count(line => line.place == place)
+    open = Place.open_in(place.branch)
+    last.counts.set(place, last.counts.get(place) - unfilled)
+    last.counts.set(open, last.counts.get(open) + unfilled)
+  }
+
+  file.college.counts = last.counts
+  var office = read_office(json.encode(file)) else panic("it was refused")
+  expect json.encode(office) == json.encode(file)
+
+  var rng = random.new(seed)
+  for _ in 0..14 {
+    random_change(edit office, edit rng) catch _ { continue }
+  }
+
+  office.run_round()
+  expect read_office(json.encode(office)) == office
+}
+
 test "a round whose conversion would overflow is refused" {
   var file = Forgery(after_second_round())
   file.rounds[1].college.counts.set(computing_st, 1 << 56)
