@@ -49,8 +49,10 @@ and [round.stet](site/src/rules/round.stet).
   categories, are full of better ranks and of people who held them already.
 - No place is left empty, and no reserved place is converted, while someone who is competing for it
   would rather have it.
-- Every unfilled place converts in the categories that staff chose, and none does in any other. Each
-  branch keeps its total.
+- A branch's Open count ends as the count before, or the number who hold Open places there, whichever is
+  more. So no branch that converts a place is left with an empty Open one. Each branch keeps its total.
+- Places convert only in the categories that staff chose, and a later one gives none while an earlier
+  one ends with an unfilled place in that branch.
 - A round always comes to an end. It starts from what everyone held, and they then hold what it gave.
   It changes nothing else about a candidate.
 
@@ -72,8 +74,16 @@ and [round.stet](site/src/rules/round.stet).
 
 Undo, the File menu and taking back a round aren't edits, since they replace the whole state. It's proved
 that taking one back restores what it started from, and that no handler does that, or uses the File
-menu's way of replacing everything, without asking. That last proof relies on Stet's experimental model
-of pages. Undo and Redo are outside it, and can go back past a round without asking.
+menu's ways of replacing everything and discarding unread text, without asking. That last proof relies on
+Stet's experimental model of pages. Undo and Redo are outside it, and can go back past a round unasked.
+
+**A reply for selected rows.** See [bulk_reply.stet](site/src/rules/bulk_reply.stet).
+
+- It changes a freeze or a withdrawal only if the answer was to replace them, and that candidate is still
+  just as they were when staff were asked.
+- It goes to everyone else who was selected and hasn't changed since, and to nobody who wasn't selected.
+- The numbers of freezes and withdrawals to ask about, and of replies recorded, are right. Showing the
+  question and passing on its answer are only tested.
 
 **Explanations.** Each choice has the right verdict, and someone who floated gets a reason for every
 place that they tried. The counts, ranks and place in line in each reason are true of the round. See
@@ -87,8 +97,10 @@ are only tested. They also say nothing of a call that panics.
 
 Whatever is read from a backup or from the browser's storage is refused unless each round comes out the
 same when it's run again, everyone holds what the round before gave them, only held places are frozen,
-and every code is the college's. It's proved that the rounds which pass keep the rules above. A backup
-isn't signed, so one that's been edited into another valid history, as by changing a reply, will open.
+and every code is the college's. It's proved that the rounds which pass keep the rules above, except that
+one may instead have converted every unfilled place in the chosen categories, as earlier releases did. A
+backup isn't signed, so one that's been edited into another valid history, as by changing a reply, will
+open.
 
 ## What's only tested
 
@@ -96,20 +108,23 @@ On random seasons, with every kind of edit between rounds:
 
 - That each round gives just what the textbook algorithm gives, where several lists would keep the rules.
 - That the office reads back after every edit, even from a backup whose numbers are at their limits.
+- That a season whose last round converted every unfilled place opens unchanged, and can be carried on.
 - That each headline, and each sentence of a reason, is true of its round, and that whoever is told that
   they're nth in line gets that place or better once n more are added.
 - A round's totals, and what's said of the place at the end of each chain.
 
 On examples:
 
-- That forged backups are refused, and that one from the first release still opens.
+- That forged backups are refused, and that two from earlier releases still open.
 - The chains, the forecast, and what a reply is said to mean.
+- That discarding unread text erases nothing else, and that saving then works.
 - Forms, imports, downloads, saving, undo and two tabs at once.
 - All that's drawn, which page tests read back and compare with answers worked out by hand.
 
 By hand, with 3,000 candidates, 800 places and six rounds, the page loaded in under half a second, a click
 took up to about 0.2 seconds, and the data took 3 of a browser's 5 MB. With 10,000 candidates, an import
-or a reload took about a second, and there was room to save only three rounds of them.
+or a reload took about a second, a reply for all of them took half a second, and there was room to save
+only three rounds of them.
 
 ## Choices made where the brief is silent
 
@@ -141,7 +156,9 @@ or a reload took about a second, and there was room to save only three rounds of
 - An import adds all of its rows or none. It refuses a cell that has no heading, and names any columns
   that it leaves out.
 - **Discarding unread text** erases just the text that File offered, and then saves what's on screen,
-  unless that would overwrite what another tab has saved.
+  unless that would overwrite what another tab has saved. Any older unread text is offered next. A tab
+  that still has an earlier release open can't read a round that left convertible places reserved, and
+  may put that save aside. Text that can be read now isn't discarded until it's been opened as a backup.
 - Backups aren't signed, and a season has to fit in the browser's 5 MB to be saved there.
 
 ## The code
