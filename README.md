@@ -20,11 +20,30 @@ It opens on a made-up college with one round done. **File** starts an empty one,
 3. **Rounds:** choose how far down that order conversion goes, read the forecast, and run a round. Each
    round has a seat map, a list, closing ranks, and the chains of who moved into whose place. Pick
    anyone to see why they got what they did.
-4. Record who **freezes** their place and who **withdraws**. Everyone else **floats**: they keep what
-   they have while trying for better. Then run the next round.
+4. Record who **freezes** their place, who **withdraws**, and who **floats**, keeping what they have while
+   trying for better. Release the places of those who haven't answered. Then run the next round.
 
-A reply for selected rows asks first if it would change any freeze or withdrawal, and says how many of
-each. Staff can leave those and record the rest, replace them too, or cancel.
+**Awaited.** Someone who enters a round with no place and gets one is awaited since that round, until staff
+record Float, Freeze or Withdraw for them. No earlier reply counts. Meanwhile they compete as if floating,
+and later rounds, upgrades and edits leave them awaited since the same round. Someone who has replied owes
+no new reply after an upgrade or a change of category. In a save or a backup from an earlier release,
+everyone who holds a place counts as having replied.
+
+**Releasing places.** Staff choose a round, and are asked before everyone awaited since then or earlier
+**lapses**. Anyone whom another tab changes or newly places meanwhile is left alone. Nobody lapses in any
+other way. A lapse works as a withdrawal does, from the next round, but is never called one. A Float or a
+Freeze before that round saves the place. After it they may Wait again, with no claim on that place.
+
+**Replies from a spreadsheet.** Staff can download the awaited, fill in Reply, and paste or upload it. Rank
+and Reply are required, Name is optional, other columns are ignored, and a row with a blank Reply is
+skipped. A holder may Float, Freeze or Withdraw, and anyone else may Wait or Withdraw. Capitals and
+surrounding spaces don't matter. Any other reply, an unknown or repeated rank, or a name that isn't the one
+shown for that rank refuses the whole import, and every wrong line is named. An import changes only the
+replies of those whom it names.
+
+An import or a reply for selected rows asks first if it would change any freeze, withdrawal or lapse, and
+says how many of each. Staff can leave those and record the rest, replace them too, or cancel. One Undo
+takes back a whole import, reply or release.
 
 Undo covers the last 50 changes, until the page is reloaded or another tab makes a change.
 
