@@ -25,6 +25,11 @@ test "a backup whose round converted places that nobody took opens with its coun
   expect office.rounds.map(round => civil_counts(round.counts)) == [[5, 0, 0]]
 }
 
+test "a backup from when silence counted as floating opens with the same round" {
+  office = read_office(fixtures.before_awaiting.utf8_lossy()) else panic("it was refused")
+  expect office.rounds == fixtures.three_offers().rounds
+}
+
 test "an old round keeps its counts under a new one, unless it's taken back and run again" {
   var office = fixtures.converted_everything()
   fixtures.apply_for_civil(edit office, [""])

@@ -99,3 +99,25 @@ pub fn with_each_reply() -> Office {
   office.decide(2, :freeze)
   office
 }
+
+// CSE has 1 open place, and ME has 1 open and 1 SC. A to E have the ranks and ids 1 to 5, and C and
+// E have SC. Round 1 has given A CSE (Open), B ME (Open) and C ME (SC), and nobody has replied.
+pub fn three_offers() -> Office {
+  var office = Office()
+  for branch in ["CSE", "ME"] { office.add_branch(branch, "") }
+  office.add_category("SC")
+  for (branch, category) in [("CSE", "Open"), ("ME", "Open"), ("ME", "SC")] {
+    office.set_count(Place { branch, category }, 1)
+  }
+
+  for at, (name, categories) in [("A", ""), ("B", ""), ("C", "SC"), ("D", ""), ("E", "SC")] {
+    office.add_candidate(application(name, Rank(at + 1), categories, "CSE ME"))
+  }
+
+  office.run_round()
+  office
+}
+
+// A release that took silence for floating wrote this backup of `three_offers`. Don't write it
+// afresh either.
+pub const before_awaiting: [u8] = embed "before_awaiting.json"
