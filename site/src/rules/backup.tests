@@ -28,6 +28,7 @@ test "a backup whose round converted places that nobody took opens with its coun
 test "a backup from when silence counted as floating opens with the same round" {
   office = read_office(fixtures.before_awaiting.utf8_lossy()) else panic("it was refused")
   expect office.rounds == fixtures.three_offers().rounds
+  expect office.candidates.all(it => it.awaited_since is none)
 }
 
 test "an old round keeps its counts under a new one, unless it's taken back and run again" {

@@ -61,7 +61,7 @@ pub fn BulkReply.record(self, edit office: Office, on_clash: OnClash) -> Tally {
   claim if succeeds {
     result.recorded == (old office.candidates).count(it => @goes_to(it, on_clash))
       and office.candidates == (old office.candidates).map(it => if @goes_to(it, on_clash) {
-        Candidate { ..it, decision: @decision }
+        Candidate { ..it, decision: @decision, awaited_since: none }
       } else {
         it
       })
@@ -75,7 +75,7 @@ pub fn BulkReply.record(self, edit office: Office, on_clash: OnClash) -> Tally {
     invariant every who, was in old office.candidates {
       office.candidates[who]
         == if who < at and @goes_to(was, on_clash) {
-          Candidate { ..was, decision: @decision }
+          Candidate { ..was, decision: @decision, awaited_since: none }
         } else {
           was
         }

@@ -23,6 +23,7 @@ pub data Candidate is Json {
   choices: List<Text>,     // These are branches, with the favourite first.
   held: Place? = none,
   decision: Decision = :float,
+  awaited_since: Int? = none,  // The number of the round that placed them, until they reply.
 }
 
 pub fn Candidate.label(self) -> Text {
@@ -30,6 +31,10 @@ pub fn Candidate.label(self) -> Text {
 }
 
 pub fn Candidate.has_frozen_nothing(self) -> Bool { @decision == :freeze and @held is none }
+
+pub fn Candidate.is_wrongly_awaited(self) -> Bool {
+  @awaited_since is not none and (@held is none or @decision != :float)
+}
 
 pub fn Candidate.qualifies_for(self, category: Str) -> Bool {
   category == open_category or @categories.has(category)

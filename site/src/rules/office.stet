@@ -32,6 +32,11 @@ pub type Office {
   claim every round in @rounds {
     every line in round.list { not line.candidate.has_frozen_nothing() }
   }
+  // Whoever is awaited holds a place, and competes as if floating.
+  claim every candidate in @candidates { not candidate.is_wrongly_awaited() }
+  claim every round in @rounds {
+    every line in round.list { not line.candidate.is_wrongly_awaited() }
+  }
   // No edit between rounds takes a place from anyone.
   claim every method except [run_round, take_back_round] {
     every was in old @candidates {
@@ -42,6 +47,12 @@ pub type Office {
   claim every method except [decide, take_back_round] {
     every was in old @candidates {
       every now in @candidates { now.id != was.id or now.decision == was.decision }
+    }
+  }
+  // No other edit changes who is awaited, or since when.
+  claim every method except [decide, run_round, take_back_round] {
+    every was in old @candidates {
+      every now in @candidates { now.id != was.id or now.awaited_since == was.awaited_since }
     }
   }
   // Nobody drops off the list, unless staff remove them.
@@ -114,27 +125,51 @@ pub fn Office.run_round(edit self) {
     and entrants(last.list) == old @candidates
     and identical(last.college, old @college)
     and identical(@college.counts, last.counts)
-    and @candidates == last.list.map(with_new_place)
+    and @candidates == last.list.map(line => after_round(line, @rounds.size))
 
   // Nobody's rank, categories or choices are any different for the next round.
   claim every at, was in old @candidates {
-    @candidates.get(at) is some(now) and was == (Candidate { ..now, held: was.held })
+    @candidates.get(at) is some(now)
+      and was == (Candidate { ..now, held: was.held, awaited_since: was.awaited_since })
+  }
+
+  // Just those who had no place and got one owe a new reply.
+  claim every at, was in old @candidates {
+    @candidates.get(at) is some(now)
+      and if was.held is none and now.held is not none {
+        now.awaited_since == Int(@rounds.size)
+      } else {
+        now.awaited_since == was.awaited_since
+      }
   }
 
   claim @rounds.last() is some(last) and last.refuses_fairly() and last.converts_correctly()
 
   round = @next_round()
-  @candidates = round.list.map(with_new_place)
+  @candidates = round.list.map(line => after_round(line, @rounds.size + 1))
   @college.counts = round.counts
   prove every place: Place { holders(@candidates, place) == filled(round.list, place) }
   @rounds.push(round)
 }
 
-fn with_new_place(line: Allotment) -> Candidate { Candidate { ..line.candidate, held: line.place } }
+// A candidate as the round with this number leaves them.
+pub fn after_round(line: Allotment, number: Int) -> Candidate {
+  claim result.held == line.place
 
+  is_newly_placed = line.candidate.held is none and line.place is not none
+  awaited_since = if is_newly_placed { some(number) } else { line.candidate.awaited_since }
+  Candidate { ..line.candidate, held: line.place, awaited_since }
+}
+
+// A Float from someone who was awaited doesn't count, since a round treats them just the same.
 pub fn Office.is_as_last_round_left_it(self) -> Bool {
   last = @rounds.last() else return false
-  @candidates == last.list.map(with_new_place)
+  @candidates.map(it => Candidate { ..it, awaited_since: none })
+      == last.list.map(line => Candidate {
+        ..line.candidate,
+        held: line.place,
+        awaited_since: none,
+      })
     and @college == College { ..last.college, counts: @college.counts }
     and @college.counts.agree_with(last.counts)
 }

@@ -1,4 +1,4 @@
-import ./fixtures { after_first_round, application, small_office, with_id }
+import ./fixtures { after_first_round, application, small_office, three_offers, with_id }
 import ./seasons { all_places, random_season }
 
 fn holdings(office: Office) -> Text {
@@ -140,4 +140,34 @@ test "setting a count is a change since the last round just when the number diff
       expect edited.is_as_last_round_left_it() == (extra == 0)
     }
   }
+}
+
+fn who_is_awaited(office: Office) -> Text {
+  office.candidates.filter_map(it => it.awaited_since.map(since => "{it.name} {since}")).join(", ")
+}
+
+test "whoever gets a first place is awaited until any reply is recorded for them" {
+  var office = three_offers()
+  expect who_is_awaited(office) == "A 1, B 1, C 1"
+  office.decide(2, each(Decision.float, Decision.freeze, Decision.withdraw))
+  expect who_is_awaited(office) == "A 1, C 1"
+}
+
+test "an upgrade or a change of category neither starts a wait nor ends one" {
+  var office = three_offers()
+  office.decide(1, :withdraw)
+  (floater, expected) = each((2, "C 1, E 2"), (3, "B 1, E 2"), (5, "B 1, C 1, E 2"))
+  office.decide(floater, :float)
+  office.run_round()
+  expect holdings(office) == "B CSE (Open), C ME (Open), E ME (SC)"
+  expect who_is_awaited(office) == expected
+}
+
+test "an edit leaves someone awaited, and doesn't undo a reply that came while its form was open" {
+  var office = three_offers()
+  (first, second) = (with_id(office, 1), with_id(office, 2))
+  office.decide(2, :float)
+  office.update_candidate(first, application("Asha", 9, "", "ME CSE"))
+  office.update_candidate(second, application("Bala", 2, "", "ME"))
+  expect who_is_awaited(office) == "C 1, Asha 1"
 }

@@ -72,9 +72,8 @@ pub fn Office.update_candidate(edit self, seen: Candidate, application: Applicat
   }
 
   at = @position_if_unchanged(seen)
-  (held, decision) = (@candidates[at].held, @candidates[at].decision)
-  candidate = Candidate { ..@checked(application, seen.id), held, decision }
-  if held is some(place) and not candidate.may_hold(place) {
+  candidate = standing_as(@checked(application, seen.id), @candidates[at])
+  if candidate.held is some(place) and not candidate.may_hold(place) {
     needed = if candidate.choices.has(place.branch) { place.category } else { place.branch }
     fail Refusal("{candidate.label()} holds a place in {place.label()}, so {needed} has to stay.")
   }
@@ -113,8 +112,11 @@ pub fn Office.decide(edit self, id: Int, decision: Decision) {
   claim identical(@college, old @college)
   claim if fails { identical(self, old self) }
   claim if succeeds {
-    @candidates
-      == (old @candidates).map(it => if it.id == id { Candidate { ..it, decision } } else { it })
+    @candidates == (old @candidates).map(it => if it.id == id {
+      Candidate { ..it, decision, awaited_since: none }
+    } else {
+      it
+    })
   }
 
   at = @position_of(id)
@@ -123,6 +125,7 @@ pub fn Office.decide(edit self, id: Int, decision: Decision) {
   }
 
   @candidates[at].decision = decision
+  @candidates[at].awaited_since = none
 }
 
 fn Office.position_of(self, id: Int) -> Size {
@@ -132,11 +135,17 @@ fn Office.position_of(self, id: Int) -> Size {
 
 fn Office.position_if_unchanged(self, seen: Candidate) -> Size {
   at = @position_of(seen.id)
-  if seen != (Candidate { ..@candidates[at], held: seen.held, decision: seen.decision }) {
+  if seen != standing_as(@candidates[at], seen) {
     fail Refusal("{seen.label()} has been changed in another tab. Check them, and start again.")
   }
 
   at
+}
+
+// What was entered about one candidate, with all that rounds and replies have made of `other`.
+fn standing_as(entered: Candidate, other: Candidate) -> Candidate {
+  Candidate { held, decision, awaited_since, .. } = other
+  Candidate { ..entered, held, decision, awaited_since }
 }
 
 fn Office.checked(self, application: Application, id: Int) -> Candidate {
