@@ -12,6 +12,11 @@ pub fn open_with(office: Office, address: Str = "/") -> BrowserTab {
 
 pub fn figures(tab: BrowserTab) -> List<Text> { tab.texts(css(".stats dd")) }
 
+// The counts beside the next round, apart from those that are 0.
+pub fn standings(tab: BrowserTab) -> Text {
+  tab.texts(css(".next-round .badge")).filter(it => not it.starts_with("0 ")).join(", ")
+}
+
 // Each branch, with each of its categories and the ranks in that.
 pub fn seat_map(tab: BrowserTab) -> Text {
   tab.texts(css(".branch h3, .group h4, .group button")).join(" ")

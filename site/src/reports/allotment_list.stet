@@ -4,6 +4,7 @@ import fields
 import ../rules/promises { Allotment }
 import ../rules/round { Round }
 import ./outcome { Outcome }
+import ./status { Status }
 
 pub data ListRow {
   id: Int,
@@ -14,6 +15,7 @@ pub data ListRow {
   choice: Int?,
   outcome: Outcome,
   left: Text,
+  reply: Status? = none,
 }
 
 pub ListRow is fields.Fields

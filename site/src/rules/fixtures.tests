@@ -97,6 +97,7 @@ pub fn with_each_reply() -> Office {
   office.run_round()
   office.decide(1, :withdraw)
   office.decide(2, :freeze)
+  office.decide(3, :float)
   office
 }
 

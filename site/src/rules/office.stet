@@ -193,10 +193,10 @@ pub fn Office.take_back_round(edit self, seen: Round) {
   @candidates = entrants(round.list)
 }
 
-// What each candidate decided after the round at this position, or has decided so far.
-pub fn Office.replies_to(self, round_at: Size) -> Map<Int, Decision> {
+// The candidates with their replies to the round at this position, or their replies so far.
+pub fn Office.candidates_after(self, round_at: Size) -> List<Candidate> {
   match @rounds.get(round_at + 1) {
-    some(next) => Map.of(next.list, line => (line.candidate.id, line.candidate.decision))
-    none => Map.of(@candidates, candidate => (candidate.id, candidate.decision))
+    some(next) => entrants(next.list)
+    none => @candidates
   }
 }

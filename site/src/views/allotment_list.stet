@@ -5,6 +5,7 @@ import ../desk
 import ../reports/allotment_list { ListRow, list_csv }
 import ../reports/explanation { ordinal }
 import ../reports/outcome { Outcome }
+import ../reports/status { Status, silence, statuses_by_id }
 import ../rules/college { College }
 import ../rules/round { Round }
 import ./category { CategoryBadge }
@@ -13,6 +14,7 @@ import ./reply { BulkReplyButtons, ReplyButtons }
 
 fn columns(takes_replies: Bool) -> List<data_table.Column> {
   outcomes = Outcome.all.map(it => FilterOption { value: it.name, label: it.label })
+  replies = Status.all.map(it => FilterOption { value: it.name, label: it.label })
   var shown: List<data_table.Column> = [
     column("rank", "Rank"),
     column("name", "Candidate", cell_class: "card-top"),
@@ -21,13 +23,18 @@ fn columns(takes_replies: Bool) -> List<data_table.Column> {
     column("choice", "Choice"),
     column("outcome", "Outcome", options: outcomes),
   ]
-  if takes_replies { shown.push(column("reply", "Reply", has_data: false)) }
+  if takes_replies {
+    shown.push(column("reply", "Reply", sortable: false, options: replies, searchable: false))
+  }
+
   shown
 }
 
 pub view AllotmentList(round: Round, number: Int, on.open: Int) {
   live is_latest = number == desk.current.rounds.size
-  live rows = round.list.map(ListRow.of)
+  live replies = statuses_by_id(desk.current.candidates)
+  live rows =
+    round.list.map(line => ListRow { ..ListRow.of(line), reply: @replies.get(line.candidate.id) })
   live list = data_table.table(
     @rows,
     row => "{row.id}",
@@ -68,7 +75,10 @@ view Cell(college: College, row: ListRow, field: Str, on.open) {
       if row.left != "" { <small class="muted">" from {row.left}"</small> }
     }
     else => if desk.current.candidate(row.id) is some(candidate) {
-      <ReplyButtons candidate={candidate}/>
+      <div class="reply-cell">
+        <ReplyButtons candidate={candidate}/>
+        if silence(candidate) is some(said) { <small class="silence muted">{said}</small> }
+      </div>
     }
   }
 }

@@ -74,6 +74,31 @@ test "a reply goes to just those who are selected and still there" {
 
   count = selected.count(id => not removed.has(id))
   if count > 0 { tab.click("Withdraw {count}") }
-  expect tab.texts(css(".reply [aria-pressed=true]")).map(it => it == "Withdraw")
-    == office.candidates.map(it => selected.has(it.id))
+  expect office.candidates.map(
+    it => tab.attribute(in_row(it.name, "Withdraw"), "aria-pressed") == "true"
+  ) == office.candidates.map(it => selected.has(it.id))
+}
+
+test "a row says since when its reply is awaited, and shows none as chosen" {
+  tab = open_with(after_second_round())
+  tab.click("List and replies")
+  expect tab.texts(css(".silence")) == [1, 1, 2, 1, 2].map(since => "Awaited since round {since}")
+  expect tab.texts(css(".reply [aria-pressed=true]")) == ["Withdraw", "Freeze"]
+}
+
+test "the latest list is filtered by the replies as they stand now" {
+  var office = after_first_round()
+  office.decide(1, :withdraw)
+  office.decide(2, :freeze)
+  office.decide(3, :float)
+  (reply, expected) = each(
+    ("Awaited", "Esha Farid"),
+    ("Frozen", "Bala"),
+    ("Floating", "Charu"),
+    ("Waiting", "Dev Gita"),
+    ("Withdrawn", "Asha"),
+  )
+  tab = open_with(office)
+  for control in ["List and replies", "Filter by Reply", reply] { tab.click(control) }
+  expect cells(tab, 3).join(" ") == expected
 }

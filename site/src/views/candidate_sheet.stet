@@ -4,6 +4,7 @@ import widgets/dialog
 import ../desk
 import ../reports/explanation { as_choice, headline, in_words, outlook }
 import ../reports/reasons { steps }
+import ../reports/status { silence }
 import ../rules/candidate { Candidate }
 import ../rules/place { open_category }
 import ../rules/promises { Allotment }
@@ -78,6 +79,7 @@ view Standing(candidate: Candidate) {
         "Holds no place"
       }
     </b>
+    if silence(candidate) is some(said) { <span class="status warning">{said}</span> }
     <div class="screen-only"><ReplyButtons candidate={candidate}/></div>
     <p class="muted" role="status">{outlook(candidate)}</p>
   </div>

@@ -55,6 +55,10 @@ test "the sheet shows which reply is recorded, and what it will mean" {
   tab = open_with(after_first_round())
   tab.click("Rank 10, Asha, CSE (Open)")
   expect tab.texts(css(".choice .badge")) == ["Allotted", "Not tried"]
+  expect tab.texts(css(".standing [aria-pressed=true], .standing .status"))
+    == ["Awaited since round 1"]
+  tab.click("Float")
+  expect not tab.is_visible("Awaited since round 1")
   expect tab.texts(css(".standing [aria-pressed=true], .standing p"))
     == ["Float", "Keeps this branch, which is their first choice."]
   tab.click("Freeze")

@@ -5,6 +5,7 @@ import extra/data_table { DataTable, actions_column, column }
 import widgets/dialog
 import ../desk
 import ../reports/candidate_csv { candidates_csv }
+import ../reports/status { Status, silence }
 import ../rules/candidate { Candidate }
 import ./bulk_entry { ImportDialog, MakeUpDialog }
 import ./candidate_form { CandidateForm }
@@ -20,6 +21,7 @@ data Row {
   choices: Text,
   holds: Text,
   status: Text,
+  silence: Text?,
 }
 
 Row is fields.Fields
@@ -32,15 +34,9 @@ fn Row.of(candidate: Candidate) -> Row {
     categories: candidate.categories.join(" "),
     choices: candidate.choices.join(" › "),
     holds: candidate.held?.label() else "",
-    status: status(candidate.decision, candidate.held is not none),
+    status: Status.of(candidate).label,
+    silence: silence(candidate),
   }
-}
-
-table status(decision: candidate.Decision, has_place: Bool) -> Str {
-  :float    | true  => "Floating"
-  :float    | false => "Waiting"
-  :freeze   | _     => "Frozen"
-  :withdraw | _     => "Withdrawn"
 }
 
 type Popup = closed | adding | importing | making_up | editing(Candidate) | explaining(id: Int)
@@ -127,6 +123,7 @@ view CandidateTable(on.popup: Popup) {
         "categories" => for category in row.categories.words().list() {
           <CategoryBadge college={desk.current.college} category={category}/>
         }
+        "status" => "{row.silence else row.status}"
         "actions" => <span class="row-buttons">
           <button
             class="ghost icon small"

@@ -7,12 +7,21 @@ with test_tabs
 const address = "/?screen=candidates"
 
 test "the table shows where everyone stands now" {
-  tab = open_with(after_second_round(), address)
+  var office = after_second_round()
+  for id in [2, 3, 4] { office.decide(id, :float) }
+  tab = open_with(office, address)
   expect cells(tab, 3) == ["", "SC", "", "", "SC", "SC", ""]
   expect cells(tab, 4)[5..] == ["CSE › ME", "ME"]
   expect cells(tab, 5)[3..] == ["CSE (Open)", "CSE (SC)", "ME (SC)", "ME (Open)"]
-  expect cells(tab, 6)
-    == ["Withdrawn", "Floating", "Floating", "Floating", "Floating", "Frozen", "Floating"]
+  expect cells(tab, 6) == [
+    "Withdrawn",
+    "Floating",
+    "Floating",
+    "Floating",
+    "Awaited since round 1",
+    "Frozen",
+    "Awaited since round 2",
+  ]
 }
 
 test "an anonymous late entrant is added, and gets the empty ST place" {

@@ -2,6 +2,7 @@
 import icons { Icon }
 import ../desk
 import ../reports/next_round { depth_label, forecast, obstacle }
+import ../reports/status { Status }
 
 pub view NextRound(on.run) {
   live number = desk.current.rounds.size + 1
@@ -26,14 +27,11 @@ pub view NextRound(on.run) {
 }
 
 view Standings() {
-  live floating = desk.current.candidates.filter(it => it.decision == :float)
+  live statuses = desk.current.candidates.map(Status.of)
 
-  <span class="badge">"{desk.current.candidates.count(it => it.decision == :freeze)} frozen"</span>
-  <span class="badge">"{@floating.count(it => it.held is not none)} floating"</span>
-  <span class="badge">"{@floating.count(it => it.held is none)} waiting"</span>
-  <span class="badge">
-    "{desk.current.candidates.count(it => it.decision == :withdraw)} withdrawn"
-  </span>
+  for status in Status.all {
+    <span class="badge">"{@statuses.count(it => it == status)} {status.name}"</span>
+  }
 }
 
 pub view ConversionDepth() {

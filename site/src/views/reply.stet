@@ -12,7 +12,7 @@ pub view ReplyButtons(candidate: Candidate) {
     for decision in Decision.all if @has_place or decision != :freeze {
       <button
         class="small {decision.name}"
-        aria-pressed={candidate.decision == decision}
+        aria-pressed={candidate.decision == decision and candidate.awaited_since is none}
         on.click={desk.attempt((edit office) => office.decide(candidate.id, decision))}
       >
         {reply_label(decision, @has_place)}

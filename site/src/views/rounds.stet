@@ -4,6 +4,7 @@ import widgets/dialog
 import widgets/tabs
 import ../desk
 import ../reports/outcome { Totals }
+import ../reports/status { statuses_by_id }
 import ../rules/round { Round }
 import ./allotment_list { AllotmentList }
 import ./candidate_sheet { CandidateSheet }
@@ -62,7 +63,7 @@ view Reports(round: Round, round_at: Size, on.open: Int) {
       match @shown {
         :seat_map => <SeatMap
           round={round}
-          replies={desk.current.replies_to(round_at)}
+          replies={statuses_by_id(desk.current.candidates_after(round_at))}
           marks_changes={round_at > 0}
           on.open={on.open(value)}
         />

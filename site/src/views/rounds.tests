@@ -1,5 +1,5 @@
 import test_tabs { css, open_tab }
-import ../helpers { figures, last_download, open_with, seat_map }
+import ../helpers { figures, last_download, open_with, seat_map, standings }
 import ../rules/fixtures { after_first_round, after_second_round, civil_office, small_office }
 import ../rules/place { Place }
 
@@ -29,15 +29,16 @@ test "converting the unfilled place moves one candidate up and lets another in" 
 test "the replies so far are counted" {
   var office = after_first_round()
   for id in [1, 2, 3] { office.decide(id, :freeze) }
+  office.decide(5, :float)
   office.decide(7, :withdraw)
   expect open_with(office).texts(css(".next-round .badge"))
-    == ["3 frozen", "2 floating", "1 waiting", "1 withdrawn"]
+    == ["1 awaited", "3 frozen", "1 floating", "1 waiting", "1 withdrawn"]
 }
 
 test "an earlier round shows its own list and replies, until another is run" {
   tab = open_with(after_second_round())
   tab.click("Round 1")
-  expect seat_map(tab) == first_map and tab.texts(css(".group .withdraw")) == ["10"]
+  expect seat_map(tab) == first_map and tab.texts(css(".group .withdrawn")) == ["10"]
   tab.type("Convert unfilled places", "ST → SC")
   tab.click("Run round 3")
   expect tab.texts(css("h1")) == ["Round 3 results"]
@@ -126,4 +127,12 @@ test "a round that converted every place stays so, until it's taken back and run
   }
 
   expect seat_map(tab) == "CE Open +1 converted 1 2 ST SC"
+}
+
+test "a Float ends the wait for good, but isn't a reason to run another round" {
+  tab = open_with(fixtures.three_offers())
+  expect standings(tab) == "3 awaited, 2 waiting"
+  for control in ["Rank 2, B, ME (Open)", "Float"] { tab.click(control) }
+  tab.reload()
+  expect standings(tab) == "2 awaited, 1 floating, 2 waiting" and tab.is_disabled("Run round 2")
 }

@@ -35,7 +35,7 @@
 button.tile:hover { translate: 0 -2px; border-color: var(--category) }
 .tile.admitted, .tile.upgraded { background: var(--category); color: var(--card) }
 .tile.vacant { border: 1.5px dashed color-mix(in srgb, var(--category) 60%, transparent); background: none }
-.tile.withdraw {
+.tile.withdrawn {
   border-color: var(--border);
   background: repeating-linear-gradient(135deg, var(--border) 0 2px, var(--card) 2px 6px);
   color: var(--muted-foreground);
@@ -54,6 +54,7 @@ button.tile:hover { translate: 0 -2px; border-color: var(--category) }
   color: var(--category);
   box-shadow: 0 0 0 1px var(--category);
 }
+.awaited .mark, .legend .awaited { background: #f6c453; color: #4a3000 }
 .mark.up { inset: -0.35rem auto auto -0.05rem }
 .tile :global(svg) { width: 0.65rem; height: 0.65rem; stroke-width: 3 }
 

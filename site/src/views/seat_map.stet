@@ -1,7 +1,7 @@
 // Every place in the college as a tile, with the rank of whoever holds it.
 import icons { Icon }
 import ../reports/outcome { Outcome }
-import ../rules/candidate { Decision }
+import ../reports/status { Status }
 import ../rules/place { Place }
 import ../rules/promises { Allotment }
 import ../rules/round { Round }
@@ -11,7 +11,7 @@ import ./category { category_class }
 const most_vacant_tiles = 8
 
 // `marks_changes` picks out those who moved, which in the first round would be everyone.
-pub view SeatMap(round: Round, replies: Map<Int, Decision>, marks_changes: Bool, on.open: Int) {
+pub view SeatMap(round: Round, replies: Map<Int, Status>, marks_changes: Bool, on.open: Int) {
   <Legend marks_changes={marks_changes}/>
   for branch in round.college.branches {
     places = round.college.places_in(branch.code)
@@ -41,7 +41,7 @@ pub view SeatMap(round: Round, replies: Map<Int, Decision>, marks_changes: Bool,
 view Group(
   round: Round,
   place: Place,
-  replies: Map<Int, Decision>,
+  replies: Map<Int, Status>,
   marks_changes: Bool,
   on.open: Int,
 ) {
@@ -74,19 +74,21 @@ view Group(
   </div>
 }
 
-view Seat(line: Allotment, place: Place, reply: Decision, marks_changes: Bool, on.open) {
+view Seat(line: Allotment, place: Place, reply: Status, marks_changes: Bool, on.open) {
   live change = if marks_changes { Outcome.of(line) } else { Outcome.kept }
   live description = "Rank {line.candidate.rank}, {line.candidate.label()}, {place.label()}"
 
   <button
     class="plain tile {@change.name} {reply.name}"
     aria-label={@description}
+    aria-description={reply.label}
     data-tip={@description}
     on.click={on.open()}
   >
     "{line.candidate.rank}"
     if @change == :upgraded { <span class="mark up"><Icon name={icons.arrow_up}/></span> }
-    if reply == :freeze { <span class="mark"><Icon name={icons.lock}/></span> }
+    if reply == :frozen { <span class="mark"><Icon name={icons.lock}/></span> }
+    if reply == :awaited { <span class="mark"><Icon name={icons.hourglass}/></span> }
   </button>
 }
 
@@ -99,8 +101,9 @@ view Legend(marks_changes: Bool) {
       <span><i class="tile admitted"></i>"New"</span>
       <span><i class="tile upgraded"><Icon name={icons.arrow_up}/></i>"Upgraded"</span>
     }
+    <span><i class="tile awaited"><Icon name={icons.hourglass}/></i>"Awaited"</span>
     <span><i class="tile"><Icon name={icons.lock}/></i>"Frozen"</span>
-    <span><i class="tile withdraw"></i>"Withdrawing"</span>
+    <span><i class="tile withdrawn"></i>"Withdrawing"</span>
     <span><i class="tile vacant"></i>"Vacant"</span>
   </div>
 }

@@ -17,7 +17,7 @@ test "a later round picks out what changed" {
   expect seat_map(tab) == "CSE Open +1 converted 20 30 40 SC 50 ME Open 70 SC 60"
   expect tab.texts(css(".group .admitted")) == ["40", "70"]
   expect tab.texts(css(".group .upgraded:has(.mark.up)")) == ["30"]
-  expect tab.texts(css(".group .tile:has(.mark:not(.up))")) == ["60"]
+  expect tab.texts(css(".group .tile:not(.awaited):has(.mark:not(.up))")) == ["60"]
   expect figures(tab) == ["6 of 6", "2", "1", "0", "1"]
 }
 
@@ -33,4 +33,14 @@ test "resting on a tile names its holder" {
   tab.hover(css(".tile", text: "50"))
   wait(1s)
   expect tab.texts(role(:tooltip)) == ["Rank 50, Esha, CSE (SC)"]
+}
+
+test "the awaited are marked, and in an earlier round so are those who hadn't replied by the next" {
+  var office = after_second_round()
+  office.decide(2, :float)
+  tab = open_with(office)
+  marked = css(".group .awaited:has(.mark:not(.up))")
+  expect tab.texts(marked) == ["30", "40", "50", "70"]
+  tab.click("Round 1")
+  expect tab.texts(marked) == ["20", "50", "30"]
 }

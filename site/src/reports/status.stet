@@ -1,0 +1,28 @@
+// Where a candidate's reply stands between two rounds.
+import ../rules/candidate { Candidate }
+
+pub table Status | label: Str {
+  awaited | "Awaited"
+  frozen | "Frozen"
+  floating | "Floating"
+  waiting | "Waiting"
+  withdrawn | "Withdrawn"
+}
+
+pub fn Status.of(candidate: Candidate) -> Status {
+  match candidate.decision {
+    :float if candidate.awaited_since is not none => :awaited
+    :float => if candidate.held is none { :waiting } else { :floating }
+    :freeze => :frozen
+    :withdraw => :withdrawn
+  }
+}
+
+pub fn statuses_by_id(candidates: [Candidate]) -> Map<Int, Status> {
+  Map.of(candidates, it => (it.id, Status.of(it)))
+}
+
+// What's said in place of a reply, for someone who hasn't given one.
+pub fn silence(candidate: Candidate) -> Text? {
+  candidate.awaited_since.map(since => "Awaited since round {since}")
+}

@@ -1,0 +1,1 @@
+.reply-cell { display: flex; flex-wrap: wrap; align-items: center; gap: 0.2rem 0.6rem }
