@@ -9,6 +9,8 @@ pub fn headline(line: Allotment) -> Text {
   match (candidate.decision, candidate.held, line.place) {
     (:withdraw, some(held), _) => "Withdrew, and gave up {held.label()}."
     (:withdraw, none, _) => "Had withdrawn, and took no part."
+    (:lapse, some(held), _) => "Didn't reply, so their place in {held.label()} lapsed."
+    (:lapse, none, _) => "Had lapsed for not replying, and took no part."
     (_, _, none) if candidate.choices.is_empty() => "Got no place, since they had no choices left."
     (_, _, none) => "Got no place, since none of their choices had room at their rank."
     (:freeze, _, some(place)) => "Froze {as_choice(candidate, place)}, and competed for no other."
@@ -65,6 +67,10 @@ pub fn outlook(candidate: Candidate) -> Text {
   match (candidate.decision, candidate.held) {
     (:withdraw, some(_)) => "Gives up this place when the next round is run."
     (:withdraw | :freeze, none) => "Takes no part in later rounds."
+    (:lapse, some(_)) =>
+      "Didn't reply, so loses this place in the next round, unless they float or freeze first."
+    (:lapse, none) =>
+      "Didn't reply, so takes no part in later rounds, unless they ask to wait again."
     (:freeze, some(_)) => "Keeps exactly this place, and competes for no other."
     (:float, none) if candidate.choices.is_empty() => "Has no choices left, so can't get a place."
     (:float, none) => "Competes for all of their choices in the next round."

@@ -143,6 +143,8 @@ fn is_true_headline(said: Str, line: Allotment) -> Bool {
   some(place) = line.place else {
     if said == "Withdrew, and gave up {left}." { return decision == :withdraw }
     if said.starts_with("Had withdrawn") { return decision == :withdraw and held is none }
+    if said == "Didn't reply, so their place in {left} lapsed." { return decision == :lapse }
+    if said.starts_with("Had lapsed") { return decision == :lapse and held is none }
     return said.starts_with("Got no place")
       and decision == :float
       and said.ends_with("had room at their rank.") != choices.is_empty()

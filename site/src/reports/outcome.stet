@@ -10,10 +10,12 @@ pub table Outcome | label: Str         | tone: Literal {
   kept            | "Kept"             | ""
   waiting         | "No place"         | ""
   withdrawn       | "Withdrawn"        | "danger"
+  lapsed          | "Lapsed"           | "danger"
 }
 
 pub fn Outcome.of(line: Allotment) -> Outcome {
   if line.candidate.decision == :withdraw { return :withdrawn }
+  if line.candidate.decision == :lapse { return :lapsed }
   place = line.place else return :waiting
   held = line.candidate.held else return :admitted
   if place == held { :kept } else if place.branch == held.branch { :shifted } else { :upgraded }

@@ -2,11 +2,12 @@
 import ../rules/candidate { Candidate }
 
 pub table Status | label: Str {
-  awaited | "Awaited"
-  frozen | "Frozen"
-  floating | "Floating"
-  waiting | "Waiting"
-  withdrawn | "Withdrawn"
+  awaited        | "Awaited"
+  frozen         | "Frozen"
+  floating       | "Floating"
+  waiting        | "Waiting"
+  withdrawn      | "Withdrawn"
+  lapsed         | "Lapsed"
 }
 
 pub fn Status.of(candidate: Candidate) -> Status {
@@ -15,6 +16,7 @@ pub fn Status.of(candidate: Candidate) -> Status {
     :float => if candidate.held is none { :waiting } else { :floating }
     :freeze => :frozen
     :withdraw => :withdrawn
+    :lapse => :lapsed
   }
 }
 
@@ -24,5 +26,6 @@ pub fn statuses_by_id(candidates: [Candidate]) -> Map<Int, Status> {
 
 // What's said in place of a reply, for someone who hasn't given one.
 pub fn silence(candidate: Candidate) -> Text? {
+  if candidate.decision == :lapse { return "Lapsed" }
   candidate.awaited_since.map(since => "Awaited since round {since}")
 }

@@ -49,7 +49,7 @@ fn applicant_for(candidate: Candidate) -> Applicant {
   match (candidate.decision, candidate.held) {
     (:float, held) => Applicant { options: candidate.wish_list(), held }
     (:freeze, some(held)) => Applicant { options: [held], held }
-    (:freeze, none) | (:withdraw, _) => Applicant { options: [], held: none }
+    (:freeze, none) | (:withdraw | :lapse, _) => Applicant { options: [], held: none }
   }
 }
 

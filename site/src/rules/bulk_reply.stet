@@ -1,22 +1,24 @@
-// One reply for many candidates, which replaces a freeze or a withdrawal only if staff agree.
-import ./candidate { Candidate, Decision }
+// One reply for many candidates, which replaces a freeze, withdrawal or lapse only if staff agree.
+import ./candidate { Candidate, Reply }
 import ./office { Office }
 
 // `seen` has the selected candidates as they stood when staff gave the reply.
-pub data BulkReply { decision: Decision, seen: List<Candidate> }
+pub data BulkReply { decision: Reply, seen: List<Candidate> }
 
 pub type OnClash = leave | replace
 
-pub data Clashes { withdrawals: Size = 0, freezes: Size = 0 }
+pub data Clashes { withdrawals: Size = 0, freezes: Size = 0, lapses: Size = 0 }
 
 // What staff have to be asked about.
 pub fn BulkReply.clashes(self) -> Clashes {
   claim result.withdrawals == @seen.count(it => it.decision == :withdraw and @decision != :withdraw)
   claim result.freezes == @seen.count(it => it.decision == :freeze and @decision != :freeze)
+  claim result.lapses == @seen.count(it => it.decision == :lapse)
 
   Clashes {
     withdrawals: @seen.count(it => @clashes_with(it) and it.decision == :withdraw),
     freezes: @seen.count(it => @clashes_with(it) and it.decision == :freeze),
+    lapses: @seen.count(it => @clashes_with(it) and it.decision == :lapse),
   }
 }
 
@@ -47,7 +49,7 @@ spec fn BulkReply.goes_to(self, candidate: Candidate, on_clash: OnClash) -> Bool
 pub data Tally { recorded: Int, changed_meanwhile: Int }
 
 pub fn BulkReply.record(self, edit office: Office, on_clash: OnClash) -> Tally {
-  // A freeze or a withdrawal changes only if staff were asked about it, and chose to replace it.
+  // A freeze, withdrawal or lapse changes only if staff were asked, and chose to replace it.
   claim every at, was in old office.candidates {
     was.decision == :float
       or office.candidates.get(at) == was

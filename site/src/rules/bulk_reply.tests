@@ -1,3 +1,4 @@
+import ./candidate { Decision }
 import ./fixtures { with_each_reply }
 
 fn replies(office: Office) -> Text { office.candidates.map(it => it.decision.name).join(" ") }

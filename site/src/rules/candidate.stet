@@ -11,9 +11,13 @@ pub fn parse_rank(typed: Str) -> Rank {
 }
 
 // What a candidate has told the office to do in the next round. To float is to keep any place that
-// they hold while they try for a better one.
-pub type Decision = float | freeze | withdraw
+// they hold while they try for a better one. A lapse is the office's own decision, for someone who
+// didn't reply, and works as a withdrawal does.
+pub type Decision = float | freeze | withdraw | lapse
 pub Decision is Json
+
+pub type Reply = Decision where it != :lapse
+pub const all_replies: [Reply; 3] = [:float, :freeze, :withdraw]
 
 pub data Candidate is Json {
   key id: Int,

@@ -13,6 +13,14 @@ pub fn with_id(office: Office, id: Int) -> Candidate {
   office.candidate(id) else panic("nobody has the id {id}")
 }
 
+pub fn holdings(office: Office) -> Text {
+  office.candidates.filter_map(it => it.held.map(place => "{it.name} {place.label()}")).join(", ")
+}
+
+pub fn who_is_awaited(office: Office) -> Text {
+  office.candidates.filter_map(it => it.awaited_since.map(since => "{it.name} {since}")).join(", ")
+}
+
 fn codes(text: Str) -> List<Text> { text.words().list().map(word => "{word}") }
 
 // CSE has 2 open places, 1 SC and 1 ST, and ME has 1 open and 1 SC. The ids go from 1 to 7.

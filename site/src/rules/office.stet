@@ -1,7 +1,7 @@
 // All that the admissions office knows, and every way in which that can change.
 import json { Json }
 import ./allot { holders, holdings_are_valid, is_merit_list }
-import ./candidate { Candidate, Decision, Rank }
+import ./candidate { Candidate, Rank, Reply }
 import ./college { College }
 import ./place { Place }
 import ./promises { Allotment, filled }
@@ -43,16 +43,35 @@ pub type Office {
       was.held is none or any now in @candidates { now.id == was.id and now.held == was.held }
     }
   }
-  // A freeze or a withdrawal stands until staff record another decision.
-  claim every method except [decide, take_back_round] {
+  // A freeze, a withdrawal or a lapse stands until staff record another decision. `lapse` claims
+  // that it changes only the awaited.
+  claim every method except [decide, lapse, take_back_round] {
     every was in old @candidates {
       every now in @candidates { now.id != was.id or now.decision == was.decision }
     }
   }
   // No other edit changes who is awaited, or since when.
-  claim every method except [decide, run_round, take_back_round] {
+  claim every method except [decide, lapse, run_round, take_back_round] {
     every was in old @candidates {
       every now in @candidates { now.id != was.id or now.awaited_since == was.awaited_since }
+    }
+  }
+  // Nobody lapses unless they're released.
+  claim every method except [lapse, take_back_round] {
+    every now in @candidates {
+      now.decision != :lapse
+        or any was in old @candidates { was.id == now.id and was.decision == :lapse }
+    }
+  }
+  // A holder who has replied never owes another reply or lapses, and keeps a place until they
+  // withdraw.
+  claim every method except [take_back_round] {
+    every was in old @candidates {
+      every now in @candidates {
+        if now.id == was.id and was.held is not none and not is_silent(was) {
+          not is_silent(now) and (now.held is not none or was.decision == :withdraw)
+        }
+      }
     }
   }
   // Nobody drops off the list, unless staff remove them.
@@ -69,6 +88,7 @@ pub type Office {
     update_candidate,
     remove_candidate,
     decide,
+    lapse,
     remove_branch,
     remove_category,
     run_round,
@@ -99,6 +119,10 @@ pub type Office {
   }
 
 pub Office is Json
+
+spec fn is_silent(candidate: Candidate) -> Bool {
+  candidate.awaited_since is not none or candidate.decision == :lapse
+}
 
 // Before the first round, nobody holds anything.
 fn holds_what_was_given(candidates: [Candidate], rounds: [Round]) -> Bool {

@@ -1,9 +1,7 @@
-import ./fixtures { after_first_round, application, small_office, three_offers, with_id }
-import ./seasons { all_places, random_season }
-
-fn holdings(office: Office) -> Text {
-  office.candidates.filter_map(it => it.held.map(place => "{it.name} {place.label()}")).join(", ")
+import ./fixtures {
+  after_first_round, application, holdings, small_office, three_offers, who_is_awaited, with_id,
 }
+import ./seasons { all_places, random_season }
 
 const first_list = "Asha CSE (Open), Bala CSE (Open), Charu ME (Open), Esha CSE (SC), Farid ME (SC)"
 
@@ -142,14 +140,10 @@ test "setting a count is a change since the last round just when the number diff
   }
 }
 
-fn who_is_awaited(office: Office) -> Text {
-  office.candidates.filter_map(it => it.awaited_since.map(since => "{it.name} {since}")).join(", ")
-}
-
 test "whoever gets a first place is awaited until any reply is recorded for them" {
   var office = three_offers()
   expect who_is_awaited(office) == "A 1, B 1, C 1"
-  office.decide(2, each(Decision.float, Decision.freeze, Decision.withdraw))
+  office.decide(2, candidate.all_replies[each(0..3)])
   expect who_is_awaited(office) == "A 1, C 1"
 }
 

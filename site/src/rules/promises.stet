@@ -23,7 +23,8 @@ pub fn no_count_is_exceeded(list: [Allotment], counts: Counts) -> Bool {
 }
 
 // Someone who floats gets a place that they asked for and qualify for, and never a worse choice
-// than they held. Someone who freezes keeps just what they held, and a withdrawal holds nothing.
+// than they held. Someone who freezes keeps just what they held, and a withdrawal or a lapse holds
+// nothing.
 pub fn Allotment.respects_decision(self) -> Bool {
   match @candidate.decision {
     :float => match @place {
@@ -32,7 +33,7 @@ pub fn Allotment.respects_decision(self) -> Bool {
       none => @candidate.held is none
     }
     :freeze => @place == @candidate.held
-    :withdraw => @place is none
+    :withdraw | :lapse => @place is none
   }
 }
 

@@ -1,8 +1,9 @@
 // Seasons of four rounds, with every kind of edit made at random between them.
 import random { Rng }
-import ./candidate { Candidate, Decision, Rank }
+import ./candidate { Candidate, Rank, all_replies }
 import ./office { Application, Office }
 import ./place { Place }
+import ./release { Release }
 
 pub const branches: List<Text> = ["A", "B", "C"]
 const reserved: List<Text> = ["X", "Y", "Z"]
@@ -36,14 +37,15 @@ const stranger = Candidate { id: 0, name: "", rank: 1, categories: [], choices: 
 
 pub fn random_change(edit office: Office, edit rng: Rng) {
   someone: Candidate = rng.choice(office.candidates) else stranger
-  match rng.below(13) {
+  match rng.below(14) {
     0..=3 => office.add_candidate(random_application(office, edit rng))
-    4..=5 => office.decide(someone.id, Decision.all[rng.below(3)])
+    4..=5 => office.decide(someone.id, all_replies[rng.below(3)])
     6 => office.update_candidate(someone, random_application(office, edit rng))
     7 => office.remove_candidate(someone)
     8 => office.set_conversion_order(pick(office.college.reserved, 3, edit rng))
     9 => office.set_conversion_depth(Size(rng.below(4)))
     10..=11 => office.set_count(all_places[rng.below(all_places.size)], Size(rng.below(3)))
+    12 => _ = Release(office, rng.between(1, 3)).record(edit office)
     else => rare_change(edit office, edit rng)
   }
 }

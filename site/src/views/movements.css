@@ -13,7 +13,7 @@
 .move small { color: var(--move) }
 button.move:hover { border-color: var(--move) }
 
-.withdrawn { --move: var(--primary-text) }
+.withdrawn, .lapsed { --move: var(--primary-text) }
 .upgraded { --move: light-dark(#356b22, #9ad582) }
 .shifted { --move: light-dark(#9a4d05, #f2b06a) }
 .admitted { --move: light-dark(#2b4c8c, #9db8f0) }

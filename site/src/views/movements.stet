@@ -62,6 +62,8 @@ view Chain(chain: [Allotment], left_over: LeftOver?, on.open: Int) {
 fn describe(move: Allotment) -> Text {
   match (move.candidate.held, move.place) {
     (some(held), some(place)) => "{held.label()} → {place.label()}"
+    (some(held), none) if move.candidate.decision == :lapse =>
+      "didn't reply, so loses {held.label()}"
     (some(held), none) => "withdraws from {held.label()}"
     (none, some(place)) => "gets {place.label()}"
     (none, none) => "has no place"

@@ -3,13 +3,13 @@ import widgets/dialog
 import widgets/toasts
 import ../desk
 import ../rules/bulk_reply { BulkReply, OnClash, Tally }
-import ../rules/candidate { Candidate, Decision }
+import ../rules/candidate { Candidate, Reply, all_replies }
 
 pub view ReplyButtons(candidate: Candidate) {
   live has_place = candidate.held is not none
 
   <div class="segmented reply" role="group" aria-label="Reply of {candidate.label()}">
-    for decision in Decision.all if @has_place or decision != :freeze {
+    for decision in all_replies if @has_place or decision != :freeze {
       <button
         class="small {decision.name}"
         aria-pressed={candidate.decision == decision and candidate.awaited_since is none}
@@ -24,7 +24,7 @@ pub view ReplyButtons(candidate: Candidate) {
 pub view BulkReplyButtons(chosen: [Candidate], on.record) {
   var asking: BulkReply? = none
 
-  fn start(decision: Decision) {
+  fn start(decision: Reply) {
     reply = BulkReply { decision, seen: chosen }
     if reply.needs_asking() { @asking = reply } else { record(reply, :leave) }
   }
@@ -39,7 +39,7 @@ pub view BulkReplyButtons(chosen: [Candidate], on.record) {
     }
   }
 
-  for decision in Decision.all {
+  for decision in all_replies {
     <button on.click={start(decision)}>"{reply_label(decision, true)} {chosen.size}"</button>
   }
   if @asking is some(reply) {
@@ -58,13 +58,14 @@ view ClashDialog(reply: BulkReply, on.answer: OnClash, on.close) {
   live clashes = reply.clashes()
   live withdrawals = @clashes.withdrawals.with_noun("withdrawal", "withdrawals")
   live freezes = @clashes.freezes.with_noun("freeze", "freezes")
+  live lapses = @clashes.lapses.with_noun("lapse", "lapses")
 
   <dialog.AlertDialog aria-label="Replace earlier replies?" on.close={on.close()}>
     <div class="stack">
       <h2>"Replace earlier replies?"</h2>
       <p>
         "Recording {reply_label(reply.decision, true)} for the {reply.seen.size} selected would change "
-        <b>"{@withdrawals} and {@freezes}"</b>"."
+        <b>"{@withdrawals}, {@freezes} and {@lapses}"</b>"."
       </p>
       <button on.click={on.answer(:leave)}>"Leave those, and record the rest"</button>
       // This may open under the second half of a double click, which isn't an answer.
@@ -76,9 +77,11 @@ view ClashDialog(reply: BulkReply, on.answer: OnClash, on.close) {
   </dialog.AlertDialog>
 }
 
-pub table reply_label(decision: Decision, has_place: Bool) -> Str {
-  :float    | true  => "Float"
-  :float    | false => "Wait"
-  :freeze   | _     => "Freeze"
-  :withdraw | _     => "Withdraw"
+pub fn reply_label(decision: Reply, has_place: Bool) -> Str {
+  match decision {
+    :float => if has_place { "Float" } else { "Wait" }
+    :freeze => "Freeze"
+    :withdraw => "Withdraw"
+    :lapse => panic("a lapse isn't a reply")
+  }
 }

@@ -19,9 +19,9 @@ fn replies(tab: BrowserTab) -> Text { tab.texts(css(".reply [aria-pressed=true]"
 test "the question counts what would change, and canceling it changes nothing" {
   tab = with_all_selected()
   for (button, expected) in [
-    ("Freeze 3", "1 withdrawal and 0 freezes"),
-    ("Float 3", "1 withdrawal and 1 freeze"),
-    ("Withdraw 3", "0 withdrawals and 1 freeze"),
+    ("Freeze 3", "1 withdrawal, 0 freezes and 0 lapses"),
+    ("Float 3", "1 withdrawal, 1 freeze and 0 lapses"),
+    ("Withdraw 3", "0 withdrawals, 1 freeze and 0 lapses"),
   ] {
     tab.click(button)
     expect tab.texts(css("dialog b")) == [expected]

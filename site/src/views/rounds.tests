@@ -32,7 +32,7 @@ test "the replies so far are counted" {
   office.decide(5, :float)
   office.decide(7, :withdraw)
   expect open_with(office).texts(css(".next-round .badge"))
-    == ["1 awaited", "3 frozen", "1 floating", "1 waiting", "1 withdrawn"]
+    == ["1 awaited", "3 frozen", "1 floating", "1 waiting", "1 withdrawn", "0 lapsed"]
 }
 
 test "an earlier round shows its own list and replies, until another is run" {

@@ -35,7 +35,7 @@
 button.tile:hover { translate: 0 -2px; border-color: var(--category) }
 .tile.admitted, .tile.upgraded { background: var(--category); color: var(--card) }
 .tile.vacant { border: 1.5px dashed color-mix(in srgb, var(--category) 60%, transparent); background: none }
-.tile.withdrawn {
+.tile.withdrawn, .tile.lapsed {
   border-color: var(--border);
   background: repeating-linear-gradient(135deg, var(--border) 0 2px, var(--card) 2px 6px);
   color: var(--muted-foreground);

@@ -89,6 +89,7 @@ view Seat(line: Allotment, place: Place, reply: Status, marks_changes: Bool, on.
     if @change == :upgraded { <span class="mark up"><Icon name={icons.arrow_up}/></span> }
     if reply == :frozen { <span class="mark"><Icon name={icons.lock}/></span> }
     if reply == :awaited { <span class="mark"><Icon name={icons.hourglass}/></span> }
+    if reply == :lapsed { <span class="mark"><Icon name={icons.x}/></span> }
   </button>
 }
 
@@ -104,6 +105,7 @@ view Legend(marks_changes: Bool) {
     <span><i class="tile awaited"><Icon name={icons.hourglass}/></i>"Awaited"</span>
     <span><i class="tile"><Icon name={icons.lock}/></i>"Frozen"</span>
     <span><i class="tile withdrawn"></i>"Withdrawing"</span>
+    <span><i class="tile lapsed"><Icon name={icons.x}/></i>"Lapsed"</span>
     <span><i class="tile vacant"></i>"Vacant"</span>
   </div>
 }

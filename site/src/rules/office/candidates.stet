@@ -97,6 +97,10 @@ pub fn Office.remove_candidate(edit self, seen: Candidate) {
   at = @position_if_unchanged(seen)
   if @candidates[at].held is not none {
     name = @candidates[at].label()
+    if @candidates[at].decision == :lapse {
+      fail Refusal("{name} has lapsed, but holds a place until the next round frees it.")
+    }
+
     fail Refusal("{name} holds a place. Record a withdrawal, and the next round will free it.")
   }
 
@@ -104,7 +108,7 @@ pub fn Office.remove_candidate(edit self, seen: Candidate) {
 }
 
 // A decision takes effect in the next round, so one that's recorded by mistake costs nothing yet.
-pub fn Office.decide(edit self, id: Int, decision: Decision) {
+pub fn Office.decide(edit self, id: Int, decision: Reply) {
   claim succeeds == any was in old @candidates {
     was.id == id and (decision != :freeze or was.held is not none)
   }
@@ -126,6 +130,24 @@ pub fn Office.decide(edit self, id: Int, decision: Decision) {
 
   @candidates[at].decision = decision
   @candidates[at].awaited_since = none
+}
+
+// Those of `seen` who are awaited, and haven't changed since, lose their place in the next round.
+pub fn Office.lapse(edit self, seen: [Candidate]) {
+  claim identical(@college, old @college)
+  claim @candidates
+    == (old @candidates).map(it => if it.awaited_since is not none and seen.has(it) {
+      Candidate { ..it, decision: :lapse, awaited_since: none }
+    } else {
+      it
+    })
+
+  for edit candidate in @candidates {
+    if candidate.awaited_since is not none and seen.has(candidate) {
+      candidate.decision = :lapse
+      candidate.awaited_since = none
+    }
+  }
 }
 
 fn Office.position_of(self, id: Int) -> Size {

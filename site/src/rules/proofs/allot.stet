@@ -7,7 +7,7 @@ spec fn stands_for(applicant: Applicant, candidate: Candidate) -> Bool {
       and candidate.skips_no_category(applicant.options)
       and every place: Place { applicant.options.has(place) == candidate.may_hold(place) }
     :freeze => applicant.held == candidate.held and applicant.options.first() == candidate.held
-    :withdraw => applicant.held is none and applicant.options.is_empty()
+    :withdraw | :lapse => applicant.held is none and applicant.options.is_empty()
   }
 }
 
