@@ -2,7 +2,7 @@
 import json
 import ./candidate { Candidate }
 import ./college { College }
-import ./office { Office }
+import ./office { Office, after_round }
 import ./round { entrants }
 
 // Decoding tests the claims on Office and Round, and this checks the rest.
@@ -18,7 +18,29 @@ pub fn read_office(text: Str) -> Office? {
     and found.rounds.all(
       round => is_well_formed(round.college, entrants(round.list)) and round.is_reproducible()
     )
+    and silences_follow_rounds(found)
   if is_sound { found } else { none }
+}
+
+// Whoever is awaited was left so by the round before, and whoever has lapsed was awaited first.
+fn silences_follow_rounds(office: Office) -> Bool {
+  var left = Map<Int, Candidate>()
+  for at, round in office.rounds {
+    if not round.list.all(line => follows(line.candidate, left)) { return false }
+    left = Map.of(round.list, line => (line.candidate.id, after_round(line, at + 1)))
+  }
+
+  office.candidates.all(candidate => follows(candidate, left))
+}
+
+fn follows(now: Candidate, left: Map<Int, Candidate>) -> Bool {
+  if now.awaited_since is none and now.decision != :lapse { return true }
+  was = left.get(now.id) else return false
+  if now.decision == :lapse {
+    return was.decision == :lapse or was.awaited_since is not none
+  }
+
+  now.awaited_since == was.awaited_since
 }
 
 fn is_well_formed(college: College, candidates: [Candidate]) -> Bool {

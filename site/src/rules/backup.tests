@@ -172,6 +172,19 @@ test "someone who has no place can't have frozen" {
   expect file.is_refused()
 }
 
+test "someone can be awaited only while they float in a place, and since the round that placed them" {
+  var file = Forgery(after_second_round())
+  (at, since) = each((0, 1), (5, 1), (1, 0), (1, 2), (3, 1), (3, 3))
+  file.candidates[at].awaited_since = since
+  expect file.is_refused()
+}
+
+test "someone who wasn't awaited can't have lapsed" {
+  var file = Forgery(each(fixtures.small_office(), after_second_round()))
+  file.candidates[each(0, 5)].decision = :lapse
+  expect file.is_refused()
+}
+
 test "places can't be hidden in a branch or a category that the college doesn't have" {
   var file = Forgery(after_first_round())
   hidden = each(Place.open_in("EE"), Place { branch: "CSE", category: "OBC" })

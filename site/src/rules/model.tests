@@ -77,3 +77,30 @@ test "every round of a season agrees with the textbook" (seed: Int) {
     expect all_places.all(place => after.college.counts.get(place) == counts.get(place))
   }
 }
+
+// Counts back through the rounds, to the last that they entered with no place.
+fn round_that_placed(office: Office, id: Int) -> Int? {
+  office.rounds
+    .find_last_where(round => round.line_of(id)?.candidate.held is none)
+    .map(at => Int(at) + 1)
+}
+
+test "each wait dates from the round that placed them, and only the awaited ever lapse" (
+  seed: Int,
+) {
+  season = random_season(seed)
+  for at in 1..season.size {
+    (before, after) = (season[at - 1], season[at])
+    if after.rounds.size < before.rounds.size { continue }
+    for now in after.candidates {
+      was = before.candidate(now.id)
+      is_newly_placed = was?.held is none and now.held is not none
+      if is_newly_placed or now.awaited_since is not none {
+        expect now.awaited_since == round_that_placed(after, now.id)
+        expect is_newly_placed or was?.awaited_since is not none
+      }
+
+      expect now.decision != :lapse or was?.decision == :lapse or was?.awaited_since is not none
+    }
+  }
+}
