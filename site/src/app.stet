@@ -21,6 +21,9 @@ claim before Office.take_back_round(_, _) { dialog.confirm returned true }
 // Nor does any discard unread text without asking, since that can't be undone.
 claim before desk.discard_unread(_) { dialog.confirm returned true }
 
+// Nor does any let a candidate lapse without asking.
+claim before Office.lapse(_, _) { dialog.confirm returned true }
+
 type Screen = rounds | candidates | places
 
 // The screen is named in the query string, so that any host of plain files can serve the page.

@@ -11,3 +11,4 @@
 .summary { flex: 1 1 26rem; display: grid; gap: 0.4rem; align-self: center }
 .summary h2 { margin: 0 0.4rem 0 0; font: 700 1.2rem var(--font-heading) }
 .summary p { margin: 0 }
+.reply-tools { flex-basis: 100%; margin-bottom: -0.4rem; padding-top: 0.5rem; border-top: 1px solid var(--border) }

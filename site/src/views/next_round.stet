@@ -3,6 +3,7 @@ import icons { Icon }
 import ../desk
 import ../reports/next_round { depth_label, forecast, obstacle }
 import ../reports/status { Status }
+import ./release { ReleaseMenu }
 
 pub view NextRound(on.run) {
   live number = desk.current.rounds.size + 1
@@ -23,7 +24,12 @@ pub view NextRound(on.run) {
     <button class="primary" disabled={@blocker is not none} on.click={run()}>
       <Icon name={icons.play}/>"Run round {@number}"
     </button>
+    if not desk.current.candidates.is_empty() { <ReplyTools/> }
   </aside>
+}
+
+view ReplyTools() {
+  <div class="row reply-tools"><ReleaseMenu/></div>
 }
 
 view Standings() {

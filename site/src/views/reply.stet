@@ -48,10 +48,13 @@ pub view BulkReplyButtons(chosen: [Candidate], on.record) {
 }
 
 fn in_words(tally: Tally) -> Text {
-  recorded = "Recorded {tally.recorded.with_noun("reply", "replies")}."
-  if tally.changed_meanwhile == 0 { return recorded }
-  left_out = tally.changed_meanwhile.with_noun("candidate", "candidates")
-  "{recorded} Left out {left_out} whom another tab has changed."
+  "Recorded {tally.recorded.with_noun("reply", "replies")}.{left_out(tally.changed_meanwhile)}"
+}
+
+// A sentence to add to a message, if anyone was left out.
+pub fn left_out(count: Int) -> Text {
+  if count == 0 { return "" }
+  " Left out {count.with_noun("candidate", "candidates")} whom another tab has changed."
 }
 
 view ClashDialog(reply: BulkReply, on.answer: OnClash, on.close) {
