@@ -1,4 +1,4 @@
-import ./candidate { Decision }
+import ./candidate { Decision, all_replies }
 import ./fixtures { with_each_reply }
 
 fn replies(office: Office) -> Text { office.candidates.map(it => it.decision.name).join(" ") }
@@ -10,7 +10,7 @@ test "a reply clashes with the freezes and withdrawals that it would change, and
     (Decision.withdraw, Clashes { freezes: 1 }, "withdraw freeze withdraw"),
   )
   var office = with_each_reply()
-  reply = BulkReply { decision, seen: office.candidates }
+  reply = BulkReply.same_for(office.candidates, decision)
   expect reply.clashes() == clashes
   expect reply.record(edit office, :leave).recorded == 3 - clashes.withdrawals - clashes.freezes
   expect replies(office) == expected
@@ -18,7 +18,7 @@ test "a reply clashes with the freezes and withdrawals that it would change, and
 
 test "agreeing to replace covers only the replies that were seen" {
   var office = with_each_reply()
-  reply = BulkReply { decision: :float, seen: office.candidates }
+  reply = BulkReply.same_for(office.candidates, :float)
   office.decide(2, :withdraw)
   office.decide(3, :freeze)
   expect reply.record(edit office, :replace) == Tally { recorded: 1, changed_meanwhile: 2 }
@@ -28,8 +28,16 @@ test "agreeing to replace covers only the replies that were seen" {
 test "someone whose withdrawal has taken effect blocks a freeze only if it's to be replaced" {
   var office = with_each_reply()
   office.run_round()
-  reply = BulkReply { decision: :freeze, seen: office.candidates }
+  reply = BulkReply.same_for(office.candidates, :freeze)
   expect reply.record(edit office, :replace) fails _
   expect reply.record(edit office, :leave) == Tally { recorded: 2, changed_meanwhile: 0 }
   expect replies(office) == "withdraw freeze freeze"
+}
+
+test "each candidate can be given a reply of their own" {
+  var office = with_each_reply()
+  reply = BulkReply { replies: Map.of(office.candidates, it => (it, all_replies[it.id - 1])) }
+  expect reply.clashes() == Clashes { withdrawals: 1 }
+  expect reply.record(edit office, :replace).recorded == 3
+  expect replies(office) == "float freeze withdraw"
 }

@@ -22,33 +22,38 @@ pub view ReplyButtons(candidate: Candidate) {
 }
 
 pub view BulkReplyButtons(chosen: [Candidate], on.record) {
-  var asking: BulkReply? = none
+  var asking: (Reply, BulkReply)? = none
 
   fn start(decision: Reply) {
-    reply = BulkReply { decision, seen: chosen }
-    if reply.needs_asking() { @asking = reply } else { record(reply, :leave) }
+    reply = BulkReply.same_for(chosen, decision)
+    if reply.needs_asking() { @asking = (decision, reply) } else { record(reply, :leave) }
   }
 
   fn record(reply: BulkReply, on_clash: OnClash) {
-    var tally = Tally { recorded: 0, changed_meanwhile: 0 }
-    is_recorded = desk.attempt((edit office) => tally = reply.record(edit office, on_clash))
     @asking = none
-    if is_recorded {
-      toasts.show(in_words(tally), kind: :success)
-      on.record()
-    }
+    if record_replies(reply, on_clash) { on.record() }
   }
 
   for decision in all_replies {
     <button on.click={start(decision)}>"{reply_label(decision, true)} {chosen.size}"</button>
   }
-  if @asking is some(reply) {
-    <ClashDialog reply={reply} on.answer={record(reply, value)} on.close={@asking = none}/>
+  if @asking is some((decision, reply)) {
+    <ClashDialog
+      reply={reply}
+      description="{reply_label(decision, true)} for the {reply.replies.size} selected"
+      on.answer={record(reply, value)}
+      on.close={@asking = none}
+    />
   }
 }
 
-fn in_words(tally: Tally) -> Text {
-  "Recorded {tally.recorded.with_noun("reply", "replies")}.{left_out(tally.changed_meanwhile)}"
+// Says what was recorded, or why it was refused and returns false.
+pub fn record_replies(reply: BulkReply, on_clash: OnClash) -> Bool {
+  var tally = Tally { recorded: 0, changed_meanwhile: 0 }
+  if not desk.attempt((edit office) => tally = reply.record(edit office, on_clash)) { return false }
+  recorded = "Recorded {tally.recorded.with_noun("reply", "replies")}."
+  toasts.show(recorded + left_out(tally.changed_meanwhile), kind: :success)
+  true
 }
 
 // A sentence to add to a message, if anyone was left out.
@@ -57,7 +62,7 @@ pub fn left_out(count: Int) -> Text {
   " Left out {count.with_noun("candidate", "candidates")} whom another tab has changed."
 }
 
-view ClashDialog(reply: BulkReply, on.answer: OnClash, on.close) {
+pub view ClashDialog(reply: BulkReply, description: Str, on.answer: OnClash, on.close) {
   live clashes = reply.clashes()
   live withdrawals = @clashes.withdrawals.with_noun("withdrawal", "withdrawals")
   live freezes = @clashes.freezes.with_noun("freeze", "freezes")
@@ -67,7 +72,7 @@ view ClashDialog(reply: BulkReply, on.answer: OnClash, on.close) {
     <div class="stack">
       <h2>"Replace earlier replies?"</h2>
       <p>
-        "Recording {reply_label(reply.decision, true)} for the {reply.seen.size} selected would change "
+        "Recording {description} would change "
         <b>"{@withdrawals}, {@freezes} and {@lapses}"</b>"."
       </p>
       <button on.click={on.answer(:leave)}>"Leave those, and record the rest"</button>

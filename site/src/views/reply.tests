@@ -96,3 +96,15 @@ test "one candidate's buttons replace a withdrawal without asking" {
   tab.click(in_row("Candidate 1", "Float"))
   expect replies(tab) == "Float Freeze Float"
 }
+
+test "a lapse is counted by itself, and is left or replaced as staff say" {
+  var office = fixtures.three_offers()
+  office.lapse([fixtures.with_id(office, 1)])
+  tab = open_with(office)
+  for control in ["List and replies", "Select 1", "Select 2", "Withdraw 2"] { tab.click(control) }
+  expect tab.texts(css("dialog p"))
+    == ["Recording Withdraw for the 2 selected would change 0 withdrawals, 0 freezes and 1 lapse."]
+  (answer, expected) = each((leave, "1 withdrawn, 1 lapsed"), (replace_too, "2 withdrawn"))
+  tab.click(answer)
+  expect helpers.standings(tab) == "1 awaited, 2 waiting, {expected}"
+}
