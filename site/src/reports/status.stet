@@ -1,5 +1,5 @@
 // Where a candidate's reply stands between two rounds.
-import ../rules/candidate { Candidate }
+import ../rules/candidate { Candidate, Reply }
 
 pub table Status | label: Str {
   awaited        | "Awaited"
@@ -28,4 +28,13 @@ pub fn statuses_by_id(candidates: [Candidate]) -> Map<Int, Status> {
 pub fn silence(candidate: Candidate) -> Text? {
   if candidate.decision == :lapse { return "Lapsed" }
   candidate.awaited_since.map(since => "Awaited since round {since}")
+}
+
+pub fn reply_label(decision: Reply, has_place: Bool) -> Str {
+  match decision {
+    :float => if has_place { "Float" } else { "Wait" }
+    :freeze => "Freeze"
+    :withdraw => "Withdraw"
+    :lapse => panic("a lapse isn't a reply")
+  }
 }

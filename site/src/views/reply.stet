@@ -2,6 +2,7 @@
 import widgets/dialog
 import widgets/toasts
 import ../desk
+import ../reports/status { reply_label }
 import ../rules/bulk_reply { BulkReply, OnClash, Tally }
 import ../rules/candidate { Candidate, Reply, all_replies }
 
@@ -83,13 +84,4 @@ pub view ClashDialog(reply: BulkReply, description: Str, on.answer: OnClash, on.
       <button autofocus on.click={on.close()}>"Cancel"</button>
     </div>
   </dialog.AlertDialog>
-}
-
-pub fn reply_label(decision: Reply, has_place: Bool) -> Str {
-  match decision {
-    :float => if has_place { "Float" } else { "Wait" }
-    :freeze => "Freeze"
-    :withdraw => "Withdraw"
-    :lapse => panic("a lapse isn't a reply")
-  }
 }

@@ -1,0 +1,158 @@
+// The awaited to a spreadsheet, and replies from one.
+import csv
+import unicode
+import ../rules/bulk_reply { BulkReply }
+import ../rules/candidate { Candidate, Reply }
+import ../rules/refusal { Refusal }
+import ./status { reply_label }
+
+pub fn awaited_csv(candidates: [Candidate]) -> Text {
+  var sheet = csv.Writer.for_people(',')
+  sheet.write_row(["Rank", "Name", "Branch", "Category", "Since round", "Reply"])
+  for it in candidates {
+    since = it.awaited_since else continue
+    place = it.held else panic("whoever is awaited holds a place")
+    sheet.write_row(["{it.rank}", it.label(), place.branch, place.category, "{since}", ""])
+  }
+
+  sheet.take_text()
+}
+
+// A refusal has a sentence about each wrong line, and no replies that could be recorded.
+pub type Reading = accepted(BulkReply) | refused(problems: List<Text>)
+
+pub fn read_replies(candidates: [Candidate], text: Str) -> Reading {
+  rows = filled_rows(text) catch failure {
+    return match failure {
+      Refusal(refusal) => :refused([refusal.reason])
+      csv.ParseError(error) => :refused(["That can't be read as a table: {error}."])
+    }
+  }
+
+  check_rows(rows, candidates)
+}
+
+// Such as "2 Float, 1 Freeze, 0 Wait, 1 Withdraw".
+pub fn count_each(found: BulkReply) -> Text {
+  labels = found.replies.map((it, reply) => reply_label(reply, it.held is not none))
+  ["Float", "Freeze", "Wait", "Withdraw"]
+    .map(word => "{labels.count(it => it == word)} {word}")
+    .join(", ")
+}
+
+// The reply is in lower case, and the rank is none if it isn't a number.
+data Row { line: Int, rank: Int?, name: Text, reply: Text }
+
+fn filled_rows(text: Str) -> List<Row> {
+  // A spreadsheet doesn't escape the quotes in what's copied from it.
+  separator = csv.guess_separator(text)
+  sheet = csv.repair(text, separator, csv.Leniency { quotes: :allow_stray })
+
+  // A reader that went by the headings would refuse a short row, or two columns of notes.
+  var reader = csv.reader(sheet, separator)
+  _ = reader.next()
+  headings = reader.row.map(unicode.name_key)
+  if not headings.has("rank") or not headings.has("reply") {
+    fail Refusal("The first row has to have the headings Rank and Reply.")
+  }
+
+  for heading in ["Rank", "Name", "Reply"] {
+    if headings.count(it => it == heading.lower_ascii()) > 1 {
+      fail Refusal("Only one column can have the heading {heading}.")
+    }
+  }
+
+  var rows = List<Row>()
+  while reader.next() {
+    row = Row {
+      line: reader.line,
+      rank: cell(reader.row, headings.find("rank")).to_int(),
+      name: cell(reader.row, headings.find("name")),
+      reply: cell(reader.row, headings.find("reply")).lower_ascii(),
+    }
+
+    if row.reply != "" { rows.push(row) }
+  }
+
+  rows
+}
+
+fn cell(row: [Text], column: Size?) -> Text {
+  if column is some(at) and row.get(at) is some(text) { unicode.trim(text) } else { "" }
+}
+
+fn check_rows(rows: [Row], candidates: [Candidate]) -> Reading {
+  // The replies are just those that the rows give, so a single wrong row refuses them all.
+  claim if result is :accepted(found) {
+    every it, reply in found.replies {
+      candidates.has(it) and any row in rows { row.gives(it, reply) }
+    }
+  }
+
+  claim if result is :accepted(found) {
+    every row in rows {
+      any it, reply in found.replies { row.gives(it, reply) }
+    }
+  }
+
+  claim if result is :accepted(_) {
+    every later in 0..rows.size {
+      every earlier in 0..later { rows[earlier].rank != rows[later].rank }
+    }
+  }
+
+  by_rank = Map.of(candidates, it => (Int(it.rank), it))
+  var first_lines = Map<Int, Int>(), replies = Map<Candidate, Reply>(), problems = List<Text>()
+  for row in rows {
+    {
+      rank = row.rank else fail Refusal("A rank is a whole number, from 1 up.")
+      candidate = by_rank.get(rank) else fail Refusal("Nobody has rank {rank}.")
+      if first_lines.get(rank) is some(first) {
+        fail Refusal("Rank {rank} is already on line {first}.")
+      }
+
+      first_lines[rank] = row.line
+      replies[candidate] = row.reply_of(candidate)
+    } catch refusal {
+      problems.push("Line {row.line}: {refusal.reason}")
+    }
+  }
+
+  if problems.is_empty() { :accepted(BulkReply { replies }) } else { :refused(problems) }
+}
+
+spec fn Row.gives(self, candidate: Candidate, reply: Reply) -> Bool {
+  @rank == Int(candidate.rank) and @has_name_of(candidate) and match reply {
+    :float => @reply == if candidate.held is none { "wait" } else { "float" }
+    :freeze => @reply == "freeze" and candidate.held is not none
+    :withdraw => @reply == "withdraw"
+    :lapse => false
+  }
+}
+
+// A download marks a name that looks like a formula, and a spreadsheet may or may not keep the
+// mark.
+fn Row.has_name_of(self, candidate: Candidate) -> Bool {
+  shown = unicode.name_key(candidate.label())
+  @name == ""
+    or unicode.name_key(@name) == shown
+    or unicode.name_key(csv.unescape_formula(@name)) == shown
+}
+
+fn Row.reply_of(self, candidate: Candidate) -> Reply {
+  name = candidate.label()
+  if not @has_name_of(candidate) {
+    fail Refusal("Rank {candidate.rank} is {name}, not “{@name}”.")
+  }
+
+  has_place = candidate.held is not none
+  allowed = if has_place { "Write Float, Freeze or Withdraw." } else { "Write Wait or Withdraw." }
+  match (@reply[..], has_place) {
+    ("float", true) | ("wait", false) => :float
+    ("freeze", true) => :freeze
+    ("withdraw", _) => :withdraw
+    ("float" | "freeze", false) => fail Refusal("{name} has no place to {@reply}. {allowed}")
+    ("wait", true) => fail Refusal("{name} holds a place, so can't wait. {allowed}")
+    else => fail Refusal("“{@reply}” isn't a reply. {allowed}")
+  }
+}
