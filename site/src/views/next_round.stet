@@ -2,10 +2,14 @@
 import icons { Icon }
 import ../desk
 import ../reports/next_round { depth_label, forecast, obstacle }
+import ../reports/reply_csv { awaited_csv }
 import ../reports/status { Status }
+import ./download { download_csv }
 import ./release { ReleaseMenu }
+import ./reply_import { ReplyImport }
 
 pub view NextRound(on.run) {
+  var is_importing = false
   live number = desk.current.rounds.size + 1
   live blocker = obstacle(desk.current)
 
@@ -24,12 +28,23 @@ pub view NextRound(on.run) {
     <button class="primary" disabled={@blocker is not none} on.click={run()}>
       <Icon name={icons.play}/>"Run round {@number}"
     </button>
-    if not desk.current.candidates.is_empty() { <ReplyTools/> }
+    if not desk.current.candidates.is_empty() { <ReplyTools on.start_import={@is_importing = true}/> }
   </aside>
+  if @is_importing { <ReplyImport on.close={@is_importing = false}/> }
 }
 
-view ReplyTools() {
-  <div class="row reply-tools"><ReleaseMenu/></div>
+view ReplyTools(on.start_import) {
+  <div class="row reply-tools">
+    <button
+      class="ghost"
+      disabled={desk.current.candidates.all(it => it.awaited_since is none)}
+      on.click={download_csv("awaited", awaited_csv(desk.current.candidates))}
+    >
+      <Icon name={icons.download}/>"Download the awaited"
+    </button>
+    <button class="ghost" on.click={on.start_import()}><Icon name={icons.upload}/>"Import replies"</button>
+    <ReleaseMenu/>
+  </div>
 }
 
 view Standings() {

@@ -1,0 +1,115 @@
+import json
+import test_tabs { BrowserTab, css, open_tab }
+import ../helpers { cells, last_download, open_with, standings }
+import ../rules/fixtures { three_offers, with_id }
+import ../rules/office { Office }
+
+with test_tabs
+
+const field = "Rows from a spreadsheet"
+const leave = "Leave those, and record the rest"
+const replace_too = "Replace those too"
+
+fn paste(tab: BrowserTab, text: Str) {
+  tab.click("Import replies")
+  tab.type(field, text)
+}
+
+fn statuses(tab: BrowserTab) -> Text {
+  tab.click("Candidates")
+  cells(tab, 6).join(", ")
+}
+
+test "the download of the awaited records nothing as it is, and can be filled in and uploaded" {
+  tab = open_with(three_offers())
+  tab.click("Download the awaited")
+  sheet = last_download(tab)
+  expect sheet.lines().size == 4 and sheet.lines()[3] == "3,C,ME,SC,1,"
+  paste(tab, sheet)
+  expect tab.is_disabled("Record 0 replies") and tab.count(css(".alert li")) == 0
+
+  tab.add_file("awaited.csv", "text/csv", (sheet.trim() + "Freeze\r\n5,E,,,,Wait").bytes)
+  tab.type("Choose a file", "awaited.csv")
+  expect tab.is_visible("Read 0 Float, 1 Freeze, 1 Wait, 0 Withdraw.")
+  tab.click("Record 2 replies")
+  tab.reload()
+  expect standings(tab) == "2 awaited, 1 frozen, 2 waiting"
+}
+
+test "replies are counted before they're recorded, and one Undo takes them all back" {
+  tab = open_with(three_offers())
+  paste(tab, "Rank,Reply\n1,freeze\n2, FLOAT\n3,\n4,Withdraw")
+  expect tab.is_visible("Read 1 Float, 1 Freeze, 0 Wait, 1 Withdraw.")
+  expect standings(tab) == "3 awaited, 2 waiting"
+  tab.click("Record 3 replies")
+  expect tab.is_visible("Recorded 3 replies.")
+  expect statuses(tab) == "Frozen, Floating, Awaited since round 1, Withdrawn, Waiting"
+  for control in ["Undo", "Rounds"] { tab.click(control) }
+  expect standings(tab) == "3 awaited, 2 waiting" and tab.is_disabled("Undo")
+}
+
+test "every wrong line is shown, and nothing can be recorded" {
+  tab = open_with(three_offers())
+  paste(
+    tab,
+    "Rank,Name,Reply\n1,a,Freeze\n9,,Float\n4,D,Freeze\n2,C,Withdraw\n3,C,Wait\n5,E,Yes\n1,A,Freeze",
+  )
+  expect tab.texts(css(".alert li")).map(it => "{it.cut(':').0}")
+    == [3, 4, 5, 6, 7, 8].map(it => "Line {it}")
+  expect tab.is_disabled("Record 0 replies")
+  tab.click("Cancel")
+  expect standings(tab) == "3 awaited, 2 waiting" and tab.is_disabled("Undo")
+}
+
+// A has frozen, B floats, C has lapsed and D has withdrawn.
+fn after_release() -> Office {
+  var office = three_offers()
+  office.decide(1, :freeze)
+  office.decide(2, :float)
+  office.decide(4, :withdraw)
+  office.lapse([with_id(office, 3)])
+  office
+}
+
+const clashing = "Rank,Reply\n1,Float\n2,Freeze\n3,Float"
+
+fn with_question() -> BrowserTab {
+  tab = open_with(after_release())
+  paste(tab, clashing)
+  tab.click("Record 3 replies")
+  expect tab.texts(css("dialog b")) == ["0 withdrawals, 1 freeze and 1 lapse"]
+  tab
+}
+
+test "a freeze and a lapse are left or replaced as staff say" {
+  (answer, expected) =
+    each((leave, "Frozen, Frozen, Lapsed"), (replace_too, "Floating, Frozen, Floating"))
+  tab = with_question()
+  tab.click(answer)
+  expect statuses(tab) == "{expected}, Withdrawn, Waiting"
+}
+
+test "the question goes on Escape or another tab's round, and what was pasted stays" {
+  tab = with_question()
+  if each(true, false) { tab.press("escape") } else { open_tab("/").click("Run round 2") }
+  expect not tab.is_visible(replace_too) and tab.value(field) == clashing
+  expect standings(tab).contains("1 frozen, 1 floating") and standings(tab).ends_with("1 lapsed")
+  tab.reload()
+  expect tab.browser_messages() == ["Leave site?"]
+}
+
+test "an import doesn't replace what another tab records while the question is open" {
+  first = with_question()
+  if each("heard", "missed") == "heard" {
+    second = open_tab("/")
+    for control in ["Rank 2, B, ME (Open)", "Withdraw"] { second.click(control) }
+  } else {
+    var office = after_release()
+    office.decide(2, :withdraw)
+    first.store(:unsent, "office", json.encode(office), is_heard: false)
+  }
+
+  first.click(replace_too)
+  expect first.is_visible("Recorded 2 replies. Left out 1 candidate whom another tab has changed.")
+  expect statuses(first) == "Floating, Withdrawn, Floating, Withdrawn, Waiting"
+}
