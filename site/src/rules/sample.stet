@@ -46,13 +46,16 @@ fn build_sample() -> Office {
   office
 }
 
-// Most of those who have their first choice freeze it, and a few leave for other colleges.
+// Most of those who have their first choice freeze it, and a few leave for other colleges. The rest
+// float, apart from a few who haven't answered.
 fn make_up_replies(edit office: Office, edit rng: Rng) {
   for holder in office.candidates.filter(candidate => candidate.held is not none) {
     if rng.chance(0.1) {
       office.decide(holder.id, :withdraw)
     } else if rng.chance(if holder.preference(holder.held) == 0 { 0.6 } else { 0.1 }) {
       office.decide(holder.id, :freeze)
+    } else if holder.id % 7 != 0 {
+      office.decide(holder.id, :float)
     }
   }
 }

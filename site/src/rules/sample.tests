@@ -11,3 +11,7 @@ test "candidates can be made up for a college with one branch and no places yet"
   add_made_up(edit office, 3, edit rng)
   expect office.candidates.map(candidate => candidate.choices.join(" ")) == ["CSE", "CSE", "CSE"]
 }
+
+test "a few of the sample's holders are awaited" {
+  expect 3 <= sample_office().candidates.count(it => it.awaited_since == 1) <= 9
+}

@@ -81,12 +81,32 @@ view Rules(on.close) {
       </p>
       <h3>"Between rounds, a candidate can"</h3>
       <ul>
-        <li>
-          <b>"Float: "</b>"keep their place while trying for a better choice. This is the default."
-        </li>
+        <li><b>"Float: "</b>"keep their place while trying for a better choice."</li>
         <li><b>"Freeze: "</b>"accept exactly that place, and stop competing."</li>
         <li><b>"Withdraw: "</b>"leave, which frees their place in the next round."</li>
       </ul>
+      <h3>"If they don't reply"</h3>
+      <ul>
+        <li>
+          <b>"Awaited: "</b>
+          "someone who had no place and gets one is awaited since that round, until "
+          "a reply is recorded. Meanwhile they compete as if floating. Once they've replied, an upgrade "
+          "or a change of category needs no new reply."
+        </li>
+        <li>
+          <b>"Lapsed: "</b>
+          "with Release places, staff choose a round, and everyone awaited since then "
+          "or earlier lapses. Nobody lapses in any other way. They lose their place in the next round, "
+          "unless they float or freeze first. After that they may wait again, with no claim on it."
+        </li>
+      </ul>
+      <h3>"Replies from a spreadsheet"</h3>
+      <p>
+        "Download the awaited, fill in the Reply column, and import it. A holder may Float, Freeze or "
+        "Withdraw, and anyone else may Wait or Withdraw. A blank Reply is skipped, and one wrong line "
+        "refuses the whole import. The page asks before it changes a freeze, a withdrawal or a lapse. "
+        "One Undo takes back a whole import or release."
+      </p>
       <h3>"In every round"</h3>
       <ul>
         <li>"Nobody holds two places, and no category exceeds its count."</li>

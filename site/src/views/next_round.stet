@@ -28,7 +28,9 @@ pub view NextRound(on.run) {
     <button class="primary" disabled={@blocker is not none} on.click={run()}>
       <Icon name={icons.play}/>"Run round {@number}"
     </button>
-    if not desk.current.candidates.is_empty() { <ReplyTools on.start_import={@is_importing = true}/> }
+    if not desk.current.candidates.is_empty() {
+      <ReplyTools on.start_import={@is_importing = true}/>
+    }
   </aside>
   if @is_importing { <ReplyImport on.close={@is_importing = false}/> }
 }
@@ -42,7 +44,9 @@ view ReplyTools(on.start_import) {
     >
       <Icon name={icons.download}/>"Download the awaited"
     </button>
-    <button class="ghost" on.click={on.start_import()}><Icon name={icons.upload}/>"Import replies"</button>
+    <button class="ghost" on.click={on.start_import()}>
+      <Icon name={icons.upload}/>"Import replies"
+    </button>
     <ReleaseMenu/>
   </div>
 }

@@ -5,7 +5,16 @@ import widgets/toasts
 import ./unsaved { AskBeforeLeaving }
 
 // `children` says what's wanted, and what was found in the text.
-pub view SheetDialog(title: Str, example: Str, edit text: Text, submit_label: Str, can_submit: Bool, children: view(), on.submit, on.close) {
+pub view SheetDialog(
+  title: Str,
+  example: Str,
+  edit text: Text,
+  submit_label: Str,
+  can_submit: Bool,
+  children: view(),
+  on.submit,
+  on.close,
+) {
   action read(files: List<File>) {
     restart if running
 
