@@ -45,7 +45,7 @@ pub fn in_words(cause: Cause) -> Text {
     :given(_, 1) => "Got the only place."
     :given(position, count) => "Stands {ordinal(position)} by rank for its {count} places."
     :no_such_places => "There were no such places."
-    :full(crowd) => "{who_has_it(crowd)} {ordinal(crowd.in_line)} in line."
+    :full(crowd) => "{who_has_it(crowd)} This candidate was {ordinal(crowd.in_line)} in line."
   }
 }
 

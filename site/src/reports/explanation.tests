@@ -40,8 +40,8 @@ test "a late entrant is told that lower ranks kept their places" {
   office.add_candidate(application("Hari", 15, "ST SC", "CSE"))
   office.run_round()
   expect said_to(office.rounds[1], 8) == [
-    "CSE Open: 1 place went to rank 10. 1 place was kept from an earlier round by a lower rank. 1st in line.",
-    "CSE SC: 1 place was kept from an earlier round by a lower rank. 1st in line.",
+    "CSE Open: 1 place went to rank 10. 1 place was kept from an earlier round by a lower rank. This candidate was 1st in line.",
+    "CSE SC: 1 place was kept from an earlier round by a lower rank. This candidate was 1st in line.",
     "CSE ST: There were no such places.",
   ]
 }
@@ -59,8 +59,8 @@ test "a better rank who floats in a reserved place is ahead in line for that bra
   for id in [3, 4] { office.remove_candidate(with_id(office, id)) }
   office.add_candidate(application("Hari", 55, "", "CSE"))
   office.run_round()
-  expect said_to(office.rounds[0], 5)[0].ends_with("closing at 20. 1st in line.")
-  expect said_to(office.rounds[0], 8)[0].ends_with("closing at 20. 2nd in line.")
+  expect said_to(office.rounds[0], 5)[0].ends_with("closing at 20. This candidate was 1st in line.")
+  expect said_to(office.rounds[0], 8)[0].ends_with("closing at 20. This candidate was 2nd in line.")
 
   // The next Open place does go to Esha, and Hari gets nothing.
   office.decide(1, :withdraw)
@@ -126,7 +126,7 @@ fn is_true_sentence(sentence: Str, round: Round, line: Allotment, place: Place) 
       better < count and numbers == [better, last]
     "# place was kept from an earlier round by a lower rank" => kept == 1 and numbers == [kept]
     "# places were kept from an earlier round by lower ranks" => kept > 1 and numbers == [kept]
-    "# in line" => queue.get(numbers[0] - 1) == line
+    "This candidate was # in line" => queue.get(numbers[0] - 1) == line
     else => false
   }
 }

@@ -22,5 +22,5 @@ pub fn forecast(office: Office) -> Text {
 
 // Describes converting the first `depth` categories of the order.
 pub fn depth_label(order: [Text], depth: Size) -> Text {
-  if depth == 0 { "None" } else { order[..depth].join(" → ") }
+  if depth == 0 { "None" } else { order[..depth].join(", then ") }
 }

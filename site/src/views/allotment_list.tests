@@ -28,7 +28,8 @@ test "someone with no place is told why, and can withdraw but not freeze" {
   tab.click("Gita")
 
   // Dev is ahead of Gita, and so is Farid, who floats in ME (SC).
-  expect tab.texts(css(".reason p")) == ["The only place went to rank 30. 3rd in line."]
+  expect tab.texts(css(".reason p"))
+    == ["The only place went to rank 30. This candidate was 3rd in line."]
   expect tab.texts(css("dialog .reply button")) == ["Wait", "Withdraw"]
 }
 

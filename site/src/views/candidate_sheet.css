@@ -1,4 +1,4 @@
-.candidate-sheet { width: min(32rem, 100vw); max-width: 100vw }
+@media screen { .candidate-sheet { width: min(32rem, 100vw); max-width: 100vw } }
 
 .heading { display: grid; grid-template-columns: 1fr auto auto; align-items: start }
 .heading h2 { margin: 0 0 0.3rem; font: 700 1.6rem var(--font-heading); overflow-wrap: anywhere }

@@ -12,9 +12,9 @@ test "a tile opens its holder's explanation, choice by choice" {
 
   // Charu and Dev are ahead of Farid for CSE (Open), and so is Esha, who floats in CSE (SC).
   expect tab.texts(css(".reason p")) == [
-    "Its 2 places went to better ranks, closing at 20. 4th in line.",
-    "The only place went to rank 50. 1st in line.",
-    "The only place went to rank 30. 2nd in line.",
+    "Its 2 places went to better ranks, closing at 20. This candidate was 4th in line.",
+    "The only place went to rank 50. This candidate was 1st in line.",
+    "The only place went to rank 30. This candidate was 2nd in line.",
     "Got the only place.",
   ]
 }
@@ -64,4 +64,12 @@ test "the sheet shows which reply is recorded, and what it will mean" {
   tab.click("Freeze")
   expect tab.texts(css(".standing [aria-pressed=true], .standing p"))
     == ["Freeze", "Keeps exactly this place, and competes for no other."]
+}
+
+test "a printed explanation uses the page's width" {
+  tab = open_with(after_first_round())
+  tab.resize(1000, 800)
+  tab.click("Rank 60, Farid, ME (SC)")
+  tab.set_printing(true)
+  expect tab.bounding_box(css(".standing")).width > 900.0
 }

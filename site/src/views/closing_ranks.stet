@@ -60,7 +60,13 @@ view Cell(round: Round, previous: Round?, place: Place) {
       </span>
     } else {
       <span class="detail">
-        if @vacant > 0 { "{@vacant} vacant" } else { "No places" }
+        if @vacant > 0 {
+          "{@vacant} vacant"
+        } else if round.college.counts.get(place) > 0 {
+          "All converted to Open"
+        } else {
+          "No places"
+        }
       </span>
     }
   </div>

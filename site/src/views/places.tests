@@ -40,7 +40,7 @@ test "the conversion order decides which places convert" {
   tab = open_with(after_first_round(), address)
   tab.type("Convert unfilled places", "ST")
   tab.drag(css(".category-row .badge", text: "SC"), css(".category-row .badge", text: "ST"))
-  expect tab.texts(css("option")) == ["None", "SC", "SC → ST"]
+  expect tab.texts(css("option")) == ["None", "SC", "SC, then ST"]
   tab.click("Rounds")
   expect tab.is_visible("If run now: 0 newly placed, 0 upgraded, 0 converted and 1 left vacant.")
 }

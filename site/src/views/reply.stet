@@ -76,12 +76,16 @@ pub view ClashDialog(reply: BulkReply, description: Str, on.answer: OnClash, on.
         "Recording {description} would change "
         <b>"{@withdrawals}, {@freezes} and {@lapses}"</b>"."
       </p>
-      <button on.click={on.answer(:leave)}>"Leave those, and record the rest"</button>
-      // This may open under the second half of a double click, which isn't an answer.
-      <button class="danger" on.click={if event.click_count < 2 { on.answer(:replace) }}>
-        "Replace those too"
-      </button>
-      <button autofocus on.click={on.close()}>"Cancel"</button>
+      <div class="answers">
+        // This may open under the second half of a double click, which isn't an answer.
+        <button on.click={if event.click_count < 2 { on.answer(:leave) }}>
+          "Leave those, and record the rest"
+        </button>
+        <button class="danger" on.click={if event.click_count < 2 { on.answer(:replace) }}>
+          "Replace those too"
+        </button>
+        <button autofocus on.click={on.close()}>"Cancel"</button>
+      </div>
     </div>
   </dialog.AlertDialog>
 }

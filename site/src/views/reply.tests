@@ -108,3 +108,10 @@ test "a lapse is counted by itself, and is left or replaced as staff say" {
   tab.click(answer)
   expect helpers.standings(tab) == "1 awaited, 2 waiting, {expected}"
 }
+
+test "the question's three buttons line up" {
+  tab = with_all_selected()
+  tab.click("Float 3")
+  boxes = [leave, replace_too, "Cancel"].map(label => tab.bounding_box(label))
+  expect boxes.all(it => it.x == boxes[0].x and it.width == boxes[0].width)
+}

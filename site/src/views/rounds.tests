@@ -17,7 +17,7 @@ test "a round does what its forecast said, and a double click runs only one" {
 
 test "converting the unfilled place moves one candidate up and lets another in" {
   tab = open_with(after_first_round())
-  expect tab.texts(css("option")) == ["None", "ST", "ST → SC"]
+  expect tab.texts(css("option")) == ["None", "ST", "ST, then SC"]
   tab.type("Convert unfilled places", "ST")
   expect tab.is_visible("If run now: 1 newly placed, 1 upgraded, 1 converted and 0 left vacant.")
   tab.click("Run round 2")
@@ -39,7 +39,7 @@ test "an earlier round shows its own list and replies, until another is run" {
   tab = open_with(after_second_round())
   tab.click("Round 1")
   expect seat_map(tab) == first_map and tab.texts(css(".group .withdrawn")) == ["10"]
-  tab.type("Convert unfilled places", "ST → SC")
+  tab.type("Convert unfilled places", "ST, then SC")
   tab.click("Run round 3")
   expect tab.texts(css("h1")) == ["Round 3 results"]
 }
