@@ -1,4 +1,4 @@
-import test_tabs { css, in_row }
+import test_tabs { css, in_row, open_tab }
 import ../helpers { cells, last_download, open_with }
 import ../rules/fixtures { after_first_round, after_second_round, with_id }
 
@@ -102,4 +102,25 @@ test "the latest list is filtered by the replies as they stand now" {
   tab = open_with(office)
   for control in ["List and replies", "Filter by Reply", reply] { tab.click(control) }
   expect cells(tab, 3).join(" ") == expected
+}
+
+test "a double click doesn't also reply for whoever moves up in a list of the awaited" {
+  tab = open_with(after_first_round())
+  tab.resize(1280, 1000)
+  for control in ["List and replies", "Filter by Reply", "Awaited"] { tab.click(control) }
+  tab.press("escape")
+  spot = tab.bounding_box(in_row("Asha", "Withdraw"))
+  tab.double_click(in_row("Asha", "Withdraw"))
+  expect cells(tab, 3) == ["Bala", "Charu", "Esha", "Farid"]
+  expect tab.bounding_box(in_row("Bala", "Withdraw")).overlaps(spot)
+}
+
+test "a filter by reply hides nobody once another tab has run the next round" {
+  var office = after_second_round()
+  office.decide(2, :freeze)
+  tab = open_with(office)
+  for control in ["Round 2", "List and replies", "Filter by Reply", "Frozen"] { tab.click(control) }
+  expect cells(tab, 3) == ["Bala", "Farid"]
+  open_tab("/").click("Run round 3")
+  expect tab.is_visible("Round 2 results") and cells(tab, 1).size == 7
 }
