@@ -40,7 +40,7 @@ pub fn count_each(found: BulkReply) -> Text {
     .join(", ")
 }
 
-// The reply is in lower case, and the rank is none if it isn't a number.
+// The rank is none if it isn't a number.
 data Row { line: Int, rank: Int?, name: Text, reply: Text }
 
 fn filled_rows(text: Str) -> List<Row> {
@@ -68,7 +68,7 @@ fn filled_rows(text: Str) -> List<Row> {
       line: reader.line,
       rank: cell(reader.row, headings.find("rank")).to_int(),
       name: cell(reader.row, headings.find("name")),
-      reply: cell(reader.row, headings.find("reply")).lower_ascii(),
+      reply: cell(reader.row, headings.find("reply")),
     }
 
     if row.reply != "" { rows.push(row) }
@@ -122,10 +122,11 @@ fn check_rows(rows: [Row], candidates: [Candidate]) -> Reading {
 }
 
 spec fn Row.gives(self, candidate: Candidate, reply: Reply) -> Bool {
+  word = @reply.lower_ascii()
   @rank == Int(candidate.rank) and @has_name_of(candidate) and match reply {
-    :float => @reply == if candidate.held is none { "wait" } else { "float" }
-    :freeze => @reply == "freeze" and candidate.held is not none
-    :withdraw => @reply == "withdraw"
+    :float => word == if candidate.held is none { "wait" } else { "float" }
+    :freeze => word == "freeze" and candidate.held is not none
+    :withdraw => word == "withdraw"
     :lapse => false
   }
 }
@@ -145,13 +146,14 @@ fn Row.reply_of(self, candidate: Candidate) -> Reply {
     fail Refusal("Rank {candidate.rank} is {name}, not “{@name}”.")
   }
 
+  word = @reply.lower_ascii()
   has_place = candidate.held is not none
   allowed = if has_place { "Write Float, Freeze or Withdraw." } else { "Write Wait or Withdraw." }
-  match (@reply[..], has_place) {
+  match (word[..], has_place) {
     ("float", true) | ("wait", false) => :float
     ("freeze", true) => :freeze
     ("withdraw", _) => :withdraw
-    ("float" | "freeze", false) => fail Refusal("{name} has no place to {@reply}. {allowed}")
+    ("float" | "freeze", false) => fail Refusal("{name} has no place to {word}. {allowed}")
     ("wait", true) => fail Refusal("{name} holds a place, so can't wait. {allowed}")
     else => fail Refusal("“{@reply}” isn't a reply. {allowed}")
   }

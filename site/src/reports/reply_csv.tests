@@ -50,14 +50,14 @@ test "every wrong line is named, with why" {
       "Line 4: D has no place to freeze. Write Wait or Withdraw.",
       "Line 5: Rank 2 is B, not “C”.",
       "Line 6: C holds a place, so can't wait. Write Float, Freeze or Withdraw.",
-      "Line 7: “yes” isn't a reply. Write Wait or Withdraw.",
+      "Line 7: “Yes” isn't a reply. Write Wait or Withdraw.",
       "Line 8: Rank 1 is already on line 2.",
     ]
   expect said("Rank,Reply\n\n4,Float\n3,\n4,Wait\n,Wait\n1,Lapse") == [
     "Line 3: D has no place to float. Write Wait or Withdraw.",
     "Line 5: Rank 4 is already on line 3.",
     "Line 6: A rank is a whole number, from 1 up.",
-    "Line 7: “lapse” isn't a reply. Write Float, Freeze or Withdraw.",
+    "Line 7: “Lapse” isn't a reply. Write Float, Freeze or Withdraw.",
   ]
 }
 

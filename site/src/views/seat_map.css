@@ -54,7 +54,7 @@ button.tile:hover { translate: 0 -2px; border-color: var(--category) }
   color: var(--category);
   box-shadow: 0 0 0 1px var(--category);
 }
-.awaited .mark, .legend .awaited { background: #f6c453; color: #4a3000 }
+.awaited .mark:not(.up), .legend .awaited { background: #f6c453; color: #4a3000 }
 .mark.up { inset: -0.35rem auto auto -0.05rem }
 .tile :global(svg) { width: 0.65rem; height: 0.65rem; stroke-width: 3 }
 
