@@ -95,15 +95,23 @@ fn check_rows(rows: [Row], candidates: [Candidate]) -> Reading {
     }
   }
 
-  claim if result is :accepted(_) {
-    every later in 0..rows.size {
-      every earlier in 0..later { rows[earlier].rank != rows[later].rank }
-    }
-  }
+  claim if result is :accepted(_) { repeats_no_rank(rows) }
 
   by_rank = Map.of(candidates, it => (Int(it.rank), it))
   var first_lines = Map<Int, Int>(), replies = Map<Candidate, Reply>(), problems = List<Text>()
-  for row in rows {
+  for at, row in rows {
+    invariant if problems.is_empty() {
+      every done in rows[..at] {
+        done.rank is some(rank)
+          and first_lines.has(rank)
+          and by_rank.get(rank) is some(it)
+          and replies.get(it) is some(reply)
+          and done.gives(it, reply)
+      }
+    }
+
+    invariant if problems.is_empty() { repeats_no_rank(rows[..at]) }
+
     {
       rank = row.rank else fail Refusal("A rank is a whole number, from 1 up.")
       candidate = by_rank.get(rank) else fail Refusal("Nobody has rank {rank}.")
@@ -119,6 +127,12 @@ fn check_rows(rows: [Row], candidates: [Candidate]) -> Reading {
   }
 
   if problems.is_empty() { :accepted(BulkReply { replies }) } else { :refused(problems) }
+}
+
+spec fn repeats_no_rank(rows: [Row]) -> Bool {
+  every later in 0..rows.size {
+    every earlier in 0..later { rows[earlier].rank != rows[later].rank }
+  }
 }
 
 spec fn Row.gives(self, candidate: Candidate, reply: Reply) -> Bool {

@@ -63,6 +63,11 @@ spec fn BulkReply.applied_to(self, candidate: Candidate, on_clash: OnClash) -> C
 pub data Tally { recorded: Int, changed_meanwhile: Int }
 
 pub fn BulkReply.record(self, edit office: Office, on_clash: OnClash) -> Tally {
+  // Nobody changes who wasn't named, or who has been changed since.
+  claim every at, was in old office.candidates {
+    @replies.has(was) or office.candidates.get(at) == was
+  }
+
   // A freeze, withdrawal or lapse changes only if staff were asked, and chose to replace it.
   claim every at, was in old office.candidates {
     was.decision == :float
