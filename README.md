@@ -61,7 +61,8 @@ and [round.stet](site/src/rules/round.stet).
 - No candidate holds two places.
 - No category of any branch exceeds its count, as that stands after conversion.
 - Someone who floats never loses their place or gets a worse choice, and gets only a place that they
-  listed and qualify for. Someone who freezes keeps exactly their place, and a withdrawal gets none.
+  listed and qualify for. Someone who freezes keeps exactly their place, and a withdrawal or a lapse
+  gets none. Someone who is awaited counts as floating.
 - Nobody still competing is denied a branch that they prefer while a place in it, in a category that
   they qualify for, is newly given to a lower rank.
 - Someone who floats is in a reserved place only if the branch's Open places, and those of their earlier
@@ -73,13 +74,18 @@ and [round.stet](site/src/rules/round.stet).
 - Places convert only in the categories that staff chose, and a later one gives none while an earlier
   one ends with an unfilled place in that branch.
 - A round always comes to an end. It starts from what everyone held, and they then hold what it gave.
-  It changes nothing else about a candidate.
+  Those who had no place and got one are awaited since that round. It changes nothing else about anyone.
 
 **Every edit between rounds.** See [office.stet](site/src/rules/office.stet) and its parts.
 
 - Everyone goes on holding just what the last round gave them, and past rounds don't change.
-- A freeze or a withdrawal stands until staff record another decision for that candidate, or remove
-  them. Nobody leaves the list in any other way.
+- A freeze, a withdrawal or a lapse stands until staff record another decision for that candidate, or
+  remove them. Nobody leaves the list in any other way.
+- Whoever is awaited stays so, since the same round, until they reply or are released.
+- Nobody lapses unless they're released while they're awaited. No edit or round makes a holder who has
+  replied awaited or lapsed, or leaves them without a place unless they withdraw.
+- A release lapses just those who were awaited since the chosen round or earlier when staff were asked,
+  and only if neither they nor the round that placed them has changed since.
 - Adding, editing or removing a candidate, or recording a decision, changes no other candidate and
   nothing about the college. It's accepted just when it's valid, and stores the rank, categories,
   choices or decision that it was given.
@@ -92,17 +98,23 @@ and [round.stet](site/src/rules/round.stet).
   one of those categories.
 
 Undo, the File menu and taking back a round aren't edits, since they replace the whole state. It's proved
-that taking one back restores what it started from, and that no handler does that, or uses the File
-menu's ways of replacing everything and discarding unread text, without asking. That last proof relies on
-Stet's experimental model of pages. Undo and Redo are outside it, and can go back past a round unasked.
+that taking one back restores what it started from, and that no handler does that, releases places, or
+uses the File menu's ways of replacing everything and discarding unread text, without asking. That last
+proof relies on Stet's experimental model of pages. Undo and Redo are outside it, and can go back past a
+round or a reply unasked.
 
-**A reply for selected rows.** See [bulk_reply.stet](site/src/rules/bulk_reply.stet).
+**An import of replies, or a reply for selected rows.** See
+[bulk_reply.stet](site/src/rules/bulk_reply.stet) and [reply_csv.stet](site/src/reports/reply_csv.stet).
 
-- It changes a freeze or a withdrawal only if the answer was to replace them, and that candidate is still
-  just as they were when staff were asked.
-- It goes to everyone else who was selected and hasn't changed since, and to nobody who wasn't selected.
-- The numbers of freezes and withdrawals to ask about, and of replies recorded, are right. Showing the
-  question and passing on its answer are only tested.
+- It changes a freeze, a withdrawal or a lapse only if the answer was to replace them, and that candidate
+  is still just as they were when staff were asked.
+- It goes to everyone else who was named or selected and hasn't changed since, and changes only their
+  replies. It changes nobody else, and nothing about the college.
+- The numbers of freezes, withdrawals and lapses to ask about, and of replies recorded, are right. Showing
+  the question and passing on its answer are only tested.
+- An import is accepted only if each row has a different candidate's rank, and a reply that they may give.
+  It then has just those replies, and a refused one has none to record. Splitting the text into rows,
+  comparing names, naming the wrong lines and accepting every correct sheet are only tested.
 
 **Explanations.** Each choice has the right verdict, and someone who floated gets a reason for every
 place that they tried. The counts, ranks and place in line in each reason are true of the round. See
@@ -116,10 +128,10 @@ are only tested. They also say nothing of a call that panics.
 
 Whatever is read from a backup or from the browser's storage is refused unless each round comes out the
 same when it's run again, everyone holds what the round before gave them, only held places are frozen,
-and every code is the college's. It's proved that the rounds which pass keep the rules above, except that
-one may instead have converted every unfilled place in the chosen categories, as earlier releases did. A
-backup isn't signed, so one that's been edited into another valid history, as by changing a reply, will
-open.
+each wait dates from the round that gave a first place, only the awaited have lapsed, and every code is the
+college's. It's proved that the rounds which pass keep the rules above about places, except that one may
+instead have converted every unfilled place in the chosen categories, as earlier releases did. A backup
+isn't signed, so one that's been edited into another valid history, as by changing a reply, will open.
 
 ## What's only tested
 
@@ -130,11 +142,12 @@ On random seasons, with every kind of edit between rounds:
 - That a season whose last round converted every unfilled place opens unchanged, and can be carried on.
 - That each headline, and each sentence of a reason, is true of its round, and that whoever is told that
   they're nth in line gets that place or better once n more are added.
+- That a sheet of replies is refused for just its wrong lines, and is otherwise recorded as it's written.
 - A round's totals, and what's said of the place at the end of each chain.
 
 On examples:
 
-- That forged backups are refused, and that two from earlier releases still open.
+- That forged backups are refused, and that three from earlier releases still open.
 - The chains, the forecast, and what a reply is said to mean.
 - That discarding unread text erases nothing else, and that saving then works.
 - Forms, imports, downloads, saving, undo and two tabs at once.
@@ -142,8 +155,9 @@ On examples:
 
 By hand, with 3,000 candidates, 800 places and six rounds, the page loaded in under half a second, a click
 took up to about 0.2 seconds, and the data took 3 of a browser's 5 MB. With 10,000 candidates, an import
-or a reload took about a second, a reply for all of them took half a second, and there was room to save
-only three rounds of them.
+or a reload took one or two seconds, recording a reply for all of them or releasing them all took about
+half a second, and there was room to save only three rounds of them. If all 10,000 held places, a reload
+took about eight seconds.
 
 ## Choices made where the brief is silent
 
@@ -162,7 +176,9 @@ only three rounds of them.
   and someone who withdrew may rejoin, with no claim on the place that they gave up.
 - **A reply for selected rows** counts as recorded for those who had given it already. It leaves out
   anyone whom another tab changes or removes while its question is open, and says so. A freeze is refused
-  for all of them if it would go to someone who has no place.
+  for all of them if it would go to someone who has no place. An import counts and leaves out likewise.
+- **In an import of replies,** a row with a blank Reply isn't checked, and doesn't make its rank a repeat.
+  Of two rows with one rank, the later is called wrong. Two columns headed Rank, Name or Reply are refused.
 - There's one merit list, and two candidates can't share a rank.
 - Someone who floats may be moved to another category in the same branch, such as from SC to Open, even
   if the reserved place then stays empty. So they count as in line for it. Someone who froze isn't moved.
@@ -170,14 +186,17 @@ only three rounds of them.
   "worse" goes by the new order. A corrected rank doesn't cost a holder their place, and a late entrant
   never pushes one out, so a closing rank can be lower than one that was refused. A holder can't be
   removed, or lose the branch or category that they hold, until they've withdrawn and a round has run.
-- Past rounds never change. Taking one back restores everything to just before it was run. A round
-  can't be run if nothing has changed since the last.
-- An import adds all of its rows or none. It refuses a cell that has no heading, and names any columns
-  that it leaves out.
+- Past rounds never change. Taking one back restores everything to just before it was run, so someone
+  whose reply came after it is awaited again. A round can't be run if nothing has changed since the last,
+  and a Float from someone who was awaited doesn't count, since they already competed as if floating.
+- An import of candidates adds all of its rows or none. It refuses a cell that has no heading, and names
+  any columns that it leaves out.
 - **Discarding unread text** erases just the text that File offered, and then saves what's on screen,
   unless that would overwrite what another tab has saved. Any older unread text is offered next. A tab
   that still has an earlier release open can't read a round that left convertible places reserved, and
   may put that save aside. Text that can be read now isn't discarded until it's been opened as a backup.
+- **Reload open tabs when the page is updated.** An earlier one can't read a save that has a lapse. It
+  reads one that has none, but when it next saves, everyone who was awaited counts as having replied.
 - Backups aren't signed, and a season has to fit in the browser's 5 MB to be saved there.
 
 ## The code
