@@ -7,8 +7,8 @@ pub fn obstacle(office: Office) -> Text? {
   if office.college.counts.total() == 0 { return "Add some places first." }
   if office.candidates.is_empty() { return "Add some candidates first." }
   if office.is_as_last_round_left_it() {
-    return "Nothing that affects a round has changed since round {office.rounds.size}. "
-      + "Record a freeze or a withdrawal, or convert unfilled places."
+    return "Round {office.rounds.size + 1} would change nothing. "
+      + "Record a freeze or withdrawal, or release or convert places."
   }
 
   none

@@ -135,4 +135,5 @@ test "a Float ends the wait for good, but isn't a reason to run another round" {
   for control in ["Rank 2, B, ME (Open)", "Float"] { tab.click(control) }
   tab.reload()
   expect standings(tab) == "2 awaited, 1 floating, 2 waiting" and tab.is_disabled("Run round 2")
+  expect tab.has_text(css(".forecast"), "Round 2 would change nothing.")
 }
