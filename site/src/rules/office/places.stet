@@ -57,6 +57,13 @@ pub fn Office.remove_branch(edit self, code: Str) {
   @college.branches.retain(branch => branch.code != code)
   @college.counts.drop_branch(code)
   @candidates = @candidates.map(it => Candidate { ..it, choices: without(it.choices, code) })
+  prove every place: Place {
+    holders(@candidates, place) == holders(old @candidates, place)
+  }
+
+  prove every it in @candidates {
+    if it.held is some(place) { it.may_hold(place) }
+  }
 }
 
 // The category goes from everyone's application too.
@@ -84,6 +91,13 @@ pub fn Office.remove_category(edit self, code: Str) {
   @college.reserved = without(@college.reserved, code)
   @college.counts.drop_category(code)
   @candidates = @candidates.map(it => Candidate { ..it, categories: without(it.categories, code) })
+  prove every place: Place {
+    holders(@candidates, place) == holders(old @candidates, place)
+  }
+
+  prove every it in @candidates {
+    if it.held is some(place) { it.may_hold(place) }
+  }
 }
 
 fn without(codes: [Text], code: Str) -> List<Text> { codes.filter(other => other != code) }
