@@ -10,6 +10,15 @@ tried only in Chromium. It's meant for made-up or anonymous candidates.
     stet test --thorough --scripts    # runs the tests, some of them in Chromium
     stet release                      # writes site/dist, which works in any folder of a static host
 
+## A question for the owner
+
+**Should a frozen holder get an Open place ahead of a better rank who is still competing for it?** The
+ticket that moves them says that they get it, and none of its cases has such a rival. But SPEC.md says that
+nobody still competing is denied a preferred place that's newly given to a lower rank, and every round
+has promised that someone who floats is in a reserved place only if Open has no room at their rank. Those
+rules stand. So the better rank gets the Open place, even one who floats in a reserved place of the same
+branch, and the frozen holder keeps their own and stays in line.
+
 ## Using it
 
 It opens on a made-up college with one round done. **File** starts an empty one, and handles backups.
@@ -20,8 +29,14 @@ It opens on a made-up college with one round done. **File** starts an empty one,
 3. **Rounds:** choose how far down that order conversion goes, read the forecast, and run a round. Each
    round has a seat map, a list, closing ranks, and the chains of who moved into whose place. Pick
    anyone to see why they got what they did.
-4. Record who **freezes** their place, who **withdraws**, and who **floats**, keeping what they have while
+4. Record who **freezes** their branch, who **withdraws**, and who **floats**, keeping what they have while
    trying for better. Release the places of those who haven't answered. Then run the next round.
+
+**Freezing.** Someone who freezes ends every round in the same branch, either in the category that they
+held or in Open. If they hold a reserved place, they move into an Open place in that branch when a round
+has one to give, whether it was given up, added or converted. The best rank moves first, and the place
+that they leave is given out in the same round. They stay frozen, and owe no new reply. Opening an earlier
+save or backup changes nobody's place, but a round that's taken back and run again follows this rule.
 
 **Awaited.** Someone who enters a round with no place and gets one is awaited since that round, until staff
 record Float, Freeze or Withdraw for them. No earlier reply counts. Meanwhile they compete as if floating,
@@ -44,6 +59,8 @@ replies of those whom it names.
 An import or a reply for selected rows asks first if it would change any freeze, withdrawal or lapse, and
 says how many of each. Staff can leave those and record the rest, replace them too, or cancel. One Undo
 takes back a whole import, reply or release.
+
+The printed list fits portrait A4, without its controls, and the latest gives each reply as a word.
 
 Undo covers the last 50 changes, until the page is reloaded or another tab makes a change.
 
@@ -181,7 +198,8 @@ took about eight seconds.
   Of two rows with one rank, the later is called wrong. Two columns headed Rank, Name or Reply are refused.
 - There's one merit list, and two candidates can't share a rank.
 - Someone who floats may be moved to another category in the same branch, such as from SC to Open, even
-  if the reserved place then stays empty. So they count as in line for it. Someone who froze isn't moved.
+  if the reserved place then stays empty. So they count as in line for it. Someone who froze is moved
+  likewise, but only to Open. Either move can be the reason that a place converts.
 - Candidates and places can be added or edited between rounds. A holder can reorder their choices, and
   "worse" goes by the new order. A corrected rank doesn't cost a holder their place, and a late entrant
   never pushes one out, so a closing rank can be lower than one that was refused. A holder can't be
