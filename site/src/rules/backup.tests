@@ -31,6 +31,12 @@ test "a backup from when silence counted as floating opens with the same round" 
   expect office.candidates.all(it => it.awaited_since is none)
 }
 
+test "a backup from when the frozen never moved opens with everyone in the same place" {
+  office = read_office(fixtures.before_moving_frozen.utf8_lossy()) else panic("it was refused")
+  expect fixtures.holdings(office) == "B CSE (SC), C CSE (ST), D CSE (Open), E ME (Open), F ME (SC)"
+  expect read_office(json.encode(office)) == office
+}
+
 test "an old round keeps its counts under a new one, unless it's taken back and run again" {
   var office = fixtures.converted_everything()
   fixtures.apply_for_civil(edit office, [""])

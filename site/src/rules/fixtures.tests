@@ -130,3 +130,40 @@ pub fn three_offers() -> Office {
 // A release that took silence for floating wrote this backup of `three_offers`. Don't write it
 // afresh either.
 pub const before_awaiting: [u8] = embed "before_awaiting.json"
+
+// CSE has 1 open place, 1 SC and 1 ST, and ME has 1 open and 1 SC. A to F have the ranks and ids 1
+// to 6. B, E and F have SC, and C has ST. Round 1 has filled every place, in that order, and all
+// five holders float.
+pub fn five_holders() -> Office {
+  var office = Office()
+  for branch in ["CSE", "ME"] { office.add_branch(branch, "") }
+  for category in ["SC", "ST"] { office.add_category(category) }
+  office.set_conversion_order(["ST", "SC"])
+  for (branch, category) in [
+    ("CSE", "Open"), ("CSE", "SC"), ("CSE", "ST"), ("ME", "Open"), ("ME", "SC"),
+  ] {
+    office.set_count(Place { branch, category }, 1)
+  }
+
+  for at, (name, categories) in [
+    ("A", ""), ("B", "SC"), ("C", "ST"), ("D", ""), ("E", "SC"), ("F", "SC"),
+  ] {
+    office.add_candidate(application(name, Rank(at + 1), categories, "CSE ME"))
+  }
+
+  office.run_round()
+  for id in 1..=5 { office.decide(id, :float) }
+  office
+}
+
+// Of `five_holders`, A has withdrawn from CSE (Open), and B and C have frozen their reserved places.
+pub fn two_frozen() -> Office {
+  var office = five_holders()
+  office.decide(1, :withdraw)
+  for id in [2, 3] { office.decide(id, :freeze) }
+  office
+}
+
+// A release in which nobody who had frozen moved wrote this backup, after round 2 of `two_frozen`.
+// Don't write it afresh either.
+pub const before_moving_frozen: [u8] = embed "before_moving_frozen.json"
