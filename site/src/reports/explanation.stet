@@ -13,7 +13,9 @@ pub fn headline(line: Allotment) -> Text {
     (:lapse, none, _) => "Had lapsed for not replying, and took no part."
     (_, _, none) if candidate.choices.is_empty() => "Got no place, since they had no choices left."
     (_, _, none) => "Got no place, since none of their choices had room at their rank."
-    (:freeze, _, some(place)) => "Froze {as_choice(candidate, place)}, and competed for no other."
+    (:freeze, some(held), some(place)) if held != place =>
+      "Froze the branch {place.branch}, and moved from {held.category} to {place.category}."
+    (:freeze, _, some(place)) => "Froze, and kept {as_choice(candidate, place)}."
     (:float, none, some(place)) => "Got {as_choice(candidate, place)}."
     (:float, some(held), some(place)) if held == place => "Kept {as_choice(candidate, place)}."
     (:float, some(held), some(place)) if held.branch == place.branch =>

@@ -1,3 +1,4 @@
+import ../rules/candidate { FreezeRule }
 import ../rules/fixtures { after_first_round, after_second_round, application, with_id }
 import ../rules/seasons { all_places, random_season }
 import ../rules/model
@@ -22,16 +23,29 @@ test "each outcome has its own headline" {
     "Upgraded from ME (Open) to CSE (Open), their 1st choice.",
     "Got CSE (Open), their 1st choice.",
     "Kept CSE (SC), their 1st choice.",
-    "Froze ME (SC), their 2nd choice, and competed for no other.",
-    "Got ME (Open), their 1st choice.",
+    "Froze the branch ME, and moved from SC to Open.",
+    "Got no place, since none of their choices had room at their rank.",
   ]
-  expect said_to(office.rounds[1], 6).is_empty()
+  expect said_to(office.rounds[1], 6) == ["ME Open: Got the only place."]
   expect said_to(office.rounds[1], 3) == ["CSE Open: Stands 2nd by rank for its 3 places."]
 
   office.decide(2, :withdraw)
   office.run_round()
   expect office.rounds[2].line_of(1).map(headline) == "Had withdrawn, and took no part."
   expect office.rounds[2].line_of(5).map(headline) == "Stayed in CSE, and moved from SC to Open."
+  expect office.rounds[2].line_of(6).map(headline) == "Froze, and kept ME (Open), their 2nd choice."
+  expect said_to(office.rounds[2], 6).is_empty()
+}
+
+test "someone who froze and stayed is told why Open had no room, and is ahead of others in line" {
+  round = fixtures.two_frozen().next_round()
+  expect round.line_of(3).map(headline) == "Froze, and kept CSE (ST), their 1st choice."
+  expect said_to(round, 3) == [
+    "CSE Open: The only place went to rank 2. This candidate was 1st in line.",
+    "CSE ST: Held from an earlier round.",
+  ]
+  expect said_to(round, 4)[0]
+    == "CSE Open: The only place went to rank 2. This candidate was 2nd in line."
 }
 
 test "a late entrant is told that lower ranks kept their places" {
@@ -82,7 +96,8 @@ test "whoever is 3rd in line gets the place or better once 3 more are added, and
       var grown = copy office
       grown.set_count(place, Size(round.counts.get(place) + position))
       next = grown.next_round().line_of(line.candidate.id) else panic("they have gone")
-      expect next.place is some(got) and (got == place or line.candidate.tries_before(got, place))
+      expect next.place is some(got)
+        and (got == place or line.candidate.tries_before(got, place, :keeps_branch))
     }
   }
 }
@@ -112,7 +127,7 @@ fn is_true_sentence(sentence: Str, round: Round, line: Allotment, place: Place) 
   better = Int(there.count(it => it.rank < rank))
   last = Int(there.last_where(it => it.rank < rank)?.rank else rank)
   kept = Int(there.count(it => it.rank > rank and it.held == place))
-  queue = round.list.filter(it => would_move_to(it, place))
+  queue = round.list.filter(it => would_move_to(it, place, round.freeze_rule))
   (is_theirs, numbers) = (line.place == place, numbers_in(sentence))
   match sentence.words().list().map(word => if word[0].is_digit() { "#" } else { word }).join(" ") {
     "Held from an earlier round" => is_theirs and line.candidate.held == place
@@ -131,8 +146,8 @@ fn is_true_sentence(sentence: Str, round: Round, line: Allotment, place: Place) 
   }
 }
 
-fn would_move_to(line: Allotment, place: Place) -> Bool {
-  order = model.options_of(line.candidate)
+fn would_move_to(line: Allotment, place: Place, rule: FreezeRule) -> Bool {
+  order = model.options_of(line.candidate, rule)
   at = order.find(place) else return false
   not order[..=at].any(it => line.place == it)
 }
@@ -152,7 +167,14 @@ fn is_true_headline(said: Str, line: Allotment) -> Bool {
 
   at = choices.find(place.branch) else return false
   got = "{place.label()}, their {["1st", "2nd", "3rd"][at]} choice"
-  if said.starts_with("Froze {got},") { return decision == :freeze }
+  if said == "Froze, and kept {got}." { return decision == :freeze and held == place }
+  if said == "Froze the branch {place.branch}, and moved from {held?.category else ""} to Open." {
+    return decision == :freeze
+      and held?.branch == place.branch
+      and held != place
+      and place.is_open()
+  }
+
   if decision != :float { return false }
   some(was) = held else return said == "Got {got}."
   if said == "Kept {got}." { return was == place }

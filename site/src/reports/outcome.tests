@@ -4,9 +4,9 @@ import ../rules/seasons { all_places, random_season }
 test "each candidate's outcome, and the totals" {
   round = after_second_round().rounds[1]
   expect round.list.map(Outcome.of)
-    == [:withdrawn, :kept, :upgraded, :admitted, :kept, :kept, :admitted]
+    == [:withdrawn, :kept, :upgraded, :admitted, :kept, :shifted, :waiting]
   expect Totals.of(round)
-    == Totals { places: 6, filled: 6, admitted: 2, upgraded: 1, waiting: 0, converted: 1 }
+    == Totals { places: 6, filled: 5, admitted: 1, upgraded: 1, waiting: 1, converted: 1 }
 }
 
 test "moving to an open place in the same branch isn't an upgrade" {

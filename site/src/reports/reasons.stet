@@ -1,5 +1,6 @@
 // The facts behind an explanation, which are proved true of the round. They get their words in
 // explanation.stet.
+import ../rules/candidate { FreezeRule }
 import ../rules/place { Place }
 import ../rules/promises { Allotment, filled }
 import ../rules/round { Round, entrants }
@@ -17,14 +18,16 @@ pub spec fn Cause.is_true(self, round: Round, line: Allotment, place: Place) -> 
   kept = round.list.count(
     it => it.place == place and it.candidate.rank > rank and it.candidate.held == place
   )
-  ahead = round.list.count(it => it.was_refused(place) and it.candidate.rank < rank)
+  ahead =
+    round.list.count(it => it.was_refused(place, round.freeze_rule) and it.candidate.rank < rank)
   match self {
     :held => line.place == place and line.candidate.held == place
     :given(position, among) => line.place == place
       and line.candidate.held != place
       and better + 1 == position <= among == count
-    :no_such_places => line.was_refused(place) and count == round.college.counts.get(place) == 0
-    :full(crowd) => line.was_refused(place)
+    :no_such_places =>
+      line.was_refused(place, round.freeze_rule) and count == round.college.counts.get(place) == 0
+    :full(crowd) => line.was_refused(place, round.freeze_rule)
       and crowd.better == better
       and crowd.kept == kept
       and better + kept == count > 0
@@ -62,8 +65,10 @@ pub spec fn Step.is_true(self, round: Round, line: Allotment) -> Bool {
       reason.cause.is_true(round, line, Place { branch: @branch, category: reason.category })
     })
     and every place: Place {
-      was_tried =
-        line.was_refused(place) or (line.place == place and line.candidate.decision == :float)
+      was_tried = line.was_refused(place, round.freeze_rule)
+        or (line.place == place
+          and (line.candidate.decision == :float
+            or line.candidate.is_frozen_in_line(round.freeze_rule)))
       if was_tried and place.branch == @branch {
         any reason in @reasons { reason.category == place.category }
       }
@@ -93,31 +98,39 @@ fn step(round: Round, line: Allotment, branch: Str) -> Step {
     return Step { branch, verdict: :not_tried }
   }
 
-  if line.candidate.decision == :freeze { return Step { branch, verdict: :given } }
+  if line.candidate.decision == :freeze
+      and not line.candidate.is_frozen_in_line(round.freeze_rule) {
+    return Step { branch, verdict: :given }
+  }
 
-  reasons = places_tried(line, branch)
+  reasons = places_tried(line, branch, round.freeze_rule)
     .map(place => Reason { category: place.category, cause: cause(round, line, place) })
   Step { branch, verdict: if is_given { :given } else { :refused }, reasons }
 }
 
 // Their places in a branch that they applied to, as far as the one that they got.
-fn places_tried(line: Allotment, branch: Str) -> List<Place> {
-  claim if line.candidate.decision == :float
-      and line.respects_decision()
+fn places_tried(line: Allotment, branch: Str, rule: FreezeRule) -> List<Place> {
+  claim if (line.candidate.decision == :float or line.candidate.is_frozen_in_line(rule))
+      and line.respects_decision(rule)
       and (line.place?.branch == branch or line.wants(Place.open_in(branch))) {
     every place: Place {
       result.has(place)
-        == (place.branch == branch and (line.place == place or line.was_refused(place)))
+        == (place.branch == branch and (line.place == place or line.was_refused(place, rule)))
     }
   }
 
-  places = line.candidate.places_in(branch)
+  places: List<Place> = match (line.candidate.decision, line.candidate.held) {
+    (:freeze, some(held)) => [Place.open_in(branch), held]
+    else => line.candidate.places_in(branch)
+  }
+
   got = places.find_where(place => line.place == place) else return places
   places[..=got]
 }
 
 fn cause(round: Round, line: Allotment, place: Place) -> Cause {
-  claim if is_explainable(round, line) and (line.place == place or line.was_refused(place)) {
+  claim if is_explainable(round, line)
+      and (line.place == place or line.was_refused(place, round.freeze_rule)) {
     result.is_true(round, line, place)
   }
 
@@ -132,25 +145,27 @@ fn cause(round: Round, line: Allotment, place: Place) -> Cause {
 
   proof the_rest_were_kept(round, line, place)
 
-  // Someone who floats in a later category of the branch is in line too, since they would move up.
+  // A holder in a later category of the branch is in line too, if they would move up.
   :full(Crowd {
     better: better.size,
     last_better: better.map(it => Int(it.candidate.rank)).max(),
     kept: Int(count) - better.size,
-    in_line: round.list.count(it => it.candidate.rank < rank and it.was_refused(place)) + 1,
+    in_line: round.list.count(
+      it => it.candidate.rank < rank and it.was_refused(place, round.freeze_rule)
+    ) + 1,
   })
 }
 
 // A place that refuses someone is full, and a lower rank can only be there by having held it.
 proof fn the_rest_were_kept(round: Round, line: Allotment, place: Place) {
   spec rank = line.candidate.rank
-  claim if is_explainable(round, line) and line.was_refused(place) {
+  claim if is_explainable(round, line) and line.was_refused(place, round.freeze_rule) {
     round.list.count(it => it.place == place and it.candidate.rank < rank) + round.list.count(
       it => it.place == place and it.candidate.rank > rank and it.candidate.held == place
     ) == filled(round.list, place)
   }
 
-  if is_explainable(round, line) and line.was_refused(place) {
+  if is_explainable(round, line) and line.was_refused(place, round.freeze_rule) {
     prove every it in round.list {
       if it.place == place {
         it.candidate.rank < rank or (it.candidate.rank > rank and it.candidate.held == place)

@@ -17,7 +17,7 @@ fn places_for(candidates: [Candidate]) -> List<Place?> {
   var counts = Counts()
   for place in [computing, computing_sc, civil] { counts.set(place, 1) }
   if not holdings_are_valid(candidates, counts) { panic("too many hold a place") }
-  allot(candidates, edit counts, []).map(line => line.place)
+  allot(candidates, edit counts, [], :keeps_branch).map(line => line.place)
 }
 
 test "a reserved candidate who gets in on merit leaves the reserved place for another" {

@@ -7,6 +7,8 @@ import ./round { entrants }
 
 // Decoding tests the claims on Office and Round, and this checks the rest.
 pub fn read_office(text: Str) -> Office? {
+  // Opening moves nobody, whichever release wrote the text.
+  claim result is none or result == json.try_decode<Office>(text)
   claim if result is some(office) {
     every round in office.rounds {
       round.refuses_fairly() and (round.converts_correctly() or round.converts_everything())

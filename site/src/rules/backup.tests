@@ -1,4 +1,5 @@
 import random
+import ./candidate { FreezeRule }
 import ./fixtures { after_first_round, after_second_round, civil_counts, with_id }
 import ./place { Counts, Place }
 import ./promises { Allotment }
@@ -27,7 +28,8 @@ test "a backup whose round converted places that nobody took opens with its coun
 
 test "a backup from when silence counted as floating opens with the same round" {
   office = read_office(fixtures.before_awaiting.utf8_lossy()) else panic("it was refused")
-  expect office.rounds == fixtures.three_offers().rounds
+  expect office.rounds.map(it => (it.college, it.counts, it.list))
+    == fixtures.three_offers().rounds.map(it => (it.college, it.counts, it.list))
   expect office.candidates.all(it => it.awaited_since is none)
 }
 
@@ -66,7 +68,12 @@ data Forgery is json.Json {
   next_id: Int,
 }
 
-data ForgedRound is json.Json { college: College, counts: Counts, list: List<Allotment> }
+data ForgedRound is json.Json {
+  college: College,
+  counts: Counts,
+  list: List<Allotment>,
+  freeze_rule: FreezeRule?,
+}
 
 fn Forgery.new(office: Office) -> Forgery {
   untouched = json.try_decode<Forgery>(json.encode(office)) else panic("the format has changed")

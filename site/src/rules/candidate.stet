@@ -16,6 +16,11 @@ pub fn parse_rank(typed: Str) -> Rank {
 pub type Decision = float | freeze | withdraw | lapse
 pub Decision is Json
 
+// What a freeze keeps. Someone who keeps their branch moves into an open place there when they can.
+// Only rounds from earlier releases kept them in the very place that they held.
+pub type FreezeRule = keeps_place | keeps_branch
+pub FreezeRule is Json
+
 pub type Reply = Decision where it != :lapse
 pub const all_replies: [Reply; 3] = [:float, :freeze, :withdraw]
 
@@ -59,6 +64,11 @@ pub fn Candidate.wants(self, place: Place, given: Place?) -> Bool {
   @decision == :float and @qualifies_for(place.category) and @preference(place) < @preference(given)
 }
 
+// Whether they've frozen a reserved place, and so are in line for an open one in that branch.
+pub fn Candidate.is_frozen_in_line(self, rule: FreezeRule) -> Bool {
+  rule == :keeps_branch and @decision == :freeze and @held is some(held) and not held.is_open()
+}
+
 // Within a branch they try Open, whose turn is 0, and then their own categories in order.
 pub fn Candidate.turn(self, category: Str) -> Int {
   if category == open_category { return 0 }
@@ -67,9 +77,10 @@ pub fn Candidate.turn(self, category: Str) -> Int {
 
 // Whether they apply for `place` before they settle for `given`. Unlike `wants`, this also holds
 // between two categories of one branch.
-pub fn Candidate.tries_before(self, place: Place, given: Place?) -> Bool {
+pub fn Candidate.tries_before(self, place: Place, given: Place?, rule: FreezeRule) -> Bool {
   if given is some(got) and got.branch == place.branch {
-    @decision == :float and @turn(place.category) < @turn(got.category)
+    (@decision == :float or (@is_frozen_in_line(rule) and place.is_open()))
+      and @turn(place.category) < @turn(got.category)
   } else {
     @wants(place, given)
   }

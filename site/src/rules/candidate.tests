@@ -21,6 +21,7 @@ test "within a branch, Open is tried first and then a candidate's own categories
     category => bala.tries_before(
       Place { branch: "ME", category },
       Place { branch: "ME", category: given },
+      :keeps_branch,
     )
   )
   expect earlier.join(" ") == expected
@@ -29,7 +30,16 @@ test "within a branch, Open is tried first and then a candidate's own categories
 test "someone who has frozen or withdrawn wants nothing" {
   settled = Candidate { ..asha, decision: each(Decision.freeze, Decision.withdraw) }
   expect not settled.wants(Place.open_in("ME"), Place.open_in("CSE"))
-  expect not settled.tries_before(Place.open_in("ME"), Place { branch: "ME", category: "SC" })
+  rule = each(FreezeRule.all)
+  expect not settled.tries_before(Place.open_in("ME"), Place { branch: "ME", category: "SC" }, rule)
+}
+
+test "someone who has frozen a reserved place tries only that branch's Open before it" {
+  held = Place { branch: "CSE", category: "PwD" }
+  frozen = Candidate { ..asha, categories: ["SC", "PwD"], held, decision: :freeze }
+  expect frozen.wish_list().filter(it => frozen.tries_before(it, held, :keeps_branch))
+    == [Place.open_in("CSE")]
+  expect not frozen.wish_list().any(it => frozen.tries_before(it, held, :keeps_place))
 }
 
 expect asha.label() == "Candidate 7"

@@ -55,7 +55,7 @@ pub fn after_first_round() -> Office {
 }
 
 // Asha withdraws, Farid freezes, and the unfilled ST place converts. Charu and Dev take the two
-// open places that this frees in CSE, and Gita takes Charu's in ME.
+// open places that this frees in CSE. Farid moves into Charu's in ME, and ME (SC) is left vacant.
 pub fn after_second_round() -> Office {
   var office = after_first_round()
   office.decide(1, :withdraw)
@@ -156,7 +156,8 @@ pub fn five_holders() -> Office {
   office
 }
 
-// Of `five_holders`, A has withdrawn from CSE (Open), and B and C have frozen their reserved places.
+// Of `five_holders`, A has withdrawn from CSE (Open), and B and C have frozen their reserved
+// places.
 pub fn two_frozen() -> Office {
   var office = five_holders()
   office.decide(1, :withdraw)

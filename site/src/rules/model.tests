@@ -1,13 +1,20 @@
 // Compares whole seasons with the textbook algorithm, which shares no code with the real one. It
 // takes one application at a time, and converts one place at a time in the order that staff gave.
-import ./candidate { Candidate }
+import ./candidate { Candidate, FreezeRule }
 import ./office { Office }
 import ./place { Counts, Place }
 import ./seasons { all_places, branches, random_season }
 
-pub fn options_of(candidate: Candidate) -> List<Place> {
+pub fn options_of(candidate: Candidate, rule: FreezeRule) -> List<Place> {
   var options = List<Place>()
-  if candidate.decision == :freeze and candidate.held is some(held) { options.push(held) }
+  if candidate.decision == :freeze and candidate.held is some(held) {
+    if rule == :keeps_branch and held.category != "Open" {
+      options.push(Place { ..held, category: "Open" })
+    }
+
+    options.push(held)
+  }
+
   if candidate.decision != :float { return options }
   for branch in candidate.choices {
     options.push(Place { branch, category: "Open" })
@@ -17,9 +24,9 @@ pub fn options_of(candidate: Candidate) -> List<Place> {
   options
 }
 
-fn textbook_matching(candidates: [Candidate], counts: Counts) -> List<Place?> {
+fn textbook_matching(candidates: [Candidate], counts: Counts, rule: FreezeRule) -> List<Place?> {
   everyone = List.filled_by(candidates.size, who => who)
-  var options = candidates.map(options_of)
+  var options = candidates.map(it => options_of(it, rule))
   var places: List<Place?> = candidates.map(_ => none)
   while everyone.last_where(who => places[who] is none and not options[who].is_empty())
       is some(next) {
@@ -34,12 +41,12 @@ fn textbook_matching(candidates: [Candidate], counts: Counts) -> List<Place?> {
 }
 
 // Everyone is placed as if every unfilled place converted.
-fn textbook_round(office: Office) -> List<Place?> {
+fn textbook_round(office: Office, rule: FreezeRule) -> List<Place?> {
   var counts = copy office.college.counts
   order = office.college.conversion_order[..office.college.conversion_depth]
   convertible = order.flat_map(category => branches.map(branch => Place { branch, category }))
   loop {
-    places = textbook_matching(office.candidates, counts)
+    places = textbook_matching(office.candidates, counts, rule)
     unfilled = convertible.first_where(it => places.count(place => place == it) < counts.get(it))
       else return places
     counts.set(unfilled, counts.get(unfilled) - 1)
@@ -71,7 +78,7 @@ test "every round of a season agrees with the textbook" (seed: Int) {
   for at in 1..season.size {
     (before, after) = (season[at - 1], season[at])
     if after.rounds.size <= before.rounds.size { continue }
-    expected = textbook_round(before)
+    expected = textbook_round(before, :keeps_branch)
     counts = textbook_counts(before, expected)
     expect after.candidates.map(candidate => candidate.held) == expected
     expect all_places.all(place => after.college.counts.get(place) == counts.get(place))

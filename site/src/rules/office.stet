@@ -74,6 +74,17 @@ pub type Office {
       }
     }
   }
+  // Someone who has frozen never leaves their branch, or moves into another reserved category.
+  claim every method except [take_back_round] {
+    every was in old @candidates {
+      every now in @candidates {
+        if now.id == was.id and was.decision == :freeze {
+          now.held?.branch == was.held?.branch
+            and (now.held?.category == was.held?.category or now.held?.category == "Open")
+        }
+      }
+    }
+  }
   // Nobody drops off the list, unless staff remove them.
   claim every method except [remove_candidate, take_back_round] {
     every was in old @candidates {
@@ -168,6 +179,7 @@ pub fn Office.run_round(edit self) {
   }
 
   claim @rounds.last() is some(last) and last.refuses_fairly() and last.converts_correctly()
+  claim @rounds.last()?.freeze_rule == :keeps_branch
 
   round = @next_round()
   @candidates = round.list.map(line => after_round(line, @rounds.size + 1))

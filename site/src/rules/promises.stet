@@ -1,6 +1,6 @@
 // What the office promises of every round. These say nothing about how a round is worked out.
 import json { Json }
-import ./candidate { Candidate }
+import ./candidate { Candidate, FreezeRule }
 import ./place { Counts, Place }
 
 // One line of a round's list: a candidate as they entered the round, and the place that they got.
@@ -23,9 +23,9 @@ pub fn no_count_is_exceeded(list: [Allotment], counts: Counts) -> Bool {
 }
 
 // Someone who floats gets a place that they asked for and qualify for, and never a worse choice
-// than they held. Someone who freezes keeps just what they held, and a withdrawal or a lapse holds
-// nothing.
-pub fn Allotment.respects_decision(self) -> Bool {
+// than they held. Someone who freezes keeps what they held or gets Open in that branch, and a
+// withdrawal or a lapse holds nothing.
+pub fn Allotment.respects_decision(self, rule: FreezeRule) -> Bool {
   match @candidate.decision {
     :float => match @place {
       some(place) => @candidate.may_hold(place)
@@ -33,6 +33,9 @@ pub fn Allotment.respects_decision(self) -> Bool {
       none => @candidate.held is none
     }
     :freeze => @place == @candidate.held
+      or (rule == :keeps_branch
+        and @candidate.held is some(held)
+        and @place == Place.open_in(held.branch))
     :withdraw | :lapse => @place is none
   }
 }
@@ -48,7 +51,9 @@ pub fn nobody_is_passed_over(list: [Allotment]) -> Bool {
 
 pub fn Allotment.wants(self, place: Place) -> Bool { @candidate.wants(place, @place) }
 
-pub fn Allotment.was_refused(self, place: Place) -> Bool { @candidate.tries_before(place, @place) }
+pub fn Allotment.was_refused(self, place: Place, rule: FreezeRule) -> Bool {
+  @candidate.tries_before(place, @place, rule)
+}
 
 // A kind of place is full, and whoever is there has a better rank than `line` or held it already.
 pub spec fn has_no_room_for(
@@ -64,10 +69,12 @@ pub spec fn has_no_room_for(
   }
 }
 
-// Someone who floats is in a reserved place only if the branch's Open places have no room for them.
-pub spec fn open_places_come_first(list: [Allotment], counts: Counts) -> Bool {
+// Someone is in a reserved place only if the branch's Open places have no room for them. Earlier
+// releases promised that just to those who floated.
+pub spec fn open_places_come_first(list: [Allotment], counts: Counts, rule: FreezeRule) -> Bool {
   every line in list {
-    if line.candidate.decision == :float and line.place is some(place) and not place.is_open() {
+    is_promised = rule == :keeps_branch or line.candidate.decision == :float
+    if is_promised and line.place is some(place) and not place.is_open() {
       has_no_room_for(line, Place.open_in(place.branch), list, counts)
     }
   }
@@ -75,10 +82,15 @@ pub spec fn open_places_come_first(list: [Allotment], counts: Counts) -> Bool {
 
 // Whatever someone tried before the place that they got had no room for them, and lost nothing to
 // conversion.
-pub spec fn refusals_are_justified(list: [Allotment], before: Counts, after: Counts) -> Bool {
+pub spec fn refusals_are_justified(
+  list: [Allotment],
+  before: Counts,
+  after: Counts,
+  rule: FreezeRule,
+) -> Bool {
   every line in list {
     every place: Place {
-      if line.was_refused(place) {
+      if line.was_refused(place, rule) {
         has_no_room_for(line, place, list, after) and after.get(place) >= before.get(place)
       }
     }

@@ -15,11 +15,20 @@ expect not nobody_holds_two([line(1, none, computing), line(1, none, civil)])
 expect not no_count_is_exceeded([line(1, none, computing)], Counts())
 
 test "floating may lead up, but not down, out or to a place that wasn't asked for" {
-  expect line(1, civil, computing).respects_decision()
-  expect not line(1, computing, civil).respects_decision()
-  expect not line(1, civil, none).respects_decision()
-  expect not line(1, none, Place.open_in("ME")).respects_decision()
-  expect not line(1, none, Place { branch: "CSE", category: "SC" }).respects_decision()
+  expect line(1, civil, computing).respects_decision(:keeps_branch)
+  expect not line(1, computing, civil).respects_decision(:keeps_branch)
+  expect not line(1, civil, none).respects_decision(:keeps_branch)
+  expect not line(1, none, Place.open_in("ME")).respects_decision(:keeps_branch)
+  expect not line(1, none, Place { branch: "CSE", category: "SC" }).respects_decision(:keeps_branch)
+}
+
+test "a freeze may lead only to Open in the same branch, and not even there in an earlier release" {
+  (sc, st) = (Place { ..computing, category: "SC" }, Place { ..computing, category: "ST" })
+  frozen = Candidate { ..line(1, sc, none).candidate, categories: ["SC", "ST"], decision: :freeze }
+  ends: List<Place?> = [sc, computing, st, civil, Place { ..civil, category: "SC" }, none]
+  lines = ends.map(place => Allotment { candidate: frozen, place })
+  expect lines.filter(it => it.respects_decision(:keeps_branch)) == lines[..2]
+  expect lines.filter(it => it.respects_decision(:keeps_place)) == lines[..1]
 }
 
 test "a lower rank may keep a place that a better one wants, but not be given it" {

@@ -2,7 +2,7 @@
 // explanations stay true whatever staff change later.
 import json { Json }
 import ./allot { holdings_are_valid, is_merit_list, wanted_places_are_filled }
-import ./candidate { Candidate }
+import ./candidate { Candidate, FreezeRule }
 import ./college { College }
 import ./conversion { convert_as_needed }
 import ./place { Counts, Place, others_add_up_to_no_more }
@@ -16,10 +16,11 @@ pub type Round {
   pub readonly college: College,  // Its counts are those from before this round's conversions.
   pub readonly counts: Counts,
   pub readonly list: List<Allotment>,
+  pub readonly freeze_rule: FreezeRule = :keeps_place,  // Earlier releases didn't save this.
 }
   claim nobody_holds_two(@list)
   claim no_count_is_exceeded(@list, @counts)
-  claim every line in @list { line.respects_decision() }
+  claim every line in @list { line.respects_decision(@freeze_rule) }
   claim nobody_is_passed_over(@list)
   // What it started from is sound, so the office can go back to that.
   claim is_merit_list(entrants(@list)) and holdings_are_valid(entrants(@list), @college.counts)
@@ -30,11 +31,12 @@ pub fn Round.run(college: College, candidates: [Candidate]) -> Round {
   proved require is_merit_list(candidates), holdings_are_valid(candidates, college.counts)
   claim terminates
   claim entrants(result.list) == candidates and identical(result.college, college)
+  claim result.freeze_rule == :keeps_branch
   claim result.refuses_fairly()
   claim result.converts_correctly()
   claim loses_no_reservation_for_nothing(result.list, college.counts, result.counts)
 
-  round = Round.converting_everything(college, candidates).converting_as_needed()
+  round = Round.converting_everything(college, candidates, :keeps_branch).converting_as_needed()
 
   // A branch keeps its total, so one whose open count hasn't grown has lost nothing.
   prove every place: Place {
@@ -50,16 +52,21 @@ pub fn Round.run(college: College, candidates: [Candidate]) -> Round {
 }
 
 // This decides who gets what. Earlier releases stopped here, and saved these counts.
-fn Round.converting_everything(college: College, candidates: [Candidate]) -> Round {
+fn Round.converting_everything(
+  college: College,
+  candidates: [Candidate],
+  freeze_rule: FreezeRule,
+) -> Round {
   proved require is_merit_list(candidates), holdings_are_valid(candidates, college.counts)
   claim terminates
   claim entrants(result.list) == candidates and identical(result.college, college)
+  claim result.freeze_rule == freeze_rule
   claim result.refuses_fairly()
   claim result.converts_everything()
 
   var counts = copy college.counts
-  list = allot.allot(candidates, edit counts, college.convertible())
-  Round { college, counts, list }
+  list = allot.allot(candidates, edit counts, college.convertible(), freeze_rule)
+  Round { college, counts, list, freeze_rule }
 }
 
 // The same list, but the places that nobody took stay reserved.
@@ -67,6 +74,7 @@ fn Round.converting_as_needed(take self) -> Round {
   proved require @refuses_fairly(), @converts_everything()
   claim terminates
   claim identical(result.list, @list) and identical(result.college, @college)
+  claim result.freeze_rule == @freeze_rule
   claim result.refuses_fairly()
   claim result.converts_correctly()
 
@@ -92,22 +100,22 @@ fn Round.converting_as_needed(take self) -> Round {
 }
 
 // Whether it comes out the same when it's run again, which a round from a file may not. A file
-// doesn't say which release ran a round, so its counts may be those of either rule.
+// doesn't say how a round converted places, so its counts may be those of either rule.
 pub fn Round.is_reproducible(self) -> Bool {
   claim if result {
     @refuses_fairly() and (@converts_correctly() or @converts_everything())
   }
 
-  again = Round.converting_everything(@college, entrants(@list))
+  again = Round.converting_everything(@college, entrants(@list), @freeze_rule)
   again.list == @list
     and (again.counts.agree_with(@counts)
       or again.converting_as_needed().counts.agree_with(@counts))
 }
 
 pub spec fn Round.refuses_fairly(self) -> Bool {
-  open_places_come_first(@list, @counts)
+  open_places_come_first(@list, @counts, @freeze_rule)
     and wanted_places_are_filled(@list, @college.counts, @counts)
-    and refusals_are_justified(@list, @college.counts, @counts)
+    and refusals_are_justified(@list, @college.counts, @counts, @freeze_rule)
 }
 
 // Every branch keeps its total, and its open count grows only as far as its holders need. A

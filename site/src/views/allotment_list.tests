@@ -8,9 +8,9 @@ test "the list and its download say what everyone got" {
   tab = open_with(after_second_round())
   tab.click("List and replies")
   expect cells(tab, 2) == ["10", "20", "30", "40", "50", "60", "70"]
-  expect cells(tab, 4) == ["", "CSE", "CSE", "CSE", "CSE", "ME", "ME"]
-  expect cells(tab, 5) == ["", "Open", "Open", "Open", "SC", "SC", "Open"]
-  expect cells(tab, 6) == ["", "1st", "1st", "1st", "1st", "2nd", "1st"]
+  expect cells(tab, 4) == ["", "CSE", "CSE", "CSE", "CSE", "ME", ""]
+  expect cells(tab, 5) == ["", "Open", "Open", "Open", "SC", "Open", ""]
+  expect cells(tab, 6) == ["", "1st", "1st", "1st", "1st", "2nd", ""]
   expect cells(tab, 7)[..4]
     == ["Withdrawn from CSE (Open)", "Kept", "Upgraded from ME (Open)", "New place"]
 
@@ -83,8 +83,8 @@ test "a reply goes to just those who are selected and still there" {
 test "a row says since when its reply is awaited, and shows none as chosen" {
   tab = open_with(after_second_round())
   tab.click("List and replies")
-  expect tab.texts(css(".silence")) == [1, 1, 2, 1, 2].map(since => "Awaited since round {since}")
-  expect tab.texts(css(".reply [aria-pressed=true]")) == ["Withdraw", "Freeze"]
+  expect tab.texts(css(".silence")) == [1, 1, 2, 1].map(since => "Awaited since round {since}")
+  expect tab.texts(css(".reply [aria-pressed=true]")) == ["Withdraw", "Freeze", "Wait"]
 }
 
 test "the latest list is filtered by the replies as they stand now" {

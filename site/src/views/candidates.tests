@@ -8,19 +8,19 @@ const address = "/?screen=candidates"
 
 test "the table shows where everyone stands now" {
   var office = after_second_round()
-  for id in [2, 3, 4] { office.decide(id, :float) }
+  for id in [2, 3] { office.decide(id, :float) }
   tab = open_with(office, address)
   expect cells(tab, 3) == ["", "SC", "", "", "SC", "SC", ""]
   expect cells(tab, 4)[5..] == ["CSE › ME", "ME"]
-  expect cells(tab, 5)[3..] == ["CSE (Open)", "CSE (SC)", "ME (SC)", "ME (Open)"]
+  expect cells(tab, 5)[3..] == ["CSE (Open)", "CSE (SC)", "ME (Open)", ""]
   expect cells(tab, 6) == [
     "Withdrawn",
     "Floating",
     "Floating",
-    "Floating",
+    "Awaited since round 2",
     "Awaited since round 1",
     "Frozen",
-    "Awaited since round 2",
+    "Waiting",
   ]
 }
 

@@ -7,10 +7,10 @@ with test_tabs
 test "closing ranks, and how they moved since the round before" {
   tab = open_with(after_second_round())
   tab.click("Closing ranks")
-  expect tab.texts(css(".cutoff strong")) == ["40", "50", "70", "60"]
+  expect tab.texts(css(".cutoff strong")) == ["40", "50", "60"]
   expect tab.texts(css(".was")) == ["was 20", "was 30"]
   expect tab.texts(css(".detail"))
-    == ["from 20", "from 50", "All converted to Open", "from 70", "from 60", "No places"]
+    == ["from 20", "from 50", "All converted to Open", "from 60", "1 vacant", "No places"]
 
   // Ranks 20 to 40, out of 70.
   bar = tab.attribute(css("tr[aria-rowindex='2'] .cat-open i"), "style") else ""
@@ -34,10 +34,12 @@ test "a third round is compared with the second, and a download counts converted
   office.set_conversion_depth(2)
   office.run_round()
 
-  // Esha takes Bala's open place, and nobody wants the SC place that she leaves.
+  // Esha takes Bala's open place, and nobody wants the SC place that she leaves. Gita gets the one
+  // that Farid left, now that it converts.
   tab = open_with(office)
   tab.click("Closing ranks")
-  expect tab.texts(css(".was")) == ["was 40"] and tab.texts(css(".detail"))[2] == "No places"
+  expect tab.texts(css(".was")) == ["was 40", "was 60"]
+    and tab.texts(css(".detail"))[2] == "No places"
   tab.click("Download closing ranks")
   expect last_download(tab).lines()[1..3] == ["CSE,Open,3,3,30,50", "CSE,SC,1,0,,"]
 

@@ -20,7 +20,7 @@ test "a backup brings back every round" {
   expect tab.is_disabled("Run round 1")
   open_backup(tab, last_download(tab))
   tab.click("Replace")
-  expect figures(tab) == ["6 of 6", "2", "1", "0", "1"]
+  expect figures(tab) == ["5 of 6", "1", "1", "1", "1"]
 }
 
 test "a file that's damaged, overfills a category, loses places or repeats a choice is refused" {

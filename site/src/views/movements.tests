@@ -12,7 +12,8 @@ test "a withdrawal starts one chain, and a converted place another" {
   expect tab.texts(css(".move b, .move small")).chunks(2).map(words => words.join(" ")) == [
     "Asha withdraws from CSE (Open)",
     "Charu ME (Open) → CSE (Open)",
-    "Gita gets ME (Open)",
+    "Farid ME (SC) → ME (Open)",
+    "Nobody takes ME (SC)",
     "Dev gets CSE (Open)",
   ]
 }

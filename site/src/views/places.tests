@@ -11,7 +11,7 @@ test "the counts, the totals and what's held, after a conversion" {
   expect (tab.value("Places in CSE (Open)"), tab.value("Places in CSE (ST)")) == ("3", "0")
   expect tab.texts(css(".total")) == ["4", "2"]
   expect tab.texts(css(".count small"))
-    == ["3 held", "1 held", "0 held", "1 held", "1 held", "0 held"]
+    == ["3 held", "1 held", "0 held", "1 held", "0 held", "0 held"]
   expect tab.texts(css(".category-row > span"))
     == ["ST", "0 places", "May convert", "SC", "2 places", "Stays reserved"]
 }

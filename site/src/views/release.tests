@@ -26,16 +26,21 @@ test "a released place goes to others in the next round, and those who replied k
   expect standings(tab) == "1 frozen, 1 floating, 2 waiting, 1 lapsed"
   expect tab.is_visible("If run now: 1 newly placed, 1 upgraded, 0 converted and 0 left vacant.")
   for control in ["Run round 2", "List and replies"] { tab.click(control) }
-  expect cells(tab, 7)
-    == ["Lapsed from CSE (Open)", "Upgraded from ME (Open)", "Kept", "New place", "No place"]
+  expect cells(tab, 7) == [
+    "Lapsed from CSE (Open)",
+    "Upgraded from ME (Open)",
+    "Changed category from ME (SC)",
+    "No place",
+    "New place",
+  ]
   expect tab.texts(css("tr:has(.silence) .link, .silence"))
-    == ["A", "Lapsed", "D", "Awaited since round 2"]
+    == ["A", "Lapsed", "E", "Awaited since round 2"]
 
   release(tab, "1 awaited since round 2 or earlier")
   for control in ["Run round 3", "Filter by Reply", "Lapsed"] { tab.click(control) }
-  expect cells(tab, 3) == ["A", "D"] and cells(tab, 7) == ["Lapsed", "Lapsed from ME (Open)"]
+  expect cells(tab, 3) == ["A", "E"] and cells(tab, 7) == ["Lapsed", "Lapsed from ME (SC)"]
   tab.reload()
-  expect seat_map(tab) == "CSE Open 2 ME Open 5 SC 3"
+  expect seat_map(tab) == "CSE Open 2 ME Open 3 SC"
 }
 
 test "no report says that someone who lapsed withdrew" {
@@ -56,7 +61,7 @@ test "no report says that someone who lapsed withdrew" {
 
   release(tab, "1 awaited since round 2 or earlier")
   for control in ["Run round 3", "Candidates"] { tab.click(control) }
-  expect cells(tab, 6) == ["Lapsed", "Floating", "Frozen", "Lapsed", "Awaited since round 3"]
+  expect cells(tab, 6) == ["Lapsed", "Floating", "Frozen", "Waiting", "Lapsed"]
   tab.click("A")
   expect tab.texts(css(".standing p, summary")) == [
     "Didn't reply, so takes no part in later rounds, unless they ask to wait again.",

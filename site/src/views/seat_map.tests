@@ -14,11 +14,11 @@ test "the first round's tiles show who got each place" {
 
 test "a later round picks out what changed" {
   tab = open_with(after_second_round())
-  expect seat_map(tab) == "CSE Open +1 converted 20 30 40 SC 50 ME Open 70 SC 60"
-  expect tab.texts(css(".group .admitted")) == ["40", "70"]
+  expect seat_map(tab) == "CSE Open +1 converted 20 30 40 SC 50 ME Open 60 SC"
+  expect tab.texts(css(".group .admitted")) == ["40"]
   expect tab.texts(css(".group .upgraded:has(.mark.up)")) == ["30"]
   expect tab.texts(css(".group .tile:not(.awaited):has(.mark:not(.up))")) == ["60"]
-  expect figures(tab) == ["6 of 6", "2", "1", "0", "1"]
+  expect figures(tab) == ["5 of 6", "1", "1", "1", "1"]
 }
 
 test "many vacant places share one tile" {
@@ -40,7 +40,7 @@ test "the awaited are marked, and in an earlier round so are those who hadn't re
   office.decide(2, :float)
   tab = open_with(office)
   marked = css(".group .awaited:has(.mark:not(.up))")
-  expect tab.texts(marked) == ["30", "40", "50", "70"]
+  expect tab.texts(marked) == ["30", "40", "50"]
   tab.click("Round 1")
   expect tab.texts(marked) == ["20", "50", "30"]
 }
