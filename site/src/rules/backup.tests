@@ -4,6 +4,7 @@ import ./fixtures { after_first_round, after_second_round, civil_counts, with_id
 import ./place { Counts, Place }
 import ./promises { Allotment }
 import ./seasons { random_change, random_season }
+import ./model
 
 test "whatever staff do, what's saved can be read back" (seed: Int) {
   for office in random_season(seed) { expect read_office(json.encode(office)) == office }
@@ -86,6 +87,59 @@ fn Forgery.is_refused(self) -> Bool { read_office(json.encode(self)) is none }
 const computing = Place.open_in("CSE")
 const computing_sc = Place { branch: "CSE", category: "SC" }
 const computing_st = Place { branch: "CSE", category: "ST" }
+
+// The backup that a release in which the frozen never moved would write after the next round. It's
+// worked out by the textbook.
+fn Forgery.after_old_round(office: Office) -> Forgery {
+  places = model.textbook_round(office, :keeps_place)
+  counts = model.textbook_counts(office, places)
+  list = List.filled_by(places.size, who => Allotment {
+    candidate: office.candidates[who],
+    place: places[who],
+  })
+
+  var file = Forgery(office)
+  file.rounds.push(ForgedRound { college: office.college, counts, list, freeze_rule: none })
+  file.college.counts = counts
+  file.candidates = list.map(line => after_round(line, file.rounds.size))
+  file
+}
+
+// A random season whose last round was run by that release.
+pub fn old_season(seed: Int) -> Office {
+  season = random_season(seed)
+  read_office(json.encode(Forgery.after_old_round(season[season.size - 2])))
+    else panic("it was refused")
+}
+
+test "any season opens unchanged if the frozen didn't move in its last round" (seed: Int) {
+  season = random_season(seed)
+  file = Forgery.after_old_round(season[season.size - 2])
+  var office = read_office(json.encode(file)) else panic("it was refused")
+  expect office.candidates == file.candidates
+  expect office.rounds.map(it => it.list) == file.rounds.map(it => it.list)
+
+  var carried_on = copy office
+  carried_on.run_round()
+  expect read_office(json.encode(carried_on)) == carried_on
+
+  office.take_back_round(copy office.rounds[office.rounds.size - 1])
+  office.run_round()
+  expect office == season.last()
+}
+
+test "a round is refused if its frozen holders follow the other rule than it says" {
+  var unmoved = Forgery.after_old_round(fixtures.two_frozen())
+  expect not unmoved.is_refused()
+  unmoved.rounds[1].freeze_rule = :keeps_branch
+  expect unmoved.is_refused()
+
+  var office = fixtures.two_frozen()
+  office.run_round()
+  var moved = Forgery(office)
+  moved.rounds[1].freeze_rule = none
+  expect moved.is_refused()
+}
 
 test "a round that turns 6 places into 33 is refused" {
   var file = Forgery(after_first_round())

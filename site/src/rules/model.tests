@@ -41,7 +41,7 @@ fn textbook_matching(candidates: [Candidate], counts: Counts, rule: FreezeRule) 
 }
 
 // Everyone is placed as if every unfilled place converted.
-fn textbook_round(office: Office, rule: FreezeRule) -> List<Place?> {
+pub fn textbook_round(office: Office, rule: FreezeRule) -> List<Place?> {
   var counts = copy office.college.counts
   order = office.college.conversion_order[..office.college.conversion_depth]
   convertible = order.flat_map(category => branches.map(branch => Place { branch, category }))
@@ -55,7 +55,7 @@ fn textbook_round(office: Office, rule: FreezeRule) -> List<Place?> {
 }
 
 // Each open holder that a branch has no room for takes the first unfilled place in staff's order.
-fn textbook_counts(office: Office, places: [Place?]) -> Counts {
+pub fn textbook_counts(office: Office, places: [Place?]) -> Counts {
   order = office.college.conversion_order[..office.college.conversion_depth]
   var counts = copy office.college.counts
   for branch in branches {
