@@ -1,0 +1,12 @@
+import ../rules/backup { old_season }
+import ../rules/seasons { random_season }
+
+test "just after a round of either rule, another can be run only if it would move someone" (
+  seed: Int,
+) {
+  latest = random_season(seed).last() else panic("a season is never empty")
+  for office in [latest, old_season(seed)] {
+    would_move = office.next_round().list.any(line => line.place != line.candidate.held)
+    expect (obstacle(office) is none) == would_move
+  }
+}
