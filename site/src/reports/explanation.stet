@@ -73,6 +73,8 @@ pub fn outlook(candidate: Candidate) -> Text {
       "Didn't reply, so loses this place in the next round, unless they float or freeze first."
     (:lapse, none) =>
       "Didn't reply, so takes no part in later rounds, unless they ask to wait again."
+    (:freeze, some(held)) if not held.is_open() =>
+      "Keeps this branch, and moves from {held.category} to Open if that has room at their rank."
     (:freeze, some(_)) => "Keeps exactly this place, and competes for no other."
     (:float, none) if candidate.choices.is_empty() => "Has no choices left, so can't get a place."
     (:float, none) => "Competes for all of their choices in the next round."

@@ -66,6 +66,21 @@ test "the sheet shows which reply is recorded, and what it will mean" {
     == ["Freeze", "Keeps exactly this place, and competes for no other."]
 }
 
+test "someone who freezes a reserved place is told that they may move, and then that they did" {
+  tab = open_with(fixtures.two_frozen())
+  tab.click("Rank 2, B, CSE (SC)")
+  expect tab.texts(css(".standing p"))
+    == ["Keeps this branch, and moves from SC to Open if that has room at their rank."]
+  for control in ["Close", "Run round 2", "Rank 2, B, CSE (Open)"] { tab.click(control) }
+  expect tab.texts(css(".standing [aria-pressed=true], .standing p, details[open] :is(summary, p)"))
+    == [
+      "Freeze",
+      "Keeps exactly this place, and competes for no other.",
+      "Round 2. Froze the branch CSE, and moved from SC to Open.",
+      "Got the only place.",
+    ]
+}
+
 test "a printed explanation uses the page's width" {
   tab = open_with(after_first_round())
   tab.resize(1000, 800)

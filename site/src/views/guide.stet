@@ -82,7 +82,12 @@ view Rules(on.close) {
       <h3>"Between rounds, a candidate can"</h3>
       <ul>
         <li><b>"Float: "</b>"keep their place while trying for a better choice."</li>
-        <li><b>"Freeze: "</b>"accept exactly that place, and stop competing."</li>
+        <li>
+          <b>"Freeze: "</b>
+          "keep that branch, and stop competing for any other. From a reserved place they move to Open "
+          "in that branch once it has room at their rank, and their place is given out again. They stay "
+          "frozen, and owe no new reply."
+        </li>
         <li><b>"Withdraw: "</b>"leave, which frees their place in the next round."</li>
       </ul>
       <h3>"If they don't reply"</h3>
@@ -111,6 +116,7 @@ view Rules(on.close) {
       <ul>
         <li>"Nobody holds two places, and no category exceeds its count."</li>
         <li>"Someone who floats never ends up with a worse choice."</li>
+        <li>"Someone who has frozen stays in their branch, in the category that they held or in Open."</li>
         <li>
           "Nobody who's still competing sees a place that they prefer, and qualify for, newly given to a lower rank."
         </li>

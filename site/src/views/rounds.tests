@@ -1,5 +1,5 @@
 import test_tabs { css, open_tab }
-import ../helpers { figures, last_download, open_with, seat_map, standings }
+import ../helpers { cells, figures, last_download, open_with, seat_map, standings }
 import ../rules/fixtures { after_first_round, after_second_round, civil_office, small_office }
 import ../rules/place { Place }
 
@@ -136,4 +136,45 @@ test "a Float ends the wait for good, but isn't a reason to run another round" {
   tab.reload()
   expect standings(tab) == "2 awaited, 1 floating, 2 waiting" and tab.is_disabled("Run round 2")
   expect tab.has_text(css(".forecast"), "Round 2 would change nothing.")
+}
+
+test "every report shows a frozen holder's move, and they owe no new reply" {
+  tab = open_with(fixtures.two_frozen())
+  expect tab.is_visible("If run now: 1 newly placed, 1 upgraded, 0 converted and 0 left vacant.")
+  for control in ["Run round 2", "List and replies", "Download whole list"] { tab.click(control) }
+  expect cells(tab, 7)[1] == "Changed category from CSE (SC)"
+  expect last_download(tab).lines()[2..] == [
+    "2,B,CSE,Open,1,Changed category,CSE (SC)",
+    "3,C,CSE,ST,1,Kept,",
+    "4,D,ME,Open,2,Kept,",
+    "5,E,CSE,SC,1,Upgraded,ME (SC)",
+    "6,F,ME,SC,2,New place,",
+  ]
+
+  tab.click("Who moved")
+  expect tab.count(css(".chain")) == 1 and tab.texts(css(".move b")) == ["A", "B", "E", "F"]
+  expect tab.texts(css(".move small"))[1] == "CSE (SC) → CSE (Open)"
+
+  tab.reload()
+  expect tab.texts(css(".group .frozen")) == ["2", "3"]
+  expect tab.texts(css(".group .awaited")) == ["6"]
+
+  for control in ["Rank 2, B, CSE (Open)", "Withdraw", "Close"] { tab.click(control) }
+  expect tab.is_visible("If run now: 0 newly placed, 0 upgraded, 0 converted and 1 left vacant.")
+  tab.click("Run round 3")
+  expect seat_map(tab) == "CSE Open 3 SC 5 ST ME Open 4 SC 6"
+  expect tab.texts(css(".group .frozen")) == ["3"]
+}
+
+test "the forecast and the chains allow for a frozen holder who takes a converted place" {
+  var office = fixtures.five_holders()
+  office.decide(2, :freeze)
+  office.decide(3, :withdraw)
+  tab = open_with(office)
+  tab.type("Convert unfilled places", "ST")
+  expect tab.is_visible("If run now: 1 newly placed, 1 upgraded, 1 converted and 0 left vacant.")
+  tab.click("Run round 2")
+  expect seat_map(tab) == "CSE Open +1 converted 1 2 SC 5 ME Open 4 SC 6"
+  tab.click("Who moved")
+  expect tab.texts(css(".move b")) == ["B", "E", "F", "C", "CSE (ST)"]
 }
