@@ -46,19 +46,26 @@ pub view AllotmentList(round: Round, number: Int, on.open: Int) {
   // The list still has anyone who has been removed since the round, but they can't reply.
   live chosen = desk.current.candidates.filter(it => @list.selected.has("{it.id}"))
 
-  <DataTable table={@list} label="Allotment list">
-    view cell(row, field) {
-      <Cell college={round.college} row={row} field={field} on.open={on.open(row.id)}/>
-    }
-    view buttons() {
-      if @is_latest and not @chosen.is_empty() {
-        <BulkReplyButtons chosen={@chosen} on.record={@list.clear_selection()}/>
+  <div class="allotment-list">
+    <DataTable table={@list} label="Allotment list">
+      view cell(row, field) {
+        <Cell college={round.college} row={row} field={field} on.open={on.open(row.id)}/>
       }
-      <button class="ghost" on.click={download_csv("round-{number}-list", list_csv(round))}>
-        <Icon name={icons.download}/>"Download whole list"
-      </button>
-    }
-  </DataTable>
+      view buttons() {
+        if @is_latest and not @chosen.is_empty() {
+          <BulkReplyButtons chosen={@chosen} on.record={@list.clear_selection()}/>
+        }
+        <button class="ghost" on.click={download_csv("round-{number}-list", list_csv(round))}>
+          <Icon name={icons.download}/>"Download whole list"
+        </button>
+      }
+    </DataTable>
+
+    // Paper has no pages to turn or filters to see, so this says how much of the list it has.
+    <p class="print-only muted">
+      "{@list.page.size} of {round.list.size.with_noun("candidate", "candidates")}"
+    </p>
+  </div>
 }
 
 view Cell(college: College, row: ListRow, field: Str, on.open) {
@@ -75,7 +82,8 @@ view Cell(college: College, row: ListRow, field: Str, on.open) {
       if row.left != "" { <small class="muted">" from {row.left}"</small> }
     }
     else => if desk.current.candidate(row.id) is some(candidate) {
-      <div class="reply-cell">
+      <span class="print-only">{Status.of(candidate).label}</span>
+      <div class="reply-cell screen-only">
         <ReplyButtons candidate={candidate}/>
         if silence(candidate) is some(said) { <small class="silence muted">{said}</small> }
       </div>

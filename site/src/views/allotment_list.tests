@@ -1,6 +1,8 @@
 import test_tabs { css, in_row, open_tab }
 import ../helpers { cells, last_download, open_with }
-import ../rules/fixtures { after_first_round, after_second_round, with_id }
+import ../rules/fixtures { after_first_round, after_second_round, application, with_id }
+import ../rules/office { Office }
+import ../rules/place { Place }
 
 with test_tabs
 
@@ -123,4 +125,76 @@ test "a filter by reply hides nobody once another tab has run the next round" {
   expect cells(tab, 3) == ["Bala", "Farid"]
   open_tab("/").click("Run round 3")
   expect tab.is_visible("Round 2 results") and cells(tab, 1).size == 7
+}
+
+// Portrait A4 is this many pixels wide, inside Chromium's margins.
+const a4_width = 718
+
+test "the printed list has each reply as a word, and none of the controls" {
+  var office = after_first_round()
+  office.decide(1, :withdraw)
+  office.decide(2, :freeze)
+  office.decide(3, :float)
+  office.lapse([with_id(office, 6)])
+  tab = open_with(office)
+  tab.resize(a4_width, 1040)
+  for control in ["List and replies", "Select 20"] { tab.click(control) }
+  expect tab.texts(css(".print-only")).is_empty()
+
+  tab.set_printing(true)
+  expect tab.texts(css("thead tr")) == ["Rank Candidate Branch Category Choice Outcome Reply"]
+  expect cells(tab, 3) == office.candidates.map(it => it.name)
+  expect cells(tab, 8)
+    == ["Withdrawn", "Frozen", "Floating", "Waiting", "Awaited", "Lapsed", "Waiting"]
+
+  // A heading and a name are buttons on the screen, and plain words on paper.
+  expect tab.texts(css("input, select, button:not(th button, .link)")).is_empty()
+}
+
+test "a printed list says how much of the whole it has" {
+  tab = open_tab("/")
+  tab.click("List and replies")
+  tab.set_printing(true)
+  expect tab.is_visible("25 of 140 candidates") and not tab.is_visible("Next page")
+  tab.set_printing(false)
+
+  other = open_with(after_first_round())
+  for control in ["List and replies", "Filter by Reply", "Waiting"] { other.click(control) }
+  other.set_printing(true)
+  expect other.is_visible("2 of 7 candidates") and not other.is_visible(css("input"))
+}
+
+fn with_long_words() -> Office {
+  var office = Office()
+  branch = "AIANDDATASCIENCE".repeat(2)
+  office.add_branch(branch, "")
+  office.add_category("OBC-NCL-PwD")
+  for category in ["Open", "OBC-NCL-PwD"] { office.set_count(Place { branch, category }, 1) }
+
+  for at, name in [
+    "Venkatanarasimharajuvaripeta Subrahmanyam Thiruvananthapuram",
+    "x".repeat(80),
+    "Uma",
+  ] {
+    office.add_candidate(application(name, 1_234_567 + at, "OBC-NCL-PwD", branch))
+  }
+
+  office.run_round()
+  office.decide(1, :withdraw)
+  office.decide(2, :freeze)
+  office.run_round()
+  office
+}
+
+test "the printed list fits portrait A4, even with long names, ranks and codes" {
+  tab = open_with(each(fixtures.two_frozen(), with_long_words()))
+  tab.resize(a4_width, 1040)
+  tab.click("List and replies")
+  tab.set_printing(true)
+  expect not tab.overflows_horizontally(css("html"))
+
+  // A reply isn't split over two lines to make room.
+  expect tab.bounding_boxes(css("td .print-only")).all(word => word.height < 24.0)
+  expect tab.bounding_boxes(css("th, td"))
+    .all(cell => cell.x >= 0.0 and cell.x + cell.width <= F64(a4_width))
 }

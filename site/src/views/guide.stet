@@ -116,7 +116,9 @@ view Rules(on.close) {
       <ul>
         <li>"Nobody holds two places, and no category exceeds its count."</li>
         <li>"Someone who floats never ends up with a worse choice."</li>
-        <li>"Someone who has frozen stays in their branch, in the category that they held or in Open."</li>
+        <li>
+          "Someone who has frozen stays in their branch, in the category that they held or in Open."
+        </li>
         <li>
           "Nobody who's still competing sees a place that they prefer, and qualify for, newly given to a lower rank."
         </li>
