@@ -60,7 +60,8 @@ An import or a reply for selected rows asks first if it would change any freeze,
 says how many of each. Staff can leave those and record the rest, replace them too, or cancel. One Undo
 takes back a whole import, reply or release.
 
-The printed list fits portrait A4, without its controls, and the latest gives each reply as a word.
+A printed list fits portrait A4, without its controls, and the latest gives each reply as a word. It has
+the rows that are on the screen, and says how many of the round's candidates those are.
 
 Undo covers the last 50 changes, until the page is reloaded or another tab makes a change.
 
@@ -78,8 +79,10 @@ and [round.stet](site/src/rules/round.stet).
 - No candidate holds two places.
 - No category of any branch exceeds its count, as that stands after conversion.
 - Someone who floats never loses their place or gets a worse choice, and gets only a place that they
-  listed and qualify for. Someone who freezes keeps exactly their place, and a withdrawal or a lapse
-  gets none. Someone who is awaited counts as floating.
+  listed and qualify for. A withdrawal or a lapse gets none. Someone who is awaited counts as floating.
+- Someone who has frozen ends in the same branch, either in the category that they held or in Open. They
+  stay in a reserved place only if the branch's Open places are full of better ranks and of people who
+  held them already.
 - Nobody still competing is denied a branch that they prefer while a place in it, in a category that
   they qualify for, is newly given to a lower rank.
 - Someone who floats is in a reserved place only if the branch's Open places, and those of their earlier
@@ -133,10 +136,10 @@ round or a reply unasked.
   It then has just those replies, and a refused one has none to record. Splitting the text into rows,
   comparing names, naming the wrong lines and accepting every correct sheet are only tested.
 
-**Explanations.** Each choice has the right verdict, and someone who floated gets a reason for every
-place that they tried. The counts, ranks and place in line in each reason are true of the round. See
-[reasons.stet](site/src/reports/reasons.stet). The opening and closing ranks are the best and the last
-that hold a kind of place.
+**Explanations.** Each choice has the right verdict, and someone who floated, or was in line for Open
+from a frozen place, gets a reason for every place that they tried. The counts, ranks and place in line
+in each reason are true of the round. See [reasons.stet](site/src/reports/reasons.stet). The opening and
+closing ranks are the best and the last that hold a kind of place.
 
 These proofs stop at the values. Passing on what staff typed, putting facts into words and drawing them
 are only tested. They also say nothing of a call that panics.
@@ -145,10 +148,13 @@ are only tested. They also say nothing of a call that panics.
 
 Whatever is read from a backup or from the browser's storage is refused unless each round comes out the
 same when it's run again, everyone holds what the round before gave them, only held places are frozen,
-each wait dates from the round that gave a first place, only the awaited have lapsed, and every code is the
-college's. It's proved that the rounds which pass keep the rules above about places, except that one may
-instead have converted every unfilled place in the chosen categories, as earlier releases did. A backup
-isn't signed, so one that's been edited into another valid history, as by changing a reply, will open.
+each wait dates from the round that gave a first place, only the awaited have lapsed, and every code is
+the college's. It's proved that what opens is just what the text holds, so that reading moves nobody, and
+that the rounds which pass keep the rules above about places. There are two exceptions, for what earlier
+releases did: a round may instead have converted every unfilled place in the chosen categories, and one
+that doesn't record the newer rule for a freeze has left everyone who froze in exactly their place. That
+earlier saves do pass is only tested. A backup isn't signed, so one that's been edited into another valid
+history, as by changing a reply, will open.
 
 ## What's only tested
 
@@ -156,7 +162,9 @@ On random seasons, with every kind of edit between rounds:
 
 - That each round gives just what the textbook algorithm gives, where several lists would keep the rules.
 - That the office reads back after every edit, even from a backup whose numbers are at their limits.
-- That a season whose last round converted every unfilled place opens unchanged, and can be carried on.
+- That a season whose last round converted every unfilled place, or moved nobody who had frozen, opens
+  unchanged, and can be carried on.
+- That just after a round, another can be run only if it would move someone.
 - That each headline, and each sentence of a reason, is true of its round, and that whoever is told that
   they're nth in line gets that place or better once n more are added.
 - That a sheet of replies is refused for just its wrong lines, and is otherwise recorded as it's written.
@@ -164,7 +172,7 @@ On random seasons, with every kind of edit between rounds:
 
 On examples:
 
-- That forged backups are refused, and that three from earlier releases still open.
+- That forged backups are refused, and that four from earlier releases still open.
 - The chains, the forecast, and what a reply is said to mean.
 - That discarding unread text erases nothing else, and that saving then works.
 - Forms, imports, downloads, saving, undo and two tabs at once.
@@ -184,7 +192,9 @@ took about eight seconds.
   Open holders need, in staff's order. The rest stay reserved, and may be filled or converted in a later
   round. A converted place stays Open, even if it's given up or an eligible candidate turns up later.
 - **Rounds from earlier releases** converted every unfilled place in the chosen categories, and keep
-  those counts. One that's taken back and run again converts only what's needed.
+  those counts. One that's taken back and run again converts only what's needed. Those that moved nobody
+  who had frozen don't count them as in line for Open either. If the last of them left an Open place
+  that a frozen holder can take, the next round can be run though nothing has changed.
 - **Categories.** Everyone tries a branch's Open places first, and then their own categories in the
   order in which the college added them. So a lower rank who has only the first can get nothing while
   the second stays empty. Every category has its own places, so horizontal reservation (PwD within SC,
@@ -215,13 +225,15 @@ took about eight seconds.
   may put that save aside. Text that can be read now isn't discarded until it's been opened as a backup.
 - **Reload open tabs when the page is updated.** An earlier one can't read a save that has a lapse. It
   reads one that has none, but when it next saves, everyone who was awaited counts as having replied.
+  Nor can an earlier one read a save in which a frozen holder has moved, and it may put that save aside.
 - Backups aren't signed, and a season has to fit in the browser's 5 MB to be saved there.
 
 ## The code
 
 In site/src, `rules/` has the allotment and its proofs, `reports/` works out what's said about a round,
 `desk.stet` holds the state, and `views/` draws it. Saved rounds are run again when they're read, so a
-change to how places are allotted has to keep the old way for the rounds that used it.
+change to how places are allotted has to keep the old way for the rounds that used it, as `FreezeRule`
+does.
 
 It uses Stet's look, data tables, sortable lists, undo, uploads, icons, dialogs, toasts, tabs, menus and
 tooltips. It leaves out the combobox's MultiSelect, since a few categories are quicker to tick, and
