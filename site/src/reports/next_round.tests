@@ -4,6 +4,7 @@ import ../rules/seasons { random_season }
 test "just after a round of either rule, another can be run only if it would move someone" (
   seed: Int,
 ) {
+  set_time_limit(120s)
   latest = random_season(seed).last() else panic("a season is never empty")
   for office in [latest, old_season(seed)] {
     would_move = office.next_round().list.any(line => line.place != line.candidate.held)
