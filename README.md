@@ -73,26 +73,31 @@ room for a second copy of that text, nothing more is saved until it's discarded.
 
 ## What's proved
 
+The proofs cover the rules, and not the page around them. Reading what staff type or paste, saving, putting
+facts into words, and drawing or printing them are only tested, and [REVIEWS.md](REVIEWS.md) has known bugs
+there. Nor do the proofs say that a step can't stop with an internal error.
+
 **Every round**, whatever the candidates and places. See [promises.stet](site/src/rules/promises.stet)
-and [round.stet](site/src/rules/round.stet).
+and [round.stet](site/src/rules/round.stet). To be *competing* is to be floating, awaited, or waiting for
+a place.
 
 - No candidate holds two places.
 - No category of any branch exceeds its count, as that stands after conversion.
-- Someone who floats never loses their place or gets a worse choice, and gets only a place that they
-  listed and qualify for. A withdrawal or a lapse gets none. Someone who is awaited counts as floating.
+- Someone who is competing never loses their place or gets a worse choice, and gets only a place that they
+  listed and qualify for. Someone who has withdrawn or lapsed gets none.
 - Someone who has frozen ends in the same branch, either in the category that they held or in Open. They
   stay in a reserved place only if the branch's Open places are full of better ranks and of people who
   held them already.
-- Nobody still competing is denied a branch that they prefer while a place in it, in a category that
+- Nobody who is competing is denied a branch that they prefer while a place in it, in a category that
   they qualify for, is newly given to a lower rank.
-- Someone who floats is in a reserved place only if the branch's Open places, and those of their earlier
-  categories, are full of better ranks and of people who held them already.
-- No place is left empty, and no reserved place is converted, while someone who is competing for it
-  would rather have it.
-- A branch's Open count ends as the count before, or the number who hold Open places there, whichever is
-  more. So no branch that converts a place is left with an empty Open one. Each branch keeps its total.
-- Places convert only in the categories that staff chose, and a later one gives none while an earlier
-  one ends with an unfilled place in that branch.
+- Someone who is competing is in a reserved place only if the branch's Open places, and those of any
+  category that they try first, are full of better ranks and of people who held them already.
+- No place is left empty or converted while someone who is competing qualifies for it, and prefers its
+  branch to what they got. A reserved place can still convert when its own holder moves to Open.
+- A branch converts only as many places as its Open holders need, so one that converts any is left with
+  no empty Open place. Each branch keeps its total.
+- Places convert only in the categories that staff chose, and in their order. A branch converts none from
+  a later category while an earlier one still has an unfilled place there.
 - A round always comes to an end. It starts from what everyone held, and they then hold what it gave.
   Those who had no place and got one are awaited since that round. It changes nothing else about anyone.
 
@@ -104,57 +109,67 @@ and [round.stet](site/src/rules/round.stet).
 - Whoever is awaited stays so, since the same round, until they reply or are released.
 - Nobody lapses unless they're released while they're awaited. No edit or round makes a holder who has
   replied awaited or lapsed, or leaves them without a place unless they withdraw.
-- A release lapses just those who were awaited since the chosen round or earlier when staff were asked,
-  and only if neither they nor the round that placed them has changed since.
+- A release lapses just those who were awaited since the chosen round or earlier. It leaves someone alone
+  if they, or the round that placed them, changed after staff were asked.
 - Adding, editing or removing a candidate, or recording a decision, changes no other candidate and
   nothing about the college. It's accepted just when it's valid, and stores the rank, categories,
-  choices or decision that it was given.
+  choices or decision that it was given. Storing the name is only tested.
 - An edit or a removal is refused if the candidate's name, rank, categories or choices aren't those that
   staff were shown, as when another tab has changed them. So is taking back any round but the one shown.
-- The branches, the order in which categories are tried and the conversion order change only by the edits
-  that are for them. What adding or renaming a branch, or adding a category, stores is only tested.
-- A count changes only when it's set, or its branch or category is removed. Such a removal changes
-  nothing about a candidate but that code. What converts changes only when staff choose that, or remove
-  one of those categories.
+- The branches, the categories and the conversion order change only when staff add, rename, remove or
+  reorder them. That adding, renaming or removing one leaves the right list is only tested.
+- A count changes only when it's set, or its branch or category is removed. Such a removal takes that
+  code off each candidate, and changes nothing else about them.
+- Which categories may convert changes only when staff choose how far conversion goes, reorder the
+  categories, or remove one.
 
-Undo, the File menu and taking back a round aren't edits, since they replace the whole state. It's proved
-that taking one back restores what it started from, and that no handler does that, releases places, or
-uses the File menu's ways of replacing everything and discarding unread text, without asking. That last
-proof relies on Stet's experimental model of pages. Undo and Redo are outside it, and can go back past a
-round or a reply unasked.
+**Going back.** Undo, Redo, the File menu and taking back a round replace everything, so the rules about
+edits don't cover them. Undo and Redo can go past a round or a reply without asking.
+
+- Taking back a round restores just what it started from.
+- The page asks before it takes back a round, releases places, replaces everything from the File menu, or
+  discards unread text. This proof relies on Stet's experimental model of pages.
 
 **An import of replies, or a reply for selected rows.** See
 [bulk_reply.stet](site/src/rules/bulk_reply.stet) and [reply_csv.stet](site/src/reports/reply_csv.stet).
 
 - It changes a freeze, a withdrawal or a lapse only if the answer was to replace them, and that candidate
   is still just as they were when staff were asked.
-- It goes to everyone else who was named or selected and hasn't changed since, and changes only their
-  replies. It changes nobody else, and nothing about the college.
+- It goes to everyone else who was read from the sheet or selected, unless they've changed since. It
+  changes only their replies, and nothing about anyone else or the college.
+- It's refused if it would freeze someone who has no place. That nothing is then recorded is only tested.
 - The numbers of freezes, withdrawals and lapses to ask about, and of replies recorded, are right. Showing
   the question and passing on its answer are only tested.
-- An import is accepted only if each row has a different candidate's rank, and a reply that they may give.
-  It then has just those replies, and a refused one has none to record. Splitting the text into rows,
-  comparing names, naming the wrong lines and accepting every correct sheet are only tested.
+- An import is accepted only if each row that was read has a different candidate's rank, and a reply that
+  they may give. It then has just those replies. Comparing names, naming the wrong lines and accepting
+  every correct sheet are only tested.
 
-**Explanations.** Each choice has the right verdict, and someone who floated, or was in line for Open
-from a frozen place, gets a reason for every place that they tried. The counts, ranks and place in line
-in each reason are true of the round. See [reasons.stet](site/src/reports/reasons.stet). The opening and
-closing ranks are the best and the last that hold a kind of place.
+It isn't proved that every row of a sheet is read, and a row can be missed with no warning. So check the
+number of replies that the page says it has read.
 
-These proofs stop at the values. Passing on what staff typed, putting facts into words and drawing them
-are only tested. They also say nothing of a call that panics.
+**Explanations and closing ranks.** See [reasons.stet](site/src/reports/reasons.stet) and
+[closing_ranks.stet](site/src/reports/closing_ranks.stet).
+
+- Each of a candidate's choices is rightly marked Allotted, No room or Not tried.
+- Someone who competed, or was in line for Open from a frozen place, gets a reason for every place that
+  they tried. The counts, ranks and place in line in each reason are true of the round.
+- The opening and closing ranks are the best and the last that hold a category's places in a branch.
 
 ## What's checked as the page runs
 
 Whatever is read from a backup or from the browser's storage is refused unless each round comes out the
 same when it's run again, everyone holds what the round before gave them, only held places are frozen,
 each wait dates from the round that gave a first place, only the awaited have lapsed, and every code is
-the college's. It's proved that what opens is just what the text holds, so that reading moves nobody, and
-that the rounds which pass keep the rules above about places. There are two exceptions, for what earlier
-releases did: a round may instead have converted every unfilled place in the chosen categories, and one
-that doesn't record the newer rule for a freeze has left everyone who froze in exactly their place. That
-earlier saves do pass is only tested. A backup isn't signed, so one that's been edited into another valid
-history, as by changing a reply, will open.
+the college's.
+
+It's proved that opening moves nobody, and that the rounds which open keep the rules above about places,
+with two exceptions for what earlier releases did:
+
+- A round may have converted every unfilled place in the chosen categories.
+- An earlier release's round leaves everyone who froze in exactly their place, even if Open had room.
+
+That earlier saves do open is only tested. A backup isn't signed, so one that's been edited into another
+valid history, as by changing a reply, will open.
 
 ## What's only tested
 
