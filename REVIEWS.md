@@ -84,3 +84,58 @@ These follow README.md, but could hurt someone. I tried each, and left out those
   candidates. The new tab showed it with no warning.
 - **Should a printed list have every row?** It has one page of the table, which is at most 100 rows, and
   says so only in a line at its end.
+
+## 2027-01-08, a second look, of 03898f0
+
+The code is as it was above, so those bugs and questions still stand. I drove the built page in Chromium,
+where that review hadn't looked, and found two more bugs.
+
+These held up: a killed browser, blocked storage, Back to a page that another tab had changed, files in
+other encodings, other separators and repeated headings, ticked rows under a search or a filter, reordering
+choices by keyboard, 30 branches, and printing the seat map, the candidates, the places and a two-page
+explanation. No step took more than about five seconds with 10,000 candidates, 3,000 late entrants or 990
+conversions in a round. With 10,000 who each list 12 branches, round 2 was too large to save, and the page
+said so. I didn't check the allotment against a model again.
+
+### Bugs, worst first
+
+**1. In a large season, a reply in one window erases replies just recorded in another, with no warning.**
+
+- Input: 10,000 candidates with five choices each, 3,590 places in ten branches, and two rounds, which
+  saves as 4.4 MB. Open List and replies in two windows. In the first, press Freeze for ranks 6, 5, 4, 3
+  and 2, who are all awaited, a second apart. A second later, press Freeze for rank 1 in the other.
+- Right: six freezes, or else a word that some weren't kept. README.md says that a freeze stands until
+  staff record another decision, and the owner has ruled that nobody who has replied loses a place by
+  silence.
+- Seen: the first window counted "5 frozen", and then fell to 4. Ranks 2 and 3 were awaited again, also
+  after a reload, and neither window warned. I released round 1 and ran round 3, and both lapsed and lost
+  their places. That happened in three tries of four, and in the other only rank 2's freeze was lost.
+- It depends on timing. With 3,000 candidates and six rounds, clicks half a second apart lost nothing. But
+  with Chromium's processor slowed four times, as on an older computer, that season lost freezes in all
+  three tries, once with two seconds between the windows.
+
+**2. After a rank is corrected, an explanation shows the candidate losing places to lower ranks.**
+
+- Input: in the ticket's college, correct A's rank to 60, and then F's from 6 to 1. Open F from round 1's
+  list, and print the explanation.
+- Right: it says that F had rank 6 in round 1, as that round's list does. Explanations are read out to
+  candidates, and without that fact this one reports just what SPEC.md forbids.
+- Seen: it's headed "Rank 1", and says "none of their choices had room at their rank". For CSE (SC), "The
+  only place went to rank 2. This candidate was 2nd in line", and ME's places went to ranks 4 and 5.
+  Nothing on the screen or the paper gives rank 6, or says that the rank has changed.
+- A category that's added later does the same. Tick ST for F, and the heading shows ST above a round 1
+  that never mentions CSE (ST), which went to rank 3.
+
+### For the owner to decide
+
+I tried each of these.
+
+- **Should an import of replies warn when a rank has changed hands since the latest list?** After the
+  corrections in bug 2, that list still shows A at rank 1. Under the headings Rank and Reply, `1,Withdraw`
+  withdraws F, and the page says only "Read 0 Float, 0 Freeze, 0 Wait, 1 Withdraw". With a Name column
+  it's refused.
+- **Should copies in two folders of one host share a season?** README.md says that the page works in any
+  folder. Served at /ug/ and /pg/, the second opened on the first's college. Start an empty college there
+  asked its usual question, and then emptied /ug/ too, whose Undo couldn't bring it back.
+- **Should opening a backup clear the ticked rows?** Tick C in the ticket's list, and open a backup of the
+  sample. Sneha B is now ticked, with "Withdraw 1" on offer, though nobody chose that candidate.
