@@ -10,15 +10,6 @@ tried only in Chromium. It's meant for made-up or anonymous candidates.
     stet test --thorough --scripts    # runs the tests, some of them in Chromium
     stet release                      # writes site/dist, which works in any folder of a static host
 
-## A question for the owner
-
-**Should a frozen holder get an Open place ahead of a better rank who is still competing for it?** The
-ticket that moves them says that they get it, and none of its cases has such a rival. But SPEC.md says that
-nobody still competing is denied a preferred place that's newly given to a lower rank, and every round
-has promised that someone who floats is in a reserved place only if Open has no room at their rank. Those
-rules stand. So the better rank gets the Open place, even one who floats in a reserved place of the same
-branch, and the frozen holder keeps their own and stays in line.
-
 ## Using it
 
 It opens on a made-up college with one round done. **File** starts an empty one, and handles backups.
@@ -37,6 +28,9 @@ held or in Open. If they hold a reserved place, they move into an Open place in 
 has one to give, whether it was given up, added or converted. The best rank moves first, and the place
 that they leave is given out in the same round. They stay frozen, and owe no new reply. Opening an earlier
 save or backup changes nobody's place, but a round that's taken back and run again follows this rule.
+
+A better rank who is still competing gets an Open place ahead of a frozen holder, even one who floats in a
+reserved place of the same branch. The frozen holder then keeps their own place, and stays in line.
 
 **Awaited.** Someone who enters a round with no place and gets one is awaited since that round, until staff
 record Float, Freeze or Withdraw for them. No earlier reply counts. Meanwhile they compete as if floating,
@@ -241,7 +235,15 @@ took about eight seconds.
 - **Reload open tabs when the page is updated.** An earlier one can't read a save that has a lapse. It
   reads one that has none, but when it next saves, everyone who was awaited counts as having replied.
   Nor can an earlier one read a save in which a frozen holder has moved, and it may put that save aside.
+
+## Limits
+
 - Backups aren't signed, and a season has to fit in the browser's 5 MB to be saved there.
+- One unfilled reserved place can convert several, as their holders move to Open, and place nobody new.
+- An import of replies goes by today's ranks, and checks names only under the heading Name.
+- Copies of the page on one host share a season.
+- Ticked rows stay ticked when a backup is opened.
+- If another tab saves unreadable text, the warning may call the college on screen the sample.
 
 ## The code
 
