@@ -133,8 +133,8 @@ pub const before_awaiting: [u8] = embed "before_awaiting.json"
 
 // CSE has 1 open place, 1 SC and 1 ST, and ME has 1 open and 1 SC. A to F have the ranks and ids 1
 // to 6. B, E and F have SC, and C has ST. Round 1 has filled every place, in that order, and all
-// five holders float.
-pub fn five_holders() -> Office {
+// five holders are awaited.
+pub fn five_awaited() -> Office {
   var office = Office()
   for branch in ["CSE", "ME"] { office.add_branch(branch, "") }
   for category in ["SC", "ST"] { office.add_category(category) }
@@ -152,6 +152,12 @@ pub fn five_holders() -> Office {
   }
 
   office.run_round()
+  office
+}
+
+// The holders of `five_awaited` all float.
+pub fn five_holders() -> Office {
+  var office = five_awaited()
   for id in 1..=5 { office.decide(id, :float) }
   office
 }

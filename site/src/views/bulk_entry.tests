@@ -1,6 +1,6 @@
 import test_tabs { css }
 import ../helpers { cells, last_download, open_with }
-import ../rules/fixtures { small_office }
+import ../rules/fixtures { five_awaited, small_office }
 
 with test_tabs
 
@@ -68,4 +68,15 @@ test "when two files are dropped, the second isn't passed over in silence" {
 
   tab.drop_files(css("textarea"), ["1.csv", "2.csv"])
   expect tab.is_visible("Import one file at a time.") and tab.is_disabled("Add 0 candidates")
+}
+
+test "a quoted cell that runs past its line refuses the import, at the line where it starts" {
+  (first, second) = each((`"`, `"`), (`"will ring`, `back"`))
+  rows =
+    "Rank,Name,Categories,Choices,Notes\n7,G,,CSE,verified\n8,H,,CSE,{first}\n9,I,,CSE,{second}"
+  tab = open_with(five_awaited(), address)
+  tab.click("Import")
+  tab.type("Rows from a spreadsheet", rows.replace(",", "\t"))
+  expect tab.count(css(".alert li")) == 1 and tab.has_text(css(".alert li"), "Line 3: A quote mark")
+  expect tab.is_disabled("Add 0 candidates")
 }

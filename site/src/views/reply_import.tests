@@ -1,7 +1,7 @@
 import json
 import test_tabs { BrowserTab, css, open_tab }
 import ../helpers { cells, last_download, open_with, standings }
-import ../rules/fixtures { three_offers, with_id }
+import ../rules/fixtures { five_awaited, three_offers, with_id }
 import ../rules/office { Office }
 
 with test_tabs
@@ -59,6 +59,34 @@ test "every wrong line is shown, and nothing can be recorded" {
   expect tab.is_disabled("Record 0 replies")
   tab.click("Cancel")
   expect standings(tab) == "3 awaited, 2 waiting" and tab.is_disabled("Undo")
+}
+
+const with_dittos = "Rank,Reply,Notes\n1,Float,by phone\n2,Float,\"\n3,Freeze,\"\n4,Float\n5,Float"
+
+test "ditto marks refuse an import at their line, unless a CSV has escaped them" {
+  tab = open_with(five_awaited())
+  paste(tab, with_dittos.replace(",", "\t"))
+  expect tab.texts(css(".alert li")) == [
+    "Line 3: A quote mark (\") opens a cell that doesn't end on that line, and each row has to be one "
+      + "line. Take out that mark and any like it, such as ditto marks, or the line break in the cell.",
+  ]
+  expect tab.is_disabled("Record 0 replies") and standings(tab) == "5 awaited, 1 waiting"
+
+  note = each(`""""`, `said "yes"`, `"by phone, twice"`)
+  tab.type(field, with_dittos.replace("\"", note))
+  expect tab.texts(css("dialog .alert")) == ["Read 4 Float, 1 Freeze, 0 Wait, 0 Withdraw."]
+}
+
+test "rows that are skipped for a blank Reply are counted, and empty ones aren't" {
+  tab = open_with(five_awaited())
+  paste(
+    tab,
+    "Rank,Name,Branch,Category,Since round,Reply\n1,A,CSE,Open,1,Float\n2,B,Freeze\n"
+      + "3,C,CSE,ST,1,,Freeze\n4,D,ME,Open,1,\n{each("", ",,,,,")}\n",
+  )
+  expect tab.texts(css("dialog .alert"))
+    == ["Read 1 Float, 0 Freeze, 0 Wait, 0 Withdraw.", "Skipped 3 rows with a blank Reply."]
+  expect standings(tab) == "5 awaited, 1 waiting"
 }
 
 // A has frozen, B floats, C has lapsed and D has withdrawn.
