@@ -44,11 +44,11 @@ other way. A lapse works as a withdrawal does, from the next round, but is never
 Freeze before that round saves the place. After it they may Wait again, with no claim on that place.
 
 **Replies from a spreadsheet.** Staff can download the awaited, fill in Reply, and paste or upload it. Rank
-and Reply are required, Name is optional, other columns are ignored, and a row with a blank Reply is
-skipped. A holder may Float, Freeze or Withdraw, and anyone else may Wait or Withdraw. Capitals and
-surrounding spaces don't matter. Any other reply, an unknown or repeated rank, or a name that isn't the one
-shown for that rank refuses the whole import, and every wrong line is named. An import changes only the
-replies of those whom it names.
+and Reply are required, Name is optional, and other columns are ignored. A row with a blank Reply is
+skipped, and the page says how many are. A holder may Float, Freeze or Withdraw, and anyone else may Wait
+or Withdraw. Capitals and surrounding spaces don't matter. Any other reply, an unknown or repeated rank, or
+a name that isn't the one shown for that rank refuses the whole import, and every wrong line is named. An
+import changes only the replies of those whom it names.
 
 An import or a reply for selected rows asks first if it would change any freeze, withdrawal or lapse, and
 says how many of each. Staff can leave those and record the rest, replace them too, or cancel. One Undo
@@ -138,8 +138,12 @@ edits don't cover them. Undo and Redo can go past a round or a reply without ask
   they may give. It then has just those replies. Comparing names, naming the wrong lines and accepting
   every correct sheet are only tested.
 
-It isn't proved that every row of a sheet is read, and a row can be missed with no warning. So check the
-number of replies that the page says it has read.
+**The rows of a sheet.** See [sheet.stet](site/src/reports/sheet.stet) and the two imports beside it.
+
+- Every line becomes a row, unless all of its cells are blank or the import is refused. Splitting the text
+  into lines, and a line into cells, is only tested.
+- In an import of replies that's accepted, every row below the headings gives a reply or is counted as
+  skipped. In one of candidates, every such row adds a candidate or is reported as wrong.
 
 **Explanations and closing ranks.** See [reasons.stet](site/src/reports/reasons.stet) and
 [closing_ranks.stet](site/src/reports/closing_ranks.stet).
@@ -177,6 +181,7 @@ On random seasons, with every kind of edit between rounds:
 - That each headline, and each sentence of a reason, is true of its round, and that whoever is told that
   they're nth in line gets that place or better once n more are added.
 - That a sheet of replies is refused for just its wrong lines, and is otherwise recorded as it's written.
+- That either import reads every row, or names the first line on which a quoted cell is left open.
 - A round's totals, and what's said of the place at the end of each chain.
 
 On examples:
@@ -215,6 +220,8 @@ took about eight seconds.
   for all of them if it would go to someone who has no place. An import counts and leaves out likewise.
 - **In an import of replies,** a row with a blank Reply isn't checked, and doesn't make its rank a repeat.
   Of two rows with one rank, the later is called wrong. Two columns headed Rank, Name or Reply are refused.
+- **In either import,** a row whose cells are all blank is empty, and isn't counted as skipped. If an earlier
+  import left a line break in a name, the downloads that can be imported write it as a space.
 - There's one merit list, and two candidates can't share a rank.
 - Someone who floats may be moved to another category in the same branch, such as from SC to Open, even
   if the reserved place then stays empty. So they count as in line for it. Someone who froze is moved
@@ -239,6 +246,8 @@ took about eight seconds.
 ## Limits
 
 - Backups aren't signed, and a season has to fit in the browser's 5 MB to be saved there.
+- In either import, a row is one line. A quoted cell that runs past the end of its line, as a ditto mark or
+  a note with a line break does, refuses the whole import. The page names the first such line.
 - One unfilled reserved place can convert several, as their holders move to Open, and place nobody new.
 - An import of replies goes by today's ranks, and checks names only under the heading Name.
 - Copies of the page on one host share a season.

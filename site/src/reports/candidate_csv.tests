@@ -9,6 +9,13 @@ test "a download imports as it was, even with awkward names" {
   expect fresh.candidates == office.candidates
 }
 
+test "a name that has a line break is downloaded on one line, so that it can be imported" {
+  var office = Office(small_office().college), fresh = Office(small_office().college)
+  office.add_candidate(application("Rao\nK", 1, "", "ME"))
+  expect add_from_csv(edit fresh, candidates_csv(office.candidates)).is_empty()
+  expect fresh.candidates.map(it => it.name) == ["Rao K"]
+}
+
 test "rows can be pasted from a spreadsheet, in any case and any order of columns" {
   var office = Office(small_office().college)
   pasted = "CHOICES\tRank\tCategories\nme > cse\t 9\tGeneral\n\t\t\ncse\t4\tst, sc\n"
@@ -48,4 +55,15 @@ test "no-break spaces, and an old Mac's line endings, import as the usual ones d
   var office = Office(small_office().college)
   expect add_from_csv(edit office, text) == [] and skipped_columns(text) == ["Notes"]
   expect candidates_csv(office.candidates).lines()[1..] == ["4,Hari,SC ST,ME CSE"]
+}
+
+test "a repeated heading, a row of the wrong length or a stray quote refuses the import at its line" {
+  (text, line) = each(
+    ("\nRank,Categories,Choices,rank\n1,,CSE,2", 2),
+    ("Rank,Categories,Choices\n1,,CSE\n2,,CSE,ME", 3),
+    ("Rank,Categories,Choices,Name\n1,,CSE", 2),
+    ("Rank,Categories,Choices\n1,,CSE \"ME\"", 2),
+  )
+  var office = Office(small_office().college)
+  expect add_from_csv(edit office, text) is [only] and only.contains("on line {line}")
 }

@@ -4,6 +4,7 @@ import unicode
 import ../rules/bulk_reply { BulkReply }
 import ../rules/candidate { Candidate, Reply }
 import ../rules/refusal { Refusal }
+import ./sheet { SheetRow, on_one_line, sheet_rows }
 import ./status { reply_label }
 
 pub fn awaited_csv(candidates: [Candidate]) -> Text {
@@ -12,21 +13,21 @@ pub fn awaited_csv(candidates: [Candidate]) -> Text {
   for it in candidates {
     since = it.awaited_since else continue
     place = it.held else panic("whoever is awaited holds a place")
-    sheet.write_row(["{it.rank}", it.label(), place.branch, place.category, "{since}", ""])
+    name = on_one_line(it.label())
+    sheet.write_row(["{it.rank}", name, place.branch, place.category, "{since}", ""])
   }
 
   sheet.take_text()
 }
 
-// A refusal has a sentence about each wrong line, and no replies that could be recorded.
-pub type Reading = accepted(BulkReply) | refused(problems: List<Text>)
+// `skipped` counts the rows with a blank Reply. A refusal has a sentence about each wrong line, and
+// no replies that could be recorded.
+pub type Reading = accepted(found: BulkReply, skipped: Size) | refused(problems: List<Text>)
 
 pub fn read_replies(candidates: [Candidate], text: Str) -> Reading {
-  rows = filled_rows(text) catch failure {
-    return match failure {
-      Refusal(refusal) => :refused([refusal.reason])
-      csv.ParseError(error) => :refused(["That can't be read as a table: {error}."])
-    }
+  // A spreadsheet doesn't escape the quotes in what's copied from it.
+  rows = reply_rows(sheet_rows(text, :allow_stray)) catch refusal {
+    return :refused([refusal.reason])
   }
 
   check_rows(rows, candidates)
@@ -43,15 +44,12 @@ pub fn count_each(found: BulkReply) -> Text {
 // The rank is none if it isn't a number.
 data Row { line: Int, rank: Int?, name: Text, reply: Text }
 
-fn filled_rows(text: Str) -> List<Row> {
-  // A spreadsheet doesn't escape the quotes in what's copied from it.
-  separator = csv.guess_separator(text)
-  sheet = csv.repair(text, separator, csv.Leniency { quotes: :allow_stray })
+fn reply_rows(sheet: [SheetRow]) -> List<Row> {
+  claim if succeeds {
+    result.map(row => row.line) == sheet[1..].map(row => row.line)
+  }
 
-  // A reader that went by the headings would refuse a short row, or two columns of notes.
-  var reader = csv.reader(sheet, separator)
-  _ = reader.next()
-  headings = reader.row.map(unicode.name_key)
+  headings: List<Text> = (sheet.first()?.cells else []).map(unicode.name_key)
   if not headings.has("rank") or not headings.has("reply") {
     fail Refusal("The first row has to have the headings Rank and Reply.")
   }
@@ -62,19 +60,12 @@ fn filled_rows(text: Str) -> List<Row> {
     }
   }
 
-  var rows = List<Row>()
-  while reader.next() {
-    row = Row {
-      line: reader.line,
-      rank: cell(reader.row, headings.find("rank")).to_int(),
-      name: cell(reader.row, headings.find("name")),
-      reply: cell(reader.row, headings.find("reply")),
-    }
-
-    if row.reply != "" { rows.push(row) }
-  }
-
-  rows
+  sheet[1..].map(row => Row {
+    line: row.line,
+    rank: cell(row.cells, headings.find("rank")).to_int(),
+    name: cell(row.cells, headings.find("name")),
+    reply: cell(row.cells, headings.find("reply")),
+  })
 }
 
 fn cell(row: [Text], column: Size?) -> Text {
@@ -83,35 +74,38 @@ fn cell(row: [Text], column: Size?) -> Text {
 
 fn check_rows(rows: [Row], candidates: [Candidate]) -> Reading {
   // The replies are just those that the rows give, so a single wrong row refuses them all.
-  claim if result is :accepted(found) {
+  claim if result is :accepted(found, _) {
     every it, reply in found.replies {
       candidates.has(it) and any row in rows { row.gives(it, reply) }
     }
   }
 
-  claim if result is :accepted(found) {
-    every row in rows {
-      any it, reply in found.replies { row.gives(it, reply) }
+  // Every row is read or counted as skipped.
+  claim if result is :accepted(found, skipped) {
+    skipped == rows.count(row => row.reply == "") and every row in rows {
+      row.reply == "" or any it, reply in found.replies { row.gives(it, reply) }
     }
   }
 
-  claim if result is :accepted(_) { repeats_no_rank(rows) }
+  claim if result is :accepted(_, _) { repeats_no_rank(rows) }
 
   by_rank = Map.of(candidates, it => (Int(it.rank), it))
   var first_lines = Map<Int, Int>(), replies = Map<Candidate, Reply>(), problems = List<Text>()
   for at, row in rows {
     invariant if problems.is_empty() {
       every done in rows[..at] {
-        done.rank is some(rank)
-          and first_lines.has(rank)
-          and by_rank.get(rank) is some(it)
-          and replies.get(it) is some(reply)
-          and done.gives(it, reply)
+        done.reply == ""
+          or (done.rank is some(rank)
+            and first_lines.has(rank)
+            and by_rank.get(rank) is some(it)
+            and replies.get(it) is some(reply)
+            and done.gives(it, reply))
       }
     }
 
     invariant if problems.is_empty() { repeats_no_rank(rows[..at]) }
 
+    if row.reply == "" { continue }
     {
       rank = row.rank else fail Refusal("A rank is a whole number, from 1 up.")
       candidate = by_rank.get(rank) else fail Refusal("Nobody has rank {rank}.")
@@ -126,12 +120,16 @@ fn check_rows(rows: [Row], candidates: [Candidate]) -> Reading {
     }
   }
 
-  if problems.is_empty() { :accepted(BulkReply { replies }) } else { :refused(problems) }
+  if not problems.is_empty() { return :refused(problems) }
+  :accepted(BulkReply { replies }, rows.count(row => row.reply == ""))
 }
 
+// A row with a blank Reply doesn't make its rank a repeat.
 spec fn repeats_no_rank(rows: [Row]) -> Bool {
   every later in 0..rows.size {
-    every earlier in 0..later { rows[earlier].rank != rows[later].rank }
+    every earlier in 0..later {
+      rows[earlier].reply == "" or rows[later].reply == "" or rows[earlier].rank != rows[later].rank
+    }
   }
 }
 
@@ -148,7 +146,7 @@ spec fn Row.gives(self, candidate: Candidate, reply: Reply) -> Bool {
 // A download marks a name that looks like a formula, and a spreadsheet may or may not keep the
 // mark.
 fn Row.has_name_of(self, candidate: Candidate) -> Bool {
-  shown = unicode.name_key(candidate.label())
+  shown = unicode.name_key(on_one_line(candidate.label()))
   @name == ""
     or unicode.name_key(@name) == shown
     or unicode.name_key(csv.unescape_formula(@name)) == shown

@@ -6,7 +6,7 @@ import ../rules/seasons { random_season }
 // Each reply that's read, or else each problem.
 fn said(text: Str, office: Office = three_offers()) -> List<Text> {
   match read_replies(office.candidates, text) {
-    :accepted(found) => found.replies.map((it, reply) => "{it.rank} {reply.name}")
+    :accepted(found, _) => found.replies.map((it, reply) => "{it.rank} {reply.name}")
     :refused(problems) => problems
   }
 }
@@ -24,7 +24,7 @@ test "the download of the awaited has no replies until they're filled in" {
 
 test "a download that's filled in is accepted, whatever the name" (name: Text) {
   var office = three_offers()
-  awkward = each("", "=", "'=", "Rao, \"K\"") + name
+  awkward = each("", "=", "'=", "Rao, \"K\"", "Rao\r\nK") + name
   office.update_candidate(with_id(office, 3), application(awkward, 3, "SC", "ME"))
   filled = csv.with_changes(awaited_csv(office.candidates), csv.Writer.for_people(','), [
     :set(4, 5, "Float"),
@@ -65,7 +65,8 @@ test "a table needs one column of ranks and one of replies" {
   expect said(each("1,Float", "Rank,Answer\n1,Float", "Name,Reply\nA,Float"))
     == ["The first row has to have the headings Rank and Reply."]
   expect said("Rank,Reply,reply\n1,,Withdraw") == ["Only one column can have the heading Reply."]
-  expect said("Rank,Reply\n1,Float,\"late\n2,Float")[0].starts_with("That can't be read as a table")
+  expect said("Rank,Reply\n1,Float,\"late\n2,Float")[0].starts_with("Line 2: A quote mark")
+  expect said("Rank,Reply\n1,Float\n2,Float,\"a,\"b")[0].contains("closing quote, on line 3")
 }
 
 test "any text is read or refused, without a panic" (text: Text) {
@@ -80,7 +81,7 @@ test "a random sheet is refused for just its wrong lines, or changes just the re
   var office = copy random_season(seed).last() else panic("a season is never empty")
   var text = "Name,Reply,Rank"
   var wrong = List<Text>()
-  var named = Set<Int>()
+  var named = Set<Int>(), blanks = 0
   var expected = copy office.candidates
   if expected.is_empty() { return }
   for line in 2..=rng.between(2, 5) {
@@ -88,7 +89,11 @@ test "a random sheet is refused for just its wrong lines, or changes just the re
     word = ["", "Float", "Freeze", "Wait", "Withdraw"][rng.below(5)]
     name = if rng.chance(0.1) { "Stranger" } else { it.label() }
     text.add("\n{name},{word},{it.rank}")
-    if word == "" { continue }
+    if word == "" {
+      blanks += 1
+      continue
+    }
+
     allowed = if it.held is none { "Wait Withdraw" } else { "Float Freeze Withdraw" }
     if not named.add(it.id) or name == "Stranger" or not allowed.contains(word) {
       wrong.push("Line {line}")
@@ -104,9 +109,9 @@ test "a random sheet is refused for just its wrong lines, or changes just the re
 
   match read_replies(office.candidates, text) {
     :refused(problems) => expect problems.map(it => "{it.cut(':').0}") == wrong
-    :accepted(found) => {
+    :accepted(found, skipped) => {
       _ = found.record(edit office, :replace)
-      expect wrong.is_empty() and office.candidates == expected
+      expect wrong.is_empty() and office.candidates == expected and skipped == blanks
     }
   }
 }

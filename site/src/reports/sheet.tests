@@ -50,8 +50,8 @@ test "every reply is read, or else the sheet is refused where a cell runs past i
   sheet = draw_sheet("Rank,Reply", ranks.map(rank => "{rank},Freeze"), edit rng)
   match read_replies(five_awaited().candidates, sheet.text) {
     :refused(problems) => expect sheet.is_rightly_judged(problems)
-    :accepted(found) => {
-      expect found.replies.map((it, _) => Int(it.rank)) == ranks
+    :accepted(found, skipped) => {
+      expect found.replies.map((it, _) => Int(it.rank)) == ranks and skipped == 0
       expect sheet.is_rightly_judged([])
     }
   }

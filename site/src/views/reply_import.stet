@@ -9,7 +9,7 @@ pub view ReplyImport(on.close) {
   var text = ""
   var asking: BulkReply? = none
   live reading = read_replies(desk.current.candidates, @text)
-  live count = if @reading is :accepted(found) { found.replies.size } else { 0 }
+  live count = if @reading is :accepted(found, _) { found.replies.size } else { 0 }
 
   // As with selected rows, the question goes if another tab runs a round or takes one back.
   task drop_question {
@@ -19,7 +19,7 @@ pub view ReplyImport(on.close) {
   }
 
   fn start() {
-    :accepted(found) = @reading else return
+    :accepted(found, _) = @reading else return
     if found.needs_asking() { @asking = found } else { record(found, :leave) }
   }
 
@@ -43,7 +43,14 @@ pub view ReplyImport(on.close) {
     </small>
     if not @text.is_blank() {
       match @reading {
-        :accepted(found) => <p class="alert" role="status">"Read {count_each(found)}."</p>
+        :accepted(found, skipped) => {
+          <p class="alert" role="status">"Read {count_each(found)}."</p>
+          if skipped > 0 {
+            <p class="alert warning" role="status">
+              "Skipped {skipped.with_noun("row", "rows")} with a blank Reply."
+            </p>
+          }
+        }
         :refused(problems) => <Problems problems={problems} most_shown={problems.size}/>
       }
     }

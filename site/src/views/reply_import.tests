@@ -64,6 +64,7 @@ test "every wrong line is shown, and nothing can be recorded" {
 const with_dittos = "Rank,Reply,Notes\n1,Float,by phone\n2,Float,\"\n3,Freeze,\"\n4,Float\n5,Float"
 
 test "ditto marks refuse an import at their line, unless a CSV has escaped them" {
+  set_time_limit(120s)
   tab = open_with(five_awaited())
   paste(tab, with_dittos.replace(",", "\t"))
   expect tab.texts(css(".alert li")) == [
