@@ -1,6 +1,6 @@
-import test_tabs { css, in_row, open_tab }
-import ./helpers { open_with }
-import ./rules/fixtures { after_first_round }
+import test_tabs { BrowserTab, css, in_row, open_tab, wait }
+import ./helpers { open_with, standings }
+import ./rules/fixtures { after_first_round, five_awaited }
 
 with test_tabs
 
@@ -43,4 +43,59 @@ test "the browser asks before unsaved work is closed, but not between screens or
   tab.type("Convert unfilled places", "None")
   tab.reload()
   expect tab.browser_messages().has("Leave site?") == is_still_full
+}
+
+// Each window gets a browser of its own, so that it hears of another's save only when it's passed
+// on, as a window that's busy with a large season does.
+fn open_window(name: Str) -> BrowserTab {
+  window = open_with(five_awaited(), browser: name)
+  window.click("List and replies")
+  window
+}
+
+fn pass_on(from: BrowserTab, to: BrowserTab, is_heard: Bool = true) {
+  to.store(:unsent, "office", from.stored(:unsent, "office"), is_heard: is_heard)
+}
+
+fn lost_replies(window: BrowserTab) -> List<Text> { window.texts(css(".lost-changes li")) }
+
+fn is_warning(window: BrowserTab) -> Bool { window.is_visible(css(".lost-changes")) }
+
+test "a window names the replies that another has saved over, until that's dismissed" {
+  set_time_limit(120s)
+  (first, second) = (open_window("first"), open_window("second"))
+  for name in ["B", "C"] { first.click(in_row(name, "Freeze")) }
+  second.click(in_row("A", "Freeze"))
+  is_heard = each(true, false)
+  pass_on(second, first, is_heard: is_heard)
+  if not is_heard { first.click(in_row("F", "Wait")) }
+  expect standings(first) == "4 awaited, 1 frozen, 1 waiting"
+  expect lost_replies(first) == ["Rank 2, B: Frozen", "Rank 3, C: Frozen"]
+
+  first.click(in_row("D", "Float"))
+  pass_on(first, second)
+  first.click("Places")
+  wait(1h)
+  first.reload()
+  expect lost_replies(first).size == 2 and not is_warning(second)
+  first.click("Dismiss this warning")
+  expect not is_warning(first)
+  first.reload()
+  expect not is_warning(first)
+}
+
+test "a change or an Undo in a window that was up to date brings no warning" {
+  first = open_with(five_awaited())
+  second = open_tab("/")
+  for window in [first, second] { window.click("List and replies") }
+  first.click(in_row("B", "Freeze"))
+  for control in [in_row("B", "Withdraw"), "Undo"] { second.click(control) }
+  for window in [first, second] {
+    expect standings(window) == "4 awaited, 1 frozen, 1 waiting" and not is_warning(window)
+  }
+
+  controls: List<Text> =
+    each(["Take back round 1", "Take back"], ["File", "Start an empty college", "Replace"])
+  for control in controls { second.click(control) }
+  expect first.is_visible("No round has been run yet") and not is_warning(first)
 }

@@ -3,8 +3,8 @@ import test_tabs { BrowserTab, css, open_tab }
 import ./rules/office { Office }
 
 // Opens the page in a browser that has this office saved.
-pub fn open_with(office: Office, address: Str = "/") -> BrowserTab {
-  tab = open_tab(address)
+pub fn open_with(office: Office, address: Str = "/", browser: Str = "tab") -> BrowserTab {
+  tab = open_tab(address, browser: browser)
   tab.store(:unsent, "office", json.encode(office))
   tab.reload()
   tab
