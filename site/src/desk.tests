@@ -1,5 +1,7 @@
+import random
 import test_tabs { BrowserTab, css, in_row, open_tab, wait }
 import ./helpers { open_with, standings }
+import ./reports/status { Status }
 import ./rules/fixtures { after_first_round, five_awaited }
 
 with test_tabs
@@ -98,4 +100,62 @@ test "a change or an Undo in a window that was up to date brings no warning" {
     each(["Take back round 1", "Take back"], ["File", "Start an empty college", "Replace"])
   for control in controls { second.click(control) }
   expect first.is_visible("No round has been run yet") and not is_warning(first)
+}
+
+// A change that staff made, to the reply of the candidate with this id or else to what converts.
+data Made { step: Int, id: Int? }
+
+fn office_in(window: BrowserTab) -> Office {
+  backup.read_office(window.stored(:unsent, "office") else "") else panic("it can't be read")
+}
+
+// The ids of those whose replies differ, and none if what converts does.
+fn differences(one: Office, other: Office) -> List<Int?> {
+  ids = one.candidates.filter(it => not other.candidates.has(it)).map(it => some(it.id))
+  if one.college == other.college { ids } else { ids + [none] }
+}
+
+test "however late saves arrive, a window warns of just the changes that it showed and has lost" {
+  set_time_limit(240s)
+  var rng = random.new(each(1..=4))
+  windows: List<BrowserTab> = [open_window("a"), open_window("b"), open_window("c")]
+  var known = List.filled(3, List<Made>()), named = List.filled(3, Set<Text>())
+  var is_warned = List.filled(3, false)
+  for step in 0..50 {
+    (at, other) = (rng.below(3), rng.below(3))
+    window = windows[at]
+    var before = office_in(window)
+    match rng.below(12) {
+      0..=4 => {
+        wait(1s)
+        window.click(in_row(["A", "B", "C"][rng.below(3)], ["Freeze", "Withdraw"][rng.below(2)]))
+      }
+      5 => if window.is_enabled("Undo") { window.click("Undo") }
+      6 => window.type("Convert unfilled places", ["None", "ST"][rng.below(2)])
+      7 => {
+        window.reload()
+        window.click("List and replies")
+      }
+      else => {
+        pass_on(windows[other], window)
+        for id in differences(before, office_in(window)) {
+          latest = known[at].last_where(it => it.id == id) else continue
+          if known[other].has(latest) { continue }
+          is_warned[at] = true
+          it = before.candidate(id else continue) else panic("nobody is removed")
+          named[at].add("Rank {it.rank}, {it.name}: {Status.of(it).label}")
+        }
+
+        known[at] = copy known[other]
+        before = office_in(window)
+      }
+    }
+
+    for id in differences(before, office_in(window)) { known[at].push(Made { step, id }) }
+    expect is_warning(window) == is_warned[at] and Set.of(lost_replies(window)) == named[at]
+    if is_warned[at] and rng.chance(0.7) {
+      window.click("Dismiss this warning")
+      (is_warned[at], named[at]) = (false, Set())
+    }
+  }
 }
