@@ -59,6 +59,11 @@ the rows that are on the screen, and says how many of the round's candidates tho
 
 Undo covers the last 50 changes, until the page is reloaded or another tab makes a change.
 
+**Several windows.** In a large season a window can be seconds behind the others, and then save over
+changes that it hasn't heard of. Each open window that showed such a change warns that it wasn't kept, and
+names every candidate whose reply or lapse was lost, so that staff can record it again. The warning stays
+until it's dismissed, even after a reload. A change or an Undo in a window that was up to date brings none.
+
 The page asks before a link, Back or a reload loses what's being typed, but Cancel and Escape close a
 dialog at once. If a save fails, it says so, offers a backup and asks before it's closed. Should another
 tab save meanwhile, the first saves no new change until it's reloaded. If what was saved can't be read,
@@ -145,6 +150,13 @@ edits don't cover them. Undo and Redo can go past a round or a reply without ask
 - In an import of replies that's accepted, every row below the headings gives a reply or is counted as
   skipped. In one of candidates, every such row adds a candidate or is reported as wrong.
 
+**Two windows.** See [saves.stet](site/src/saves.stet).
+
+- A save that's made from another counts as built on it, whatever it changes.
+- When two windows each change the same save, every new Float, Freeze, Withdraw or lapse of the first that
+  the second doesn't have is found to be lost. A lost Wait, longer runs of saves, losses of other changes,
+  and showing the warning just when it's due are only tested.
+
 **Explanations and closing ranks.** See [reasons.stet](site/src/reports/reasons.stet) and
 [closing_ranks.stet](site/src/reports/closing_ranks.stet).
 
@@ -182,6 +194,7 @@ On random seasons, with every kind of edit between rounds:
   they're nth in line gets that place or better once n more are added.
 - That a sheet of replies is refused for just its wrong lines, and is otherwise recorded as it's written.
 - That either import reads every row, or names the first line on which a quoted cell is left open.
+- That three windows, whose saves arrive late and in any order, each warn of just what they've lost.
 - A round's totals, and what's said of the place at the end of each chain.
 
 On examples:
@@ -242,12 +255,16 @@ took about eight seconds.
 - **Reload open tabs when the page is updated.** An earlier one can't read a save that has a lapse. It
   reads one that has none, but when it next saves, everyone who was awaited counts as having replied.
   Nor can an earlier one read a save in which a frozen holder has moved, and it may put that save aside.
+  Once an updated tab has saved, an earlier one may be unable to save at all, and then says so.
 
 ## Limits
 
 - Backups aren't signed, and a season has to fit in the browser's 5 MB to be saved there.
 - In either import, a row is one line. A quoted cell that runs past the end of its line, as a ditto mark or
   a note with a line break does, refuses the whole import. The page names the first such line.
+- A window can't warn of a loss if it has been closed, or is reloaded before it hears of the save that
+  caused it. So before closing or reloading one of several windows, wait until the others show its changes.
+  Nor is a loss noticed if the change was made, or last saved, by an earlier release.
 - One unfilled reserved place can convert several, as their holders move to Open, and place nobody new.
 - An import of replies goes by today's ranks, and checks names only under the heading Name.
 - Copies of the page on one host share a season.
@@ -257,7 +274,8 @@ took about eight seconds.
 ## The code
 
 In site/src, `rules/` has the allotment and its proofs, `reports/` works out what's said about a round,
-`desk.stet` holds the state, and `views/` draws it. Saved rounds are run again when they're read, so a
+`desk.stet` holds the state, `saves.stet` tells what one window's save has lost of another's, and `views/`
+draws it all. Saved rounds are run again when they're read, so a
 change to how places are allotted has to keep the old way for the rounds that used it, as `FreezeRule`
 does.
 

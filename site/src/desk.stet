@@ -7,29 +7,58 @@ import ./rules/backup
 import ./rules/office { Office }
 import ./rules/refusal { Refusal }
 import ./rules/sample
+import ./saves { Loss, Save, read_save }
 
 const text_keys: List<Text> = ["office", "office.unread"]
 
 var history = History<Office>.new(max_steps: 50)
 
-// Undo would erase another tab's work, so a change from there clears the history.
 live saved = storage.slot(
   "office",
-  sample.sample_office(),
-  from_text: backup.read_office,
+  Save(sample.sample_office()),
+  from_text: read_save,
   area: :unsent,
   shows_notice: false,
-  on.outside_change: @history.clear(),
+  on.outside_change: hear_other_tab(),
 )
+
+// The latest save that this tab made or took, which has none of the changes that failed to save.
+var last_save = @saved.value
+var writer = new_writer()
+
+// This is the tab's own, and outlasts a reload.
+live losses = storage.slot("lost", Loss {}, area: :session, shows_notice: false)
 
 live welcomed = storage.slot("welcomed", false)
 
-pub live current: Office = @saved.value
+pub live current: Office = @saved.value.office()
+pub live lost: Loss = @losses.value
 pub live is_new_here = not @welcomed.value
 pub live is_unsaved = @saved.has_failed
 pub live is_unreadable = @saved.is_unreadable
 pub live can_undo = @history.can_undo()
 pub live can_redo = @history.can_redo()
+
+fn new_writer() -> Text { Random.below(1 << 48).hex(12) }
+
+// Undo would erase another tab's work, so a change from there clears the history.
+fn hear_other_tab() {
+  @history.clear()
+  take_in_save()
+}
+
+fn take_in_save() {
+  warn_of_loss(@saved.value)
+  @last_save = @saved.value
+}
+
+fn warn_of_loss(arrived: Save) {
+  if arrived.is_built_on(@last_save) { return }
+  @writer = new_writer()
+  @losses.set(@lost.plus(@last_save.lost_to(arrived)))
+}
+
+pub fn dismiss_loss() { @losses.set(Loss {}) }
 
 // Saved text that couldn't be read. The slot moves it to this key at the next save.
 pub var unread_text = Storage.get(:unsent, "office.unread")
@@ -40,17 +69,18 @@ task keep_unread_text {
   @unread_text = Storage.get(:unsent, "office")
 }
 
-// Another tab may discard that text, or move it.
-live other_tabs = storage.watch("office", on.outside_change: find_unread_text())
+// Another tab may discard that text, move it, or save over what this one saved.
+live other_tabs = storage.watch("office", on.outside_change: check_storage())
 
-fn find_unread_text() {
+fn check_storage() {
+  @unread_text = Storage.get(:unsent, "office.unread")
+
   // A slot whose save has failed doesn't know what's stored now, so this reads it.
-  if (@is_unreadable or @is_unsaved)
-      and Storage.get(:unsent, "office") is some(text)
-      and backup.read_office(text) is none {
-    @unread_text = text
-  } else {
-    @unread_text = Storage.get(:unsent, "office.unread")
+  if (@is_unreadable or @is_unsaved) and Storage.get(:unsent, "office") is some(text) {
+    match read_save(text) {
+      some(stored) => warn_of_loss(stored)
+      none => @unread_text = text
+    }
   }
 }
 
@@ -71,12 +101,13 @@ pub fn discard_unread(seen: Str) fails Refusal {
   }
 
   if Storage.get(:unsent, "office") is none {
-    @saved.set(on_screen)
+    @saved.set(@last_save.followed_by(on_screen, @writer))
+    if not @is_unsaved { take_in_save() }
   } else if @is_unsaved {
     save(on_screen)
   }
 
-  find_unread_text()
+  check_storage()
 }
 
 live leaving = router.hold_before_leaving(@is_unsaved, "Leave without a backup?")
@@ -107,7 +138,9 @@ fn save(office: Office) {
     []
   }
 
-  @saved.change(it => it = copy office)
+  next = @last_save.followed_by(office, @writer)
+  @saved.change(it => it = copy next)
+  if not @is_unsaved { take_in_save() }
 
   // Such a slot also remembers unread text, and puts it aside again even if it has been discarded.
   if stored is [_, aside] and not stored.has(Storage.get(:unsent, "office.unread")) {

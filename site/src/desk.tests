@@ -70,11 +70,11 @@ test "a window names the replies that another has saved over, until that's dismi
   second.click(in_row("A", "Freeze"))
   is_heard = each(true, false)
   pass_on(second, first, is_heard: is_heard)
-  if not is_heard { first.click(in_row("F", "Wait")) }
-  expect standings(first) == "4 awaited, 1 frozen, 1 waiting"
+  expect is_warning(first) == is_heard
+  first.click(in_row("D", "Float"))
+  expect standings(first) == "3 awaited, 1 frozen, 1 floating, 1 waiting"
   expect lost_replies(first) == ["Rank 2, B: Frozen", "Rank 3, C: Frozen"]
 
-  first.click(in_row("D", "Float"))
   pass_on(first, second)
   first.click("Places")
   wait(1h)
@@ -84,6 +84,26 @@ test "a window names the replies that another has saved over, until that's dismi
   expect not is_warning(first)
   first.reload()
   expect not is_warning(first)
+}
+
+test "a window warns of a lost change that isn't a reply, and names nobody" {
+  (first, second) = (open_window("first"), open_window("second"))
+  first.type("Convert unfilled places", "ST")
+  second.click(in_row("A", "Freeze"))
+  pass_on(second, first)
+  expect first.texts(css(".lost-changes :is(p, li)"))
+    == ["A change to the candidates, the places or the rounds wasn't kept. Check the latest ones."]
+}
+
+test "a window that can't save still names what it had saved and has lost" {
+  (first, second) = (open_window("first"), open_window("second"))
+  first.click(in_row("B", "Freeze"))
+  first.set_storage_full(true)
+  first.click(in_row("C", "Freeze"))
+  first.set_storage_full(false)
+  second.click(in_row("A", "Freeze"))
+  pass_on(second, first)
+  expect lost_replies(first) == ["Rank 2, B: Frozen"] and first.is_visible("Download a backup now")
 }
 
 test "a change or an Undo in a window that was up to date brings no warning" {

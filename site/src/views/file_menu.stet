@@ -10,6 +10,7 @@ import ../desk
 import ../rules/backup { read_office }
 import ../rules/office { Office }
 import ../rules/sample { sample_office }
+import ../saves { Loss }
 
 pub view FileMenu() {
   var is_opening = false
@@ -96,15 +97,41 @@ view OpenDialog(on.close) {
 }
 
 pub view StorageWarnings() {
-  if desk.is_unsaved {
-    <div class="alert danger row storage-warning screen-only" role="alert">
-      "This browser couldn't save the last change, so it will be lost when the page is closed."
-      <button on.click={download_backup()}>"Download a backup now"</button>
-    </div>
-  } else if desk.is_unreadable {
-    <p class="alert warning storage-warning screen-only" role="alert">
-      "What this browser had saved can't be read, so this is the sample. "
-      "The File menu downloads what was saved."
-    </p>
-  }
+  live has_lost = desk.lost != Loss {}
+
+  if not (@has_lost or desk.is_unsaved or desk.is_unreadable) { return }
+  <div class="storage-warning stack screen-only">
+    if @has_lost { <LostChanges lost={desk.lost}/> }
+    if desk.is_unsaved {
+      <div class="alert danger row" role="alert">
+        "This browser couldn't save the last change, so it will be lost when the page is closed."
+        <button on.click={download_backup()}>"Download a backup now"</button>
+      </div>
+    } else if desk.is_unreadable {
+      <p class="alert warning" role="alert">
+        "What this browser had saved can't be read, so this is the sample. "
+        "The File menu downloads what was saved."
+      </p>
+    }
+  </div>
+}
+
+view LostChanges(lost: Loss) {
+  <div class="alert danger lost-changes" role="alert">
+    <b>"Another window has saved over changes that were shown here."</b>
+    if not lost.replies.is_empty() {
+      <p>
+        "What was recorded for {lost.replies.size.with_noun("candidate", "candidates")} wasn't kept. Check each, and record it again."
+      </p>
+      <ul tabindex="0">
+        for reply in lost.replies { <li>{reply}</li> }
+      </ul>
+    }
+    if lost.has_other_changes {
+      <p>
+        "A change to the candidates, the places or the rounds wasn't kept. Check the latest ones."
+      </p>
+    }
+    <button on.click={desk.dismiss_loss()}>"Dismiss this warning"</button>
+  </div>
 }

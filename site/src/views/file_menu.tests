@@ -233,7 +233,8 @@ test "text that was put aside but can be read isn't discarded until it has been 
 
   open_backup(tab, text)
   for control in ["Replace", "File", discard_unread, "Discard"] { tab.click(control) }
-  expect tab.stored(:unsent, "office") == text and not offers_unread(tab)
+  expect read_office(tab.stored(:unsent, "office") else "") == after_second_round()
+  expect not offers_unread(tab)
 }
 
 test "if storage is full even without the unread text, work is saved once there's room" {
