@@ -262,3 +262,34 @@ test "older unread text is offered in its turn, and isn't discarded unseen" {
   for control in ["File", discard_unread, "Discard", "File", download_unread] { tab.click(control) }
   expect last_download(tab) == "older"
 }
+
+// Downloads and discards each text that File offers.
+fn take_all_unread(tab: BrowserTab) -> List<Text> {
+  var taken = List<Text>()
+  while offers_unread(tab) {
+    for control in ["File", download_unread, "File", discard_unread, "Discard"] {
+      tab.click(control)
+    }
+
+    expect not taken.has(last_download(tab))
+    taken.push(last_download(tab))
+  }
+
+  taken.sorted()
+}
+
+test "a second unread text is offered too, even if an earlier release put it aside" {
+  set_time_limit(120s)
+  tab = open_with(small_office())
+  is_aside_already = each(false, true)
+  for (key, text) in [("office.unread", "first"), ("office.unread.2", "second")] {
+    tab.store(:unsent, if is_aside_already { key } else { "office" }, text)
+    tab.reload()
+    for control in ["File", "Start an empty college", "Replace"] { tab.click(control) }
+  }
+
+  tab.reload()
+  expect take_all_unread(tab) == ["first", "second"]
+  tab.reload()
+  expect not offers_unread(tab) and tab.stored_keys(:unsent) == ["office"]
+}
