@@ -1,3 +1,4 @@
+import random
 import test_tabs { BrowserTab, css, open_tab }
 import ../helpers { figures, last_download, open_with, seat_map }
 import ../rules/fixtures { after_second_round, small_office }
@@ -292,4 +293,50 @@ test "a second unread text is offered too, even if an earlier release put it asi
   expect take_all_unread(tab) == ["first", "second"]
   tab.reload()
   expect not offers_unread(tab) and tab.stored_keys(:unsent) == ["office"]
+}
+
+test "however often a save is damaged, each text is offered until it's discarded, and is then gone" {
+  set_time_limit(240s)
+  var rng = random.new(each(1..=5))
+  tab = open_with(small_office(), "/?screen=places")
+  var kept = List<Text>()
+  for step in 0..24 {
+    match rng.below(6) {
+      0 | 1 => {
+        // Only text that has been put aside outlasts the next damage.
+        kept.retain(text => tab.stored(:unsent, "office") != text)
+        kept.push("damaged {step}")
+        tab.store(:unsent, "office", "damaged {step}")
+        tab.reload()
+        tab.set_storage_full(rng.chance(0.3))
+        add_branch(tab, "A{step}")
+        tab.set_storage_full(false)
+      }
+      2 => add_branch(tab, "B{step}")
+      3 => tab.reload()
+      else => if not kept.is_empty() {
+        tab.click("File")
+        tab.click(download_unread)
+        text = last_download(tab)
+        expect kept.has(text)
+        kept.retain(it => it != text)
+
+        // Another tab may be the one that discards it.
+        if rng.chance(0.3) {
+          for key in tab.stored_keys(:unsent) {
+            if tab.stored(:unsent, key) == text { tab.store(:unsent, key, none) }
+          }
+        } else {
+          for control in ["File", discard_unread, "Discard"] { tab.click(control) }
+        }
+      }
+    }
+
+    stored = tab.stored_keys(:unsent).filter_map(key => tab.stored(:unsent, key))
+    expect stored.filter(text => read_office(text) is none).sorted() == kept.sorted()
+    expect offers_unread(tab) == not kept.is_empty()
+  }
+
+  expect take_all_unread(tab) == kept.sorted()
+    and tab.stored_keys(:unsent).all(key => key == "office")
 }
