@@ -67,8 +67,9 @@ until it's dismissed, even after a reload. A change or an Undo in a window that 
 The page asks before a link, Back or a reload loses what's being typed, but Cancel and Escape close a
 dialog at once. If a save fails, it says so, offers a backup and asks before it's closed. Should another
 tab save meanwhile, the first saves no new change until it's reloaded. If what was saved can't be read,
-the page shows the sample, and **File** downloads the unread text or discards it for good. If there's no
-room for a second copy of that text, nothing more is saved until it's discarded.
+the page shows the sample, and **File** downloads the unread text or discards it for good. If there are
+several, it offers the next once one is discarded. If there's no room for a second copy of the text,
+nothing more is saved until it's discarded.
 
 ## What's proved
 
@@ -195,6 +196,7 @@ On random seasons, with every kind of edit between rounds:
 - That a sheet of replies is refused for just its wrong lines, and is otherwise recorded as it's written.
 - That either import reads every row, or names the first line on which a quoted cell is left open.
 - That three windows, whose saves arrive late and in any order, each warn of just what they've lost.
+- That each unread text is offered until it's discarded, and is then gone from the browser.
 - A round's totals, and what's said of the place at the end of each chain.
 
 On examples:
@@ -249,9 +251,9 @@ took about eight seconds.
 - An import of candidates adds all of its rows or none. It refuses a cell that has no heading, and names
   any columns that it leaves out.
 - **Discarding unread text** erases just the text that File offered, and then saves what's on screen,
-  unless that would overwrite what another tab has saved. Any older unread text is offered next. A tab
-  that still has an earlier release open can't read a round that left convertible places reserved, and
-  may put that save aside. Text that can be read now isn't discarded until it's been opened as a backup.
+  unless that would overwrite what another tab has saved. A tab that still has an earlier release open
+  can't read a round that left convertible places reserved, and may put that save aside. Text that can be
+  read now isn't discarded until it's been opened as a backup.
 - **Reload open tabs when the page is updated.** An earlier one can't read a save that has a lapse. It
   reads one that has none, but when it next saves, everyone who was awaited counts as having replied.
   Nor can an earlier one read a save in which a frozen holder has moved, and it may put that save aside.

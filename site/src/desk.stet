@@ -9,8 +9,6 @@ import ./rules/refusal { Refusal }
 import ./rules/sample
 import ./saves { Loss, Save, read_save }
 
-const text_keys: List<Text> = ["office", "office.unread"]
-
 var history = History<Office>.new(max_steps: 50)
 
 live saved = storage.slot(
@@ -60,8 +58,19 @@ fn warn_of_loss(arrived: Save) {
 
 pub fn dismiss_loss() { @losses.set(Loss {}) }
 
-// Saved text that couldn't be read. The slot moves it to this key at the next save.
-pub var unread_text = Storage.get(:unsent, "office.unread")
+// The saved text that couldn't be read, or the latest if there are several.
+pub var unread_text = latest_aside()
+
+// At its next save, the slot puts such text aside under "office.unread", "office.unread.2" and so on.
+fn aside_keys() -> List<Text> {
+  Storage.keys(:unsent).filter(key => key.starts_with("office.unread"))
+}
+
+fn text_keys() -> List<Text> { ["office"] + aside_keys() }
+
+fn latest_aside() -> Text? {
+  Storage.get(:unsent, try aside_keys().max_by(key => (key.size, key[..])))
+}
 
 task keep_unread_text {
   run while @is_unreadable
@@ -73,7 +82,7 @@ task keep_unread_text {
 live other_tabs = storage.watch("office", on.outside_change: check_storage())
 
 fn check_storage() {
-  @unread_text = Storage.get(:unsent, "office.unread")
+  @unread_text = latest_aside()
 
   // A slot whose save has failed doesn't know what's stored now, so this reads it.
   if (@is_unreadable or @is_unsaved) and Storage.get(:unsent, "office") is some(text) {
@@ -94,7 +103,7 @@ pub fn discard_unread(seen: Str) fails Refusal {
   }
 
   on_screen = copy @current
-  for key in text_keys {
+  for key in text_keys() {
     if Storage.get(:unsent, key) == seen and not Storage.set(:unsent, key, none) {
       fail Refusal("This browser wouldn't discard that text.")
     }
@@ -132,10 +141,10 @@ pub fn change(make_change: fn(edit Office) fails Refusal) fails Refusal {
 // After a failed save, this tab doesn't hear what another saves. The slot's `set` would erase that,
 // while its `change` goes on failing.
 fn save(office: Office) {
-  stored: List<Text?> = if @is_unsaved {
-    text_keys.map(key => Storage.get(:unsent, key))
+  stored: List<Text?>? = if @is_unsaved {
+    text_keys().map(key => Storage.get(:unsent, key))
   } else {
-    []
+    none
   }
 
   next = @last_save.followed_by(office, @writer)
@@ -143,8 +152,9 @@ fn save(office: Office) {
   if not @is_unsaved { take_in_save() }
 
   // Such a slot also remembers unread text, and puts it aside again even if it has been discarded.
-  if stored is [_, aside] and not stored.has(Storage.get(:unsent, "office.unread")) {
-    _ = Storage.set(:unsent, "office.unread", aside)
+  before = stored else return
+  for key in aside_keys() {
+    if not before.has(Storage.get(:unsent, key)) { _ = Storage.set(:unsent, key, none) }
   }
 }
 
