@@ -1,6 +1,8 @@
 import test_tabs { css }
 import ../helpers { open_with, seat_map }
-import ../rules/fixtures { after_first_round, after_second_round, with_id }
+import ../rules/fixtures {
+  after_first_round, after_second_round, application, five_awaited, with_id,
+}
 
 with test_tabs
 
@@ -87,4 +89,27 @@ test "a printed explanation uses the page's width" {
   tab.click("Rank 60, Farid, ME (SC)")
   tab.set_printing(true)
   expect tab.bounding_box(css(".standing")).width > 900.0
+}
+
+test "after a correction, a round says what the rank and categories were then, also on paper" {
+  set_time_limit(120s)
+  var office = five_awaited()
+  office.update_candidate(with_id(office, 1), application("A", 60, "", "CSE ME"))
+  office.update_candidate(with_id(office, 6), application("F", 1, "SC ST", "CSE ME"))
+  office.run_round()
+  (name, note) = each(
+    ("F", " In this round they had rank 6, and only the reserved category SC."),
+    ("A", " In this round they had rank 1."),
+    ("B", ""),
+  )
+
+  // Round 1 is folded, and its headline is read out all the same.
+  tab = open_with(office)
+  for control in ["List and replies", name] { tab.click(control) }
+  first = office.rounds[0].list.first_where(it => it.candidate.name == name) else panic("no {name}")
+  for is_printing in [false, true] {
+    tab.set_printing(is_printing)
+    expect tab.texts(css("summary"))[1] == "Round 1. {headline(first)}{note}"
+    expect not tab.texts(css("summary"))[0].contains("In this round")
+  }
 }
