@@ -3,6 +3,7 @@ import ../helpers { open_with, seat_map }
 import ../rules/fixtures {
   after_first_round, after_second_round, application, five_awaited, with_id,
 }
+import ../rules/seasons { random_season }
 
 with test_tabs
 
@@ -111,5 +112,34 @@ test "after a correction, a round says what the rank and categories were then, a
     tab.set_printing(is_printing)
     expect tab.texts(css("summary"))[1] == "Round 1. {headline(first)}{note}"
     expect not tab.texts(css("summary"))[0].contains("In this round")
+  }
+}
+
+// The ranks and the reserved categories among these words, which are those of a random season.
+fn facts_in(text: Str) -> (List<Int>, List<Text>) {
+  words = text.replace(",", " ").replace(".", " ").words().list().map(word => "{word}")
+  (words.filter_map(word => word.to_int()), words.filter(word => word is "X" | "Y" | "Z").sorted())
+}
+
+test "in any season, a reader can tell each round's rank and categories from the explanation" {
+  set_time_limit(120s)
+  office = copy random_season(each(1..=4)).last() else panic("a season is never empty")
+  tab = open_with(office)
+  for control in ["Round 1", "List and replies"] { tab.click(control) }
+  for line in office.rounds[0].list {
+    tab.click(line.candidate.label())
+    heading = facts_in(tab.texts(css(".heading .row"))[0])
+    lines = office.rounds.filter_map(round => round.line_of(line.candidate.id)).reversed()
+    for at, summary in tab.texts(css("summary")) {
+      note = summary.cut_text("In this round").1 else ""
+      (ranks, categories) = facts_in(note)
+      rank = if note.contains("rank") { ranks } else { heading.0 }
+      had = if note.contains("categor") { categories } else { heading.1 }
+      expect rank == [Int(lines[at].candidate.rank)]
+        and had == lines[at].candidate.categories.sorted()
+      expect (note == "") == ((rank, had) == heading)
+    }
+
+    tab.click("Close")
   }
 }
