@@ -54,6 +54,9 @@ An import or a reply for selected rows asks first if it would change any freeze,
 says how many of each. Staff can leave those and record the rest, replace them too, or cancel. One Undo
 takes back a whole import, reply or release.
 
+An explanation is headed by today's rank and categories. Any round in which they were different says what
+they were then, on screen and on paper.
+
 A printed list fits portrait A4, without its controls, and the latest gives each reply as a word. It has
 the rows that are on the screen, and says how many of the round's candidates those are.
 
@@ -193,6 +196,7 @@ On random seasons, with every kind of edit between rounds:
 - That just after a round, another can be run only if it would move someone.
 - That each headline, and each sentence of a reason, is true of its round, and that whoever is told that
   they're nth in line gets that place or better once n more are added.
+- That an explanation gives a round's rank and categories just when they differ from its heading's.
 - That a sheet of replies is refused for just its wrong lines, and is otherwise recorded as it's written.
 - That either import reads every row, or names the first line on which a quoted cell is left open.
 - That three windows, whose saves arrive late and in any order, each warn of just what they've lost.

@@ -25,6 +25,22 @@ pub fn headline(line: Allotment) -> Text {
   }
 }
 
+// A round reasons from the rank and categories of its day, so this gives any that have changed
+// since.
+pub fn as_they_were(then: Candidate, now: Candidate) -> Text? {
+  var facts = List<Text>()
+  if then.rank != now.rank { facts.push("rank {then.rank}") }
+  if then.categories.sorted() != now.categories.sorted() {
+    facts.push(match then.categories {
+      [] => "no reserved category"
+      [only] => "only the reserved category {only}"
+      else => "the reserved categories {then.categories.join(", ")}"
+    })
+  }
+
+  if facts.is_empty() { none } else { "In this round they had {facts.join(", and ")}." }
+}
+
 pub fn as_choice(candidate: Candidate, place: Place) -> Text {
   "{place.label()}, their {ordinal(candidate.preference(place) + 1)} choice"
 }

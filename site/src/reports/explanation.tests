@@ -16,6 +16,15 @@ fn said_to(round: Round, id: Int) -> List<Text> {
 expect [1, 2, 3, 4, 11, 12, 21, 113].map(ordinal).join(" ")
   == "1st 2nd 3rd 4th 11th 12th 21st 113th"
 
+test "a round's categories are given if today's are others, and not if they're only reordered" {
+  now = Candidate { id: 1, name: "", rank: 5, categories: ["SC", "ST"], choices: [] }
+  expect as_they_were(Candidate { ..now, categories: [] }, now)
+    == "In this round they had no reserved category."
+  expect as_they_were(now, Candidate { ..now, rank: 4, categories: ["SC"] })
+    == "In this round they had rank 5, and the reserved categories SC, ST."
+  expect as_they_were(Candidate { ..now, name: "K", categories: ["ST", "SC"] }, now) is none
+}
+
 test "each outcome has its own headline" {
   var office = after_second_round()
   expect office.rounds[1].list.map(headline) == [

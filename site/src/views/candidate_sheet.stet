@@ -2,7 +2,7 @@
 import icons { Icon }
 import widgets/dialog
 import ../desk
-import ../reports/explanation { as_choice, headline, in_words, outlook }
+import ../reports/explanation { as_choice, as_they_were, headline, in_words, outlook }
 import ../reports/reasons { steps }
 import ../reports/status { silence }
 import ../rules/candidate { Candidate }
@@ -37,7 +37,14 @@ pub view CandidateSheet(id: Int, round_at: Int, on.close) {
       for at, round in reverse desk.current.rounds key at {
         line = round.line_of(id) else continue
         <details open={at == round_at}>
-          <summary><span><b>"Round {at + 1}. "</b>{headline(line)}</span></summary>
+          // A folded round is read out and printed too, so the note is beside its headline.
+          <summary>
+            <span>
+              <b>"Round {at + 1}. "</b>
+              {headline(line)}
+              if as_they_were(line.candidate, candidate) is some(note) { " " <b>{note}</b> }
+            </span>
+          </summary>
           <Steps round={round} line={line}/>
         </details>
       }
