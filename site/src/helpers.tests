@@ -31,3 +31,10 @@ pub fn last_download(tab: BrowserTab) -> Text {
   file = tab.downloads().last() else panic("nothing was downloaded")
   file.text()
 }
+
+// Portrait A4 is this many pixels wide, inside Chromium's margins.
+pub const a4_width = 718
+
+pub fn fits_a4(tab: BrowserTab, target: Str) -> Bool {
+  tab.bounding_boxes(target).all(box => box.x >= 0.0 and box.x + box.width <= F64(a4_width))
+}

@@ -174,3 +174,24 @@ pub fn two_frozen() -> Office {
 // A release in which nobody who had frozen moved wrote this backup, after round 2 of `two_frozen`.
 // Don't write it afresh either.
 pub const before_moving_frozen: [u8] = embed "before_moving_frozen.json"
+
+pub const nine_reserved: List<Text> =
+  ["EWS", "OBC", "SC", "ST", "Open-PwD", "EWS-PwD", "OBC-PwD", "SC-PwD", "ST-PwD"]
+
+// Each branch has one open place and one in each of `reserved`, and round 1 has filled them all in
+// that order, with ranks that count up from `first_rank`.
+pub fn one_place_each(branches: [Text], reserved: [Text], first_rank: Rank) -> Office {
+  var office = Office()
+  for category in reserved { office.add_category(category) }
+  for branch in branches {
+    office.add_branch(branch, "")
+    for place in office.college.places_in(branch) {
+      office.set_count(place, 1)
+      category = if place.is_open() { "" } else { place.category }
+      office.add_candidate(application("", first_rank + office.candidates.size, category, branch))
+    }
+  }
+
+  office.run_round()
+  office
+}

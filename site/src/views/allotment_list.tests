@@ -1,5 +1,5 @@
 import test_tabs { css, in_row, open_tab }
-import ../helpers { cells, last_download, open_with }
+import ../helpers { a4_width, cells, last_download, open_with }
 import ../rules/fixtures { after_first_round, after_second_round, application, with_id }
 import ../rules/office { Office }
 import ../rules/place { Place }
@@ -126,9 +126,6 @@ test "a filter by reply hides nobody once another tab has run the next round" {
   open_tab("/").click("Run round 3")
   expect tab.is_visible("Round 2 results") and cells(tab, 1).size == 7
 }
-
-// Portrait A4 is this many pixels wide, inside Chromium's margins.
-const a4_width = 718
 
 test "the printed list has each reply as a word, and none of the controls" {
   var office = after_first_round()

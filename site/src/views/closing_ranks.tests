@@ -1,6 +1,6 @@
 import test_tabs { css }
-import ../helpers { last_download, open_with }
-import ../rules/fixtures { after_second_round }
+import ../helpers { a4_width, fits_a4, last_download, open_with }
+import ../rules/fixtures { after_second_round, nine_reserved, one_place_each }
 
 with test_tabs
 
@@ -47,4 +47,14 @@ test "a third round is compared with the second, and a download counts converted
   for control in ["Round 2", "Download closing ranks"] { tab.click(control) }
   expect last_download(tab).lines()[1..4]
     == ["CSE,Open,3,3,20,40", "CSE,SC,1,1,50,50", "CSE,ST,0,0,,"]
+}
+
+test "the closing ranks of ten categories are all printed on portrait A4" {
+  tab = open_with(one_place_each(["CSE"], nine_reserved, 10001))
+  tab.resize(a4_width, 1040)
+  tab.click("Closing ranks")
+  tab.set_printing(true)
+  expect tab.texts(css(".cutoff strong")) == List.filled_by(10, at => "{10001 + at}")
+  expect tab.texts(css("thead th")).last() == "ST-PwD"
+  expect fits_a4(tab, css("th, td, .cutoff strong")) and not tab.overflows_horizontally(css("html"))
 }
