@@ -58,7 +58,8 @@ An explanation is headed by today's rank and categories. Any round in which they
 they were then, on screen and on paper.
 
 A printed list fits portrait A4, without its controls, and the latest gives each reply as a word. It has
-the rows that are on the screen, and says how many of the round's candidates those are.
+the rows that are on the screen, and says how many of the round's candidates those are. Printed closing
+ranks and places have every category, six across, and the rest continue below with the branches named again.
 
 Undo covers the last 50 changes, until the page is reloaded or another tab makes a change.
 
@@ -77,8 +78,8 @@ nothing more is saved until it's discarded.
 ## What's proved
 
 The proofs cover the rules, and not the page around them. Reading what staff type or paste, saving, putting
-facts into words, and drawing or printing them are only tested, and [REVIEWS.md](REVIEWS.md) has known bugs
-there. Nor do the proofs say that a step can't stop with an internal error.
+facts into words, and drawing or printing them are only tested, except as said below, and have the
+[limits](#limits) at the end. Nor do the proofs say that a step can't stop with an internal error.
 
 **Every round**, whatever the candidates and places. See [promises.stet](site/src/rules/promises.stet)
 and [round.stet](site/src/rules/round.stet). To be *competing* is to be floating, awaited, or waiting for
@@ -209,6 +210,7 @@ On examples:
 - The chains, the forecast, and what a reply is said to mean.
 - That discarding unread text erases nothing else, and that saving then works.
 - Forms, imports, downloads, saving, undo and two tabs at once.
+- That the list, the closing ranks and the places fit portrait A4.
 - All that's drawn, which page tests read back and compare with answers worked out by hand.
 
 By hand, with 3,000 candidates, 800 places and six rounds, the page loaded in under half a second, a click

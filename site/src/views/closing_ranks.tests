@@ -13,7 +13,7 @@ test "closing ranks, and how they moved since the round before" {
     == ["from 20", "from 50", "All converted to Open", "from 60", "1 vacant", "No places"]
 
   // Ranks 20 to 40, out of 70.
-  bar = tab.attribute(css("tr[aria-rowindex='2'] .cat-open i"), "style") else ""
+  bar = tab.attribute(css(".pin-first tr[aria-rowindex='2'] .cat-open i"), "style") else ""
   expect bar.contains("left: 28.6%") and bar.contains("width: 28.6%")
 }
 
@@ -57,4 +57,8 @@ test "the closing ranks of ten categories are all printed on portrait A4" {
   expect tab.texts(css(".cutoff strong")) == List.filled_by(10, at => "{10001 + at}")
   expect tab.texts(css("thead th")).last() == "ST-PwD"
   expect fits_a4(tab, css("th, td, .cutoff strong")) and not tab.overflows_horizontally(css("html"))
+
+  // No bar runs into the next column.
+  bars = tab.bounding_boxes(css(".track"))
+  expect bars[0].x + bars[0].width < bars[1].x
 }

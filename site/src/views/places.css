@@ -4,3 +4,5 @@
 
 .count { display: grid; justify-items: center; width: 4.2rem }
 .count input { width: 100%; min-width: 0; text-align: center; font-weight: 700; color: var(--category) }
+
+@media print { .count { justify-items: start } }

@@ -6,7 +6,7 @@ import ../desk
 import ../rules/allot { holders }
 import ../rules/place { Place }
 import ../rules/refusal { Refusal }
-import ./branch_table { BranchRow, branch_columns, branch_rows, category_of }
+import ./branch_table { BranchRow, PrintedTables, branch_columns, branch_rows, category_of }
 import ./category { category_class }
 import ./conversion_order { ConversionOrder }
 import ./unsaved { AskBeforeLeaving, SavedField }
@@ -39,11 +39,11 @@ pub view PlacesScreen() {
 
 view Matrix() {
   live college = desk.current.college
-  live columns = branch_columns(@college)
+  live columns = branch_columns(@college.categories())
     + [column("total", "Total", numeric: true, has_data: false), actions_column("Remove")]
   live matrix = data_table.table(branch_rows(@college), row => row.code, @columns)
 
-  <data_table.Table table={@matrix} label="Places" cards={false}>
+  <data_table.Table table={@matrix} label="Places" cards={false} class="screen-only">
     view cell(row, field) {
       match (field, category_of(field)) {
         (_, some(category)) => <CountField place={Place { branch: row.code, category }}/>
@@ -59,6 +59,18 @@ view Matrix() {
       }
     }
   </data_table.Table>
+  <PrintedTables shown={@matrix} college={@college} label="Places">
+    view cell(row, field) {
+      if category_of(field) is some(category) {
+        place = Place { branch: row.code, category }
+        <div class="count"><b>"{@college.counts.get(place)}"</b><Held place={place}/></div>
+      } else {
+        <b>{row.code}</b>
+        <small>{row.name}</small>
+        <small>"{@college.count_of(@college.places_in(row.code))} in all"</small>
+      }
+    }
+  </PrintedTables>
   if @matrix.page_count > 1 { <data_table.Footer table={@matrix}/> }
 }
 
@@ -74,8 +86,6 @@ view BranchName(row: BranchRow) {
 }
 
 view CountField(place: Place) {
-  live held = holders(desk.current.candidates, place)
-
   <div class="count {category_class(desk.current.college, place.category)}">
     <SavedField
       inputmode="numeric"
@@ -83,8 +93,13 @@ view CountField(place: Place) {
       saved="{desk.current.college.counts.get(place)}"
       on.save={desk.attempt((edit office) => office.set_count(place, parse_count(value)))}
     />
-    if not desk.current.rounds.is_empty() { <small>"{@held} held"</small> }
+    <Held place={place}/>
   </div>
+}
+
+view Held(place: Place) {
+  if desk.current.rounds.is_empty() { return }
+  <small>"{holders(desk.current.candidates, place)} held"</small>
 }
 
 fn parse_count(typed: Str) -> Size {

@@ -71,3 +71,12 @@ test "a count that's raised from 0 and put back doesn't let an empty round be ru
   tab.click("Rounds")
   expect tab.is_disabled("Run round 2")
 }
+
+test "printed places have each count, how many are held, and each branch's total" {
+  tab = open_with(fixtures.after_first_round(), "/?screen=places")
+  tab.set_printing(true)
+  expect tab.texts(css("tbody tr")) == [
+    "CSE Computing 4 in all 2 2 held 1 1 held 1 0 held",
+    "ME Mechanical 2 in all 1 1 held 1 1 held 0 0 held",
+  ]
+}
