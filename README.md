@@ -151,7 +151,7 @@ edits don't cover them. Undo and Redo can go past a round or a reply without ask
 **The rows of a sheet.** See [sheet.stet](site/src/reports/sheet.stet) and the two imports beside it.
 
 - Every line becomes a row, unless all of its cells are blank or the import is refused. Splitting the text
-  into lines, and a line into cells, is only tested.
+  into lines and cells, and finding each cell's column, are only tested.
 - In an import of replies that's accepted, every row below the headings gives a reply or is counted as
   skipped. In one of candidates, every such row adds a candidate or is reported as wrong.
 
@@ -188,7 +188,7 @@ valid history, as by changing a reply, will open.
 
 ## What's only tested
 
-On random seasons, with every kind of edit between rounds:
+On random sheets and saves, and random seasons with every kind of edit between rounds:
 
 - That each round gives just what the textbook algorithm gives, where several lists would keep the rules.
 - That the office reads back after every edit, even from a backup whose numbers are at their limits.
@@ -267,7 +267,8 @@ took about eight seconds.
 
 ## Limits
 
-- Backups aren't signed, and a season has to fit in the browser's 5 MB to be saved there.
+- Backups aren't signed, and a season has to fit in the browser's 5 MB to be saved there. A save is
+  about ten characters longer than a backup for each candidate who has replied.
 - In either import, a row is one line. A quoted cell that runs past the end of its line, as a ditto mark or
   a note with a line break does, refuses the whole import. The page names the first such line.
 - A window can't warn of a loss if it has been closed, or is reloaded before it hears of the save that
@@ -283,9 +284,8 @@ took about eight seconds.
 
 In site/src, `rules/` has the allotment and its proofs, `reports/` works out what's said about a round,
 `desk.stet` holds the state, `saves.stet` tells what one window's save has lost of another's, and `views/`
-draws it all. Saved rounds are run again when they're read, so a
-change to how places are allotted has to keep the old way for the rounds that used it, as `FreezeRule`
-does.
+draws it all. Saved rounds are run again when they're read, so a change to how places are allotted has to
+keep the old way for the rounds that used it, as `FreezeRule` does.
 
 It uses Stet's look, data tables, sortable lists, undo, uploads, icons, dialogs, toasts, tabs, menus and
 tooltips. It leaves out the combobox's MultiSelect, since a few categories are quicker to tick, and

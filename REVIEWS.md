@@ -1,5 +1,8 @@
 # Reviews
 
+The owner has dealt with both of these. Each bug is fixed, apart from the first review's fourth, which is
+among the limits in README.md. That also says how the page behaves today where a question is asked here.
+
 ## 2027-01-08, of 4814bbe
 
 I read the code and drove the built page in Chromium. The allotment held up: 178 rounds of 45 random

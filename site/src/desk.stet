@@ -61,7 +61,8 @@ pub fn dismiss_loss() { @losses.set(Loss {}) }
 // The saved text that couldn't be read, or the latest if there are several.
 pub var unread_text = latest_aside()
 
-// At its next save, the slot puts such text aside under "office.unread", "office.unread.2" and so on.
+// At its next save, the slot puts such text aside under "office.unread", "office.unread.2" and so
+// on.
 fn aside_keys() -> List<Text> {
   Storage.keys(:unsent).filter(key => key.starts_with("office.unread"))
 }

@@ -175,8 +175,9 @@ pub fn two_frozen() -> Office {
 // Don't write it afresh either.
 pub const before_moving_frozen: [u8] = embed "before_moving_frozen.json"
 
-pub const nine_reserved: List<Text> =
-  ["EWS", "OBC", "SC", "ST", "Open-PwD", "EWS-PwD", "OBC-PwD", "SC-PwD", "ST-PwD"]
+pub const nine_reserved: List<Text> = [
+  "EWS", "OBC", "SC", "ST", "Open-PwD", "EWS-PwD", "OBC-PwD", "SC-PwD", "ST-PwD",
+]
 
 // Each branch has one open place and one in each of `reserved`, and round 1 has filled them all in
 // that order, with ranks that count up from `first_rank`.
