@@ -271,6 +271,8 @@ took about eight seconds.
   about ten characters longer than a backup for each candidate who has replied.
 - In either import, a row is one line. A quoted cell that runs past the end of its line, as a ditto mark or
   a note with a line break does, refuses the whole import. The page names the first such line.
+- Only an import of replies accepts a stray quote in an unquoted cell, such as `said "yes"`.
+- Printed closing ranks and places have just the page of branches that's on screen.
 - A window can't warn of a loss if it has been closed, or is reloaded before it hears of the save that
   caused it. So before closing or reloading one of several windows, wait until the others show its changes.
   Nor is a loss noticed if the change was made, or last saved, by an earlier release.
