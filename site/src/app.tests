@@ -1,5 +1,5 @@
 import test_tabs { css, open_tab }
-import ./helpers { figures, open_with, seat_map }
+import ./helpers { figures, open_with, paste_sheet, seat_map, sheet_field }
 import ./rules/fixtures { after_second_round }
 
 with test_tabs
@@ -25,8 +25,8 @@ test "a newcomer reads the rules, sets up a college and runs a round" {
     tab.press("enter")
   }
 
-  for control in ["Rounds", "0 candidates so far", "Import"] { tab.click(control) }
-  tab.type("Rows from a spreadsheet", "Rank,Categories,Choices\n3,SC,IT\n2,,IT\n1,SC,IT")
+  for control in ["Rounds", "0 candidates so far"] { tab.click(control) }
+  paste_sheet(tab, "Rank,Categories,Choices\n3,SC,IT\n2,,IT\n1,SC,IT")
   for control in ["Add 3 candidates", "Rounds", "Run round 1"] { tab.click(control) }
   expect seat_map(tab) == "IT Open 1 SC 3" and figures(tab) == ["2 of 2", "2", "0", "1", "0"]
 }
@@ -73,7 +73,7 @@ test "whatever is being typed, Back and a reload ask before it's lost" {
   (link, opener, field) = each(
     ("Candidates", "Add candidate", "Rank"),
     ("Candidates", "Edit Asha", "Name (optional)"),
-    ("Candidates", "Import", "Rows from a spreadsheet"),
+    ("Candidates", "Import", sheet_field),
     ("Places", "", "Places in ME (Open)"),
     ("Places", "", "Name of ME"),
     ("Places", "", "Branch code"),

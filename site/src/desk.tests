@@ -1,6 +1,6 @@
 import random
 import test_tabs { BrowserTab, css, in_row, open_tab, wait }
-import ./helpers { open_with, standings }
+import ./helpers { open_window, open_with, pass_on, saved_office, standings }
 import ./reports/status { Status }
 import ./rules/fixtures { after_first_round, five_awaited }
 
@@ -47,25 +47,13 @@ test "the browser asks before unsaved work is closed, but not between screens or
   expect tab.browser_messages().has("Leave site?") == is_still_full
 }
 
-// Each window gets a browser of its own, so that it hears of another's save only when it's passed
-// on, as a window that's busy with a large season does.
-fn open_window(name: Str) -> BrowserTab {
-  window = open_with(five_awaited(), browser: name)
-  window.click("List and replies")
-  window
-}
-
-fn pass_on(from: BrowserTab, to: BrowserTab, is_heard: Bool = true) {
-  to.store(:unsent, "office", from.stored(:unsent, "office"), is_heard: is_heard)
-}
-
 fn lost_replies(window: BrowserTab) -> List<Text> { window.texts(css(".lost-changes li")) }
 
 fn is_warning(window: BrowserTab) -> Bool { window.is_visible(css(".lost-changes")) }
 
 test "a window names the replies that another has saved over, until that's dismissed" {
   set_time_limit(120s)
-  (first, second) = (open_window("first"), open_window("second"))
+  (first, second) = (open_window(five_awaited(), "first"), open_window(five_awaited(), "second"))
   for name in ["B", "C"] { first.click(in_row(name, "Freeze")) }
   second.click(in_row("A", "Freeze"))
   is_heard = each(true, false)
@@ -87,7 +75,7 @@ test "a window names the replies that another has saved over, until that's dismi
 }
 
 test "a window warns of a lost change that isn't a reply, and names nobody" {
-  (first, second) = (open_window("first"), open_window("second"))
+  (first, second) = (open_window(five_awaited(), "first"), open_window(five_awaited(), "second"))
   first.type("Convert unfilled places", "ST")
   second.click(in_row("A", "Freeze"))
   pass_on(second, first)
@@ -96,7 +84,7 @@ test "a window warns of a lost change that isn't a reply, and names nobody" {
 }
 
 test "a window that can't save still names what it had saved and has lost" {
-  (first, second) = (open_window("first"), open_window("second"))
+  (first, second) = (open_window(five_awaited(), "first"), open_window(five_awaited(), "second"))
   first.click(in_row("B", "Freeze"))
   first.set_storage_full(true)
   first.click(in_row("C", "Freeze"))
@@ -125,9 +113,7 @@ test "a change or an Undo in a window that was up to date brings no warning" {
 // A change that staff made, to the reply of the candidate with this id or else to what converts.
 data Made { step: Int, id: Int? }
 
-fn office_in(window: BrowserTab) -> Office {
-  backup.read_office(window.stored(:unsent, "office") else "") else panic("it can't be read")
-}
+fn office_in(window: BrowserTab) -> Office { saved_office(window) else panic("it can't be read") }
 
 // The ids of those whose replies differ, and none if what converts does.
 fn differences(one: Office, other: Office) -> List<Int?> {
@@ -138,7 +124,7 @@ fn differences(one: Office, other: Office) -> List<Int?> {
 test "however late saves arrive, a window warns of just the changes that it showed and has lost" {
   set_time_limit(240s)
   var rng = random.new(each(1..=4))
-  windows: List<BrowserTab> = [open_window("a"), open_window("b"), open_window("c")]
+  windows: List<BrowserTab> = ["a", "b", "c"].map(name => open_window(five_awaited(), name))
   var known = List.filled(3, List<Made>()), named = List.filled(3, Set<Text>())
   var is_warned = List.filled(3, false)
   for step in 0..50 {

@@ -1,5 +1,5 @@
 import test_tabs { css }
-import ../helpers { cells, last_download, open_with }
+import ../helpers { cells, last_download, open_with, paste_sheet }
 import ../rules/fixtures { five_awaited, small_office }
 
 with test_tabs
@@ -9,10 +9,9 @@ const headings = "Rank,Name,Categories,Choices\n"
 
 test "an import names each bad line, and adds nobody until they're mended" {
   tab = open_with(small_office(), address)
-  tab.click("Import")
-  tab.type("Rows from a spreadsheet", "Rank,Name,Caste,Choices\n1,Hari,ST,CSE")
+  paste_sheet(tab, "Rank,Name,Caste,Choices\n1,Hari,ST,CSE")
   expect tab.is_visible("The first row has to have the headings Rank, Categories and Choices.")
-  tab.type("Rows from a spreadsheet", headings + "1,Hari,ST,CSE\n1,Indu,,ME\n3,Jai,OBC,ME")
+  paste_sheet(tab, headings + "1,Hari,ST,CSE\n1,Indu,,ME\n3,Jai,OBC,ME")
   expect tab.texts(css(".alert li"))
     == ["Line 3: Rank 1 already belongs to Hari.", "Line 4: There's no category called OBC."]
   expect tab.is_disabled("Add 1 candidate")
@@ -42,8 +41,7 @@ test "made-up candidates join the end of the merit list" {
 
 test "choices that run on into a column with no heading aren't dropped" {
   tab = open_with(small_office(), address)
-  tab.click("Import")
-  tab.type("Rows from a spreadsheet", "Rank,Categories,Choices,\n1,,CSE,\n2,,CSE,ME")
+  paste_sheet(tab, "Rank,Categories,Choices,\n1,,CSE,\n2,,CSE,ME")
   expect tab.texts(css(".alert li"))
     == ["Line 3: “ME” has no heading. Put all of a candidate's choices in one cell."]
   expect tab.is_disabled("Add 1 candidate")
@@ -51,10 +49,9 @@ test "choices that run on into a column with no heading aren't dropped" {
 
 test "an import says which columns it will leave out" {
   tab = open_with(small_office(), address)
-  tab.click("Import")
-  tab.type("Rows from a spreadsheet", headings + "1,Hari,,CSE")
+  paste_sheet(tab, headings + "1,Hari,,CSE")
   expect tab.count(css("dialog .alert")) == 0
-  tab.type("Rows from a spreadsheet", "Rank,Candidate,Categories,Choices,Choice 2\n1,Hari,,CSE,ME")
+  paste_sheet(tab, "Rank,Candidate,Categories,Choices,Choice 2\n1,Hari,,CSE,ME")
   expect tab.texts(css("dialog .alert")) == ["These columns will be left out: Candidate, Choice 2."]
   expect tab.is_enabled("Add 1 candidate")
 }
@@ -75,8 +72,7 @@ test "a quoted cell that runs past its line refuses the import, at the line wher
   rows =
     "Rank,Name,Categories,Choices,Notes\n7,G,,CSE,verified\n8,H,,CSE,{first}\n9,I,,CSE,{second}"
   tab = open_with(five_awaited(), address)
-  tab.click("Import")
-  tab.type("Rows from a spreadsheet", rows.replace(",", "\t"))
+  paste_sheet(tab, rows.replace(",", "\t"))
   expect tab.count(css(".alert li")) == 1 and tab.has_text(css(".alert li"), "Line 3: A quote mark")
   expect tab.is_disabled("Add 0 candidates")
 }

@@ -1,16 +1,12 @@
 import random
 import test_tabs { BrowserTab, css, open_tab }
-import ../helpers { figures, last_download, open_with, seat_map }
+import ../helpers {
+  figures, last_download, open_backup, open_with, open_with_text, save_elsewhere, saved_office,
+  saved_text, seat_map,
+}
 import ../rules/fixtures { after_second_round, small_office }
 
 with test_tabs
-
-fn open_backup(tab: BrowserTab, text: Str) {
-  tab.click("File")
-  tab.click("Open a backup")
-  tab.add_file("allotment.json", "application/json", text.bytes)
-  tab.type(css("input[type=file]"), "allotment.json")
-}
 
 test "a backup brings back every round" {
   tab = open_with(after_second_round())
@@ -31,7 +27,7 @@ test "a round in which the frozen didn't move stays so, until it's taken back an
     open_backup(tab, text)
     tab.click("Replace")
   } else {
-    tab.store(:unsent, "office", text)
+    save_elsewhere(tab, text)
   }
 
   tab.reload()
@@ -75,9 +71,7 @@ test "work that the browser can't save can still be downloaded" {
 }
 
 test "saved text that can't be read is reported" {
-  tab = open_tab("/")
-  tab.store(:unsent, "office", "damaged")
-  tab.reload()
+  tab = open_with_text("damaged")
   expect tab.is_visible(
     "What this browser had saved can't be read, so this is the sample. The File menu downloads what was saved."
   )
@@ -88,7 +82,7 @@ test "saved text that can't be read can be downloaded, whatever is done afterwar
   tab = open_tab("/")
   tab.click("File")
   expect not tab.is_visible("Download what couldn't be read")
-  tab.store(:unsent, "office", "damaged")
+  save_elsewhere(tab, "damaged")
   tab.reload()
 
   tab.set_storage_full(each(false, true))
@@ -118,12 +112,7 @@ test "the warning of a failed save comes into view, and doesn't move what's bein
 const download_unread = "Download what couldn't be read"
 const discard_unread = "Discard what couldn't be read"
 
-fn open_unreadable(text: Str) -> BrowserTab {
-  tab = open_tab("/?screen=places")
-  tab.store(:unsent, "office", text)
-  tab.reload()
-  tab
-}
+fn open_unreadable(text: Str) -> BrowserTab { open_with_text(text, "/?screen=places") }
 
 fn start_college(tab: BrowserTab, branch: Str) {
   for control in ["File", "Start an empty college", "Replace"] { tab.click(control) }
@@ -135,9 +124,7 @@ fn add_branch(tab: BrowserTab, code: Str) {
   tab.press("enter")
 }
 
-fn saved_branches(tab: BrowserTab) -> Text? {
-  read_office(try tab.stored(:unsent, "office"))?.college.branch_codes().join(" ")
-}
+fn saved_branches(tab: BrowserTab) -> Text? { saved_office(tab)?.college.branch_codes().join(" ") }
 
 fn offers_unread(tab: BrowserTab) -> Bool {
   tab.click("File")
@@ -218,9 +205,9 @@ test "discarding doesn't erase a save that this tab hasn't heard of, readable or
   tab = open_unreadable("damaged")
   for control in ["File", discard_unread] { tab.click(control) }
   newer = each(json.encode(small_office()), "also damaged")
-  tab.store(:unsent, "office", newer, is_heard: false)
+  save_elsewhere(tab, newer, is_heard: false)
   tab.click("Discard")
-  expect tab.stored(:unsent, "office") == newer
+  expect saved_text(tab) == newer
   expect offers_unread(tab) == (newer == "also damaged")
 }
 
@@ -234,7 +221,7 @@ test "text that was put aside but can be read isn't discarded until it has been 
 
   open_backup(tab, text)
   for control in ["Replace", "File", discard_unread, "Discard"] { tab.click(control) }
-  expect read_office(tab.stored(:unsent, "office") else "") == after_second_round()
+  expect saved_office(tab) == after_second_round()
   expect not offers_unread(tab)
 }
 
@@ -246,7 +233,7 @@ test "if storage is full even without the unread text, work is saved once there'
   for control in ["File", discard_unread] { tab.click(control) }
 
   // Another tab may have discarded it first, and been unable to save too.
-  if each(false, true) { tab.store(:unsent, "office", none) }
+  if each(false, true) { save_elsewhere(tab, none) }
   is_still_full = each(false, true)
   tab.set_storage_full(is_still_full)
   tab.click("Discard")
@@ -304,9 +291,9 @@ test "however often a save is damaged, each text is offered until it's discarded
     match rng.below(6) {
       0 | 1 => {
         // Only text that has been put aside outlasts the next damage.
-        kept.retain(text => tab.stored(:unsent, "office") != text)
+        kept.retain(text => saved_text(tab) != text)
         kept.push("damaged {step}")
-        tab.store(:unsent, "office", "damaged {step}")
+        save_elsewhere(tab, "damaged {step}")
         tab.reload()
         tab.set_storage_full(rng.chance(0.3))
         add_branch(tab, "A{step}")

@@ -1,6 +1,7 @@
-import json
-import test_tabs { BrowserTab, css, in_row, open_tab }
-import ../helpers { cells, last_download, open_with, seat_map, standings }
+import test_tabs { BrowserTab, css, open_tab }
+import ../helpers {
+  cells, last_download, open_backup, open_with, reply_elsewhere, seat_map, standings,
+}
 import ../rules/fixtures { before_awaiting, three_offers }
 
 with test_tabs
@@ -97,15 +98,7 @@ test "canceling a release changes nothing, and one Undo takes all of one back" {
 test "someone whose Float another tab records while the question is open doesn't lapse" {
   first = open_with(three_offers())
   for control in ["Release places", "3 awaited since round 1"] { first.click(control) }
-  if each("heard", "missed") == "heard" {
-    second = open_tab("/")
-    for control in ["Rank 2, B, ME (Open)", "Float"] { second.click(control) }
-  } else {
-    var office = three_offers()
-    office.decide(2, :float)
-    first.store(:unsent, "office", json.encode(office), is_heard: false)
-  }
-
+  reply_elsewhere(first, [("B", :float)], each(true, false))
   first.click("Release")
   expect standings(first) == "1 floating, 2 waiting, 2 lapsed"
   expect first.texts(css(".group .lapsed")) == ["1", "3"]
@@ -116,9 +109,7 @@ test "someone whose Float another tab records while the question is open doesn't
 
 test "in a backup from before anyone was awaited, every holder has replied" {
   tab = open_tab("/")
-  for control in ["File", "Open a backup"] { tab.click(control) }
-  tab.add_file("old.json", "application/json", before_awaiting)
-  tab.type("Choose a file", "old.json")
+  open_backup(tab, before_awaiting.utf8_lossy())
   tab.click("Replace")
   expect standings(tab) == "3 floating, 2 waiting" and tab.is_disabled("Release places")
   for control in ["Rank 1, A, CSE (Open)", "Withdraw", "Close", "Run round 2"] {

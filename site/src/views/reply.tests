@@ -1,6 +1,5 @@
-import json
 import test_tabs { BrowserTab, css, in_row, open_tab }
-import ../helpers { open_with }
+import ../helpers { open_with, reply_elsewhere }
 import ../rules/fixtures { after_first_round, with_each_reply }
 
 with test_tabs
@@ -61,18 +60,7 @@ test "what another tab records while the question is open isn't replaced" {
   set_time_limit(120s)
   first = with_all_selected()
   first.click("Float 3")
-  if each("heard", "missed") == "heard" {
-    second = open_tab("/")
-    second.click("List and replies")
-    second.click(in_row("Candidate 2", "Withdraw"))
-    second.click(in_row("Candidate 3", "Freeze"))
-  } else {
-    var office = with_each_reply()
-    office.decide(2, :withdraw)
-    office.decide(3, :freeze)
-    first.store(:unsent, "office", json.encode(office), is_heard: false)
-  }
-
+  reply_elsewhere(first, [("Candidate 2", :withdraw), ("Candidate 3", :freeze)], each(true, false))
   (answer, expected, recorded) = each(
     (leave, "Withdraw Withdraw Freeze", "0 replies"),
     (replace_too, "Float Withdraw Freeze", "1 reply"),

@@ -1,19 +1,14 @@
-import json
 import test_tabs { BrowserTab, css, open_tab }
-import ../helpers { cells, last_download, open_with, standings }
+import ../helpers {
+  cells, last_download, open_with, paste_sheet, reply_elsewhere, sheet_field, standings,
+}
 import ../rules/fixtures { five_awaited, three_offers, with_id }
 import ../rules/office { Office }
 
 with test_tabs
 
-const field = "Rows from a spreadsheet"
 const leave = "Leave those, and record the rest"
 const replace_too = "Replace those too"
-
-fn paste(tab: BrowserTab, text: Str) {
-  tab.click("Import replies")
-  tab.type(field, text)
-}
 
 fn statuses(tab: BrowserTab) -> Text {
   tab.click("Candidates")
@@ -25,7 +20,7 @@ test "the download of the awaited records nothing as it is, and can be filled in
   tab.click("Download the awaited")
   sheet = last_download(tab)
   expect sheet.lines().size == 4 and sheet.lines()[3] == "3,C,ME,SC,1,"
-  paste(tab, sheet)
+  paste_sheet(tab, sheet)
   expect tab.is_disabled("Record 0 replies") and tab.count(css(".alert li")) == 0
 
   tab.add_file("awaited.csv", "text/csv", (sheet.trim() + "Freeze\r\n5,E,,,,Wait").bytes)
@@ -38,7 +33,7 @@ test "the download of the awaited records nothing as it is, and can be filled in
 
 test "replies are counted before they're recorded, and one Undo takes them all back" {
   tab = open_with(three_offers())
-  paste(tab, "Rank,Reply\n1,freeze\n2, FLOAT\n3,\n4,Withdraw")
+  paste_sheet(tab, "Rank,Reply\n1,freeze\n2, FLOAT\n3,\n4,Withdraw")
   expect tab.is_visible("Read 1 Float, 1 Freeze, 0 Wait, 1 Withdraw.")
   expect standings(tab) == "3 awaited, 2 waiting"
   tab.click("Record 3 replies")
@@ -50,7 +45,7 @@ test "replies are counted before they're recorded, and one Undo takes them all b
 
 test "every wrong line is shown, and nothing can be recorded" {
   tab = open_with(three_offers())
-  paste(
+  paste_sheet(
     tab,
     "Rank,Name,Reply\n1,a,Freeze\n9,,Float\n4,D,Freeze\n2,C,Withdraw\n3,C,Wait\n5,E,Yes\n1,A,Freeze",
   )
@@ -66,7 +61,7 @@ const with_dittos = "Rank,Reply,Notes\n1,Float,by phone\n2,Float,\"\n3,Freeze,\"
 test "ditto marks refuse an import at their line, unless a CSV has escaped them" {
   set_time_limit(120s)
   tab = open_with(five_awaited())
-  paste(tab, with_dittos.replace(",", "\t"))
+  paste_sheet(tab, with_dittos.replace(",", "\t"))
   expect tab.texts(css(".alert li")) == [
     "Line 3: A quote mark (\") opens a cell that doesn't end on that line, and each row has to be one "
       + "line. Take out that mark and any like it, such as ditto marks, or the line break in the cell.",
@@ -74,13 +69,13 @@ test "ditto marks refuse an import at their line, unless a CSV has escaped them"
   expect tab.is_disabled("Record 0 replies") and standings(tab) == "5 awaited, 1 waiting"
 
   note = each(`""""`, `said "yes"`, `"by phone, twice"`)
-  tab.type(field, with_dittos.replace("\"", note))
+  paste_sheet(tab, with_dittos.replace("\"", note))
   expect tab.texts(css("dialog .alert")) == ["Read 4 Float, 1 Freeze, 0 Wait, 0 Withdraw."]
 }
 
 test "rows that are skipped for a blank Reply are counted, and empty ones aren't" {
   tab = open_with(five_awaited())
-  paste(
+  paste_sheet(
     tab,
     "Rank,Name,Branch,Category,Since round,Reply\n1,A,CSE,Open,1,Float\n2,B,Freeze\n"
       + "3,C,CSE,ST,1,,Freeze\n4,D,ME,Open,1,\n{each("", ",,,,,")}\n",
@@ -104,7 +99,7 @@ const clashing = "Rank,Reply\n1,Float\n2,Freeze\n3,Float"
 
 fn with_question() -> BrowserTab {
   tab = open_with(after_release())
-  paste(tab, clashing)
+  paste_sheet(tab, clashing)
   tab.click("Record 3 replies")
   expect tab.texts(css("dialog b")) == ["0 withdrawals, 1 freeze and 1 lapse"]
   tab
@@ -121,7 +116,7 @@ test "a freeze and a lapse are left or replaced as staff say" {
 test "the question goes on Escape or another tab's round, and what was pasted stays" {
   tab = with_question()
   if each(true, false) { tab.press("escape") } else { open_tab("/").click("Run round 2") }
-  expect not tab.is_visible(replace_too) and tab.value(field) == clashing
+  expect not tab.is_visible(replace_too) and tab.value(sheet_field) == clashing
   expect standings(tab).contains("1 frozen, 1 floating") and standings(tab).ends_with("1 lapsed")
   tab.reload()
   expect tab.browser_messages() == ["Leave site?"]
@@ -129,15 +124,7 @@ test "the question goes on Escape or another tab's round, and what was pasted st
 
 test "an import doesn't replace what another tab records while the question is open" {
   first = with_question()
-  if each("heard", "missed") == "heard" {
-    second = open_tab("/")
-    for control in ["Rank 2, B, ME (Open)", "Withdraw"] { second.click(control) }
-  } else {
-    var office = after_release()
-    office.decide(2, :withdraw)
-    first.store(:unsent, "office", json.encode(office), is_heard: false)
-  }
-
+  reply_elsewhere(first, [("B", :withdraw)], each(true, false))
   first.click(replace_too)
   expect first.is_visible("Recorded 2 replies. Left out 1 candidate whom another tab has changed.")
   expect statuses(first) == "Floating, Withdrawn, Floating, Withdrawn, Waiting"
