@@ -6,6 +6,23 @@ import ./rules/fixtures { after_first_round, five_awaited }
 
 with test_tabs
 
+test "Undo covers the last 50 changes, until the page is reloaded" {
+  set_time_limit(120s)
+  tab = open_with(five_awaited())
+  tab.click("Rank 1, A, CSE (Open)")
+  for turn in 0..51 {
+    tab.click(if turn % 2 == 0 { "Freeze" } else { "Withdraw" })
+  }
+
+  tab.click("Close")
+  for _ in 0..50 { tab.click("Undo") }
+  expect tab.is_disabled("Undo") and tab.is_enabled("Redo")
+  expect tab.texts(css(".group .frozen")) == ["1"]
+  tab.reload()
+  expect tab.is_disabled("Undo") and tab.is_disabled("Redo")
+  expect tab.texts(css(".group .frozen")) == ["1"]
+}
+
 test "a tab whose save failed doesn't go on to erase what another tab has saved" {
   set_time_limit(120s)
   first = open_with(after_first_round())
@@ -72,6 +89,16 @@ test "a window names the replies that another has saved over, until that's dismi
   expect not is_warning(first)
   first.reload()
   expect not is_warning(first)
+}
+
+test "a window names each lapse that another has saved over, and can't undo that save" {
+  (first, second) = (open_window(five_awaited(), "first"), open_window(five_awaited(), "second"))
+  for control in ["Release places", "5 awaited since round 1", "Release"] { first.click(control) }
+  second.click(in_row("A", "Freeze"))
+  pass_on(second, first)
+  expect standings(first) == "4 awaited, 1 frozen, 1 waiting" and first.is_disabled("Undo")
+  expect lost_replies(first)
+    == ["1, A", "2, B", "3, C", "4, D", "5, E"].map(who => "Rank {who}: Lapsed")
 }
 
 test "a window warns of a lost change that isn't a reply, and names nobody" {

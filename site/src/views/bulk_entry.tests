@@ -76,3 +76,31 @@ test "a quoted cell that runs past its line refuses the import, at the line wher
   expect tab.count(css(".alert li")) == 1 and tab.has_text(css(".alert li"), "Line 3: A quote mark")
   expect tab.is_disabled("Add 0 candidates")
 }
+
+test "the usual words for no category mean none, unless the college has a category of that name" {
+  var office = five_awaited()
+  has_ur = each(false, true)
+  if has_ur { office.add_category("UR") }
+  tab = open_with(office, address)
+  paste_sheet(tab, headings + "7,G,gen,CSE\n8,H,UR,CSE\n9,I,-,CSE\n10,J,Open sc,me;cse")
+  for control in ["Add 4 candidates", "Download all"] { tab.click(control) }
+  expect last_download(tab).lines()[7..]
+    == ["7,G,,CSE", if has_ur { "8,H,UR,CSE" } else { "8,H,,CSE" }, "9,I,,CSE", "10,J,SC,ME CSE"]
+}
+
+test "the first five of seven wrong lines are named, and the rest are counted" {
+  tab = open_with(five_awaited(), address)
+  paste_sheet(tab, headings + List.filled_by(7, at => "{11 + at},,,EE").join("\n"))
+  expect tab.texts(css(".alert li"))
+    == [2, 3, 4, 5, 6].map(line => "Line {line}: There's no branch called EE.") + ["And 2 more."]
+}
+
+test "even a column that would be left out can't repeat its heading" {
+  tab = open_with(five_awaited(), address)
+  paste_sheet(tab, "Rank,Categories,Choices,Notes,Notes\n7,,CSE,a,b")
+  expect tab.texts(css("dialog .alert")) == [
+    "That can't be read as a table: two columns have the same name, on line 1.",
+    "These columns will be left out: Notes, Notes.",
+  ]
+  expect tab.is_disabled("Add 0 candidates")
+}

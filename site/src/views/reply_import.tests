@@ -2,7 +2,7 @@ import test_tabs { BrowserTab, css, open_tab }
 import ../helpers {
   cells, last_download, open_with, paste_sheet, reply_elsewhere, sheet_field, standings,
 }
-import ../rules/fixtures { five_awaited, three_offers, with_id }
+import ../rules/fixtures { application, five_awaited, three_offers, with_id }
 import ../rules/office { Office }
 
 with test_tabs
@@ -128,4 +128,30 @@ test "an import doesn't replace what another tab records while the question is o
   first.click(replace_too)
   expect first.is_visible("Recorded 2 replies. Left out 1 candidate whom another tab has changed.")
   expect statuses(first) == "Floating, Withdrawn, Floating, Withdrawn, Waiting"
+}
+
+test "an import goes by today's ranks, and checks a name only if it's given" {
+  var office = five_awaited()
+  office.update_candidate(with_id(office, 1), application("A", 60, "", "CSE ME"))
+  office.update_candidate(with_id(office, 6), application("F", 1, "SC", "CSE ME"))
+  tab = open_with(office)
+  paste_sheet(tab, "Rank,Name,Reply\n1,A,Withdraw")
+  expect tab.texts(css(".alert li")) == ["Line 2: Rank 1 is F, not “A”."]
+  paste_sheet(tab, "Rank,Reply\n1,Withdraw")
+  tab.click("Record 1 reply")
+  expect statuses(tab) == "Withdrawn" + ", Awaited since round 1".repeat(5)
+  expect cells(tab, 2) == ["F", "B", "C", "D", "E", "A"]
+}
+
+test "all of seven unknown ranks are named" {
+  ranks = List.filled_by(7, at => 11 + at)
+  tab = open_with(five_awaited())
+  paste_sheet(tab, "Rank,Reply\n" + ranks.map(rank => "{rank},Wait").join("\n"))
+  expect tab.texts(css(".alert li")) == ranks.map(it => "Line {it - 9}: Nobody has rank {it}.")
+}
+
+test "a column that's ignored may repeat its heading" {
+  tab = open_with(five_awaited())
+  paste_sheet(tab, "Rank,Reply,Notes,Notes\n1,Float,a,b")
+  expect tab.texts(css("dialog .alert")) == ["Read 1 Float, 0 Freeze, 0 Wait, 0 Withdraw."]
 }

@@ -1,6 +1,7 @@
 import test_tabs { css, open_tab }
-import ../helpers { cells, figures, last_download, open_with, seat_map, standings }
+import ../helpers { cells, figures, last_download, open_with, paste_sheet, seat_map, standings }
 import ../rules/fixtures { after_first_round, after_second_round, civil_office, small_office }
+import ../rules/office { Office }
 import ../rules/place { Place }
 
 with test_tabs
@@ -177,4 +178,37 @@ test "the forecast and the chains allow for a frozen holder who takes a converte
   expect seat_map(tab) == "CSE Open +1 converted 1 2 SC 5 ME Open 4 SC 6"
   tab.click("Who moved")
   expect tab.texts(css(".move b")) == ["B", "E", "F", "C", "CSE (ST)"]
+}
+
+test "someone takes the category that the college added first, though the other then stays empty" {
+  var office = Office()
+  office.add_branch("CE", "")
+  for category in ["SC", "PwD"] {
+    office.add_category(category)
+    office.set_count(Place { branch: "CE", category }, 1)
+  }
+
+  tab = open_with(office, "/?screen=candidates")
+  paste_sheet(tab, "Rank,Name,Categories,Choices\n1,P,PwD SC,CE\n2,Q,SC,CE")
+  for control in ["Add 2 candidates", "Rounds", "Run round 1"] { tab.click(control) }
+  expect seat_map(tab) == "CE SC 1 PwD" and tab.count(css(".group.cat-2 .vacant")) == 1
+}
+
+test "one unfilled place converts several, as their frozen holders move to Open" {
+  var office = Office()
+  office.add_branch("CE", "")
+  office.add_category("SC")
+  for (category, count) in [("Open", 1), ("SC", 5)] {
+    office.set_count(Place { branch: "CE", category }, count)
+  }
+
+  fixtures.apply_for_civil(edit office, ["", "SC", "SC", "SC", "SC"])
+  office.run_round()
+  for id in 1..=5 { office.decide(id, :freeze) }
+  tab = open_with(office)
+  tab.type("Convert unfilled places", "SC")
+  expect tab.is_visible("If run now: 0 newly placed, 0 upgraded, 4 converted and 1 left vacant.")
+  tab.click("Run round 2")
+  expect seat_map(tab) == "CE Open +4 converted 1 2 3 4 5 SC"
+  expect tab.count(css(".group.cat-1 .vacant")) == 1
 }
