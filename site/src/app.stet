@@ -7,10 +7,11 @@ import widgets/tooltips
 import ./desk
 import ./rules/office { Office }
 import ./views/candidates { CandidatesScreen }
-import ./views/file_menu { FileMenu, StorageWarnings }
+import ./views/file_menu { FileMenu }
 import ./views/guide { RulesButton }
 import ./views/places { PlacesScreen }
 import ./views/rounds { RoundsScreen }
+import ./views/storage_warnings { StorageWarnings }
 
 const config = site.Config { base: "./" }
 

@@ -1,5 +1,4 @@
 // The office that's open in this browser. Every change to it is saved, and can be undone.
-import router
 import storage
 import extra/undo { History }
 import widgets/toasts
@@ -27,11 +26,8 @@ var writer = new_writer()
 // This is the tab's own, and outlasts a reload.
 live losses = storage.slot("lost", Loss {}, area: :session, shows_notice: false)
 
-live welcomed = storage.slot("welcomed", false)
-
 pub live current: Office = @saved.value.office()
 pub live lost: Loss = @losses.value
-pub live is_new_here = not @welcomed.value
 pub live is_unsaved = @saved.has_failed
 pub live is_unreadable = @saved.is_unreadable
 pub live can_undo = @history.can_undo()
@@ -120,15 +116,6 @@ pub fn discard_unread(seen: Str) fails Refusal {
   check_storage()
 }
 
-live leaving = router.hold_before_leaving(@is_unsaved, "Leave without a backup?")
-
-// Only closing the page loses unsaved work, so a move to another screen goes ahead.
-task allow_other_screens {
-  run while @leaving.is_held
-
-  @leaving.go_on()
-}
-
 // The change is made to a copy, so one that's refused partway leaves nothing behind.
 pub fn change(make_change: fn(edit Office) fails Refusal) fails Refusal {
   @saved.read_again()
@@ -169,12 +156,7 @@ pub fn attempt(make_change: fn(edit Office) fails Refusal) -> ignorable Bool {
   true
 }
 
-pub fn replace_with(replacement: Office) {
-  attempt((edit office) => office = replacement)
-  dismiss_welcome()
-}
-
-pub fn dismiss_welcome() { @welcomed.set(true) }
+pub fn replace_with(replacement: Office) { attempt((edit office) => office = replacement) }
 
 pub fn undo_change() {
   @saved.read_again()

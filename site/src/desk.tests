@@ -49,21 +49,6 @@ test "a tab whose save failed doesn't go on to erase what another tab has saved"
   expect second.is_visible("1 withdrawn")
 }
 
-test "the browser asks before unsaved work is closed, but not between screens or once it's saved" {
-  tab = open_with(after_first_round())
-  tab.set_storage_full(true)
-  tab.type("Convert unfilled places", "ST")
-  for control in ["Places", "Rounds", "Run round 2"] { tab.click(control) }
-  tab.back()
-  expect tab.texts(css("h1")) == ["Places"] and tab.browser_messages().is_empty()
-
-  is_still_full = each(true, false)
-  tab.set_storage_full(is_still_full)
-  tab.type("Convert unfilled places", "None")
-  tab.reload()
-  expect tab.browser_messages().has("Leave site?") == is_still_full
-}
-
 fn lost_replies(window: BrowserTab) -> List<Text> { window.texts(css(".lost-changes li")) }
 
 fn is_warning(window: BrowserTab) -> Bool { window.is_visible(css(".lost-changes")) }

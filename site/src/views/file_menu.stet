@@ -1,7 +1,6 @@
 // Backups, and starting again.
 import browser
 import icons { Icon }
-import json
 import uploads
 import widgets/dialog
 import widgets/menus { Menu, MenuItem }
@@ -10,7 +9,8 @@ import ../desk
 import ../rules/backup { read_office }
 import ../rules/office { Office }
 import ../rules/sample { sample_office }
-import ../saves { Loss }
+import ../welcome
+import ./download { download_backup }
 
 pub view FileMenu() {
   var is_opening = false
@@ -33,10 +33,6 @@ pub view FileMenu() {
 
 pub fn start_empty_college() { ask_to_replace("an empty college", Office()) }
 
-fn download_backup() {
-  Files.download(File([json.encode(desk.current)], "allotment.json"))
-}
-
 action ask_to_replace(description: Text, replacement: Office) {
   skip if running
 
@@ -45,6 +41,7 @@ action ask_to_replace(description: Text, replacement: Office) {
     "The places, candidates and rounds that are here will go. Download a backup first to keep them."
   if await dialog.confirm(question, detail, accept: "Replace", is_destructive: true) {
     desk.replace_with(replacement)
+    welcome.dismiss()
   }
 }
 
@@ -94,44 +91,4 @@ view OpenDialog(on.close) {
       <button on.click={on.close()}>"Cancel"</button>
     </div>
   </dialog.Dialog>
-}
-
-pub view StorageWarnings() {
-  live has_lost = desk.lost != Loss {}
-
-  if not (@has_lost or desk.is_unsaved or desk.is_unreadable) { return }
-  <div class="storage-warning stack screen-only">
-    if @has_lost { <LostChanges lost={desk.lost}/> }
-    if desk.is_unsaved {
-      <div class="alert danger row" role="alert">
-        "This browser couldn't save the last change, so it will be lost when the page is closed."
-        <button on.click={download_backup()}>"Download a backup now"</button>
-      </div>
-    } else if desk.is_unreadable {
-      <p class="alert warning" role="alert">
-        "What this browser had saved can't be read, so this is the sample. "
-        "The File menu downloads what was saved."
-      </p>
-    }
-  </div>
-}
-
-view LostChanges(lost: Loss) {
-  <div class="alert danger lost-changes" role="alert">
-    <b>"Another window has saved over changes that were shown here."</b>
-    if not lost.replies.is_empty() {
-      <p>
-        "What was recorded for {lost.replies.size.with_noun("candidate", "candidates")} wasn't kept. Check each, and record it again."
-      </p>
-      <ul tabindex="0">
-        for reply in lost.replies { <li>{reply}</li> }
-      </ul>
-    }
-    if lost.has_other_changes {
-      <p>
-        "A change to the candidates, the places or the rounds wasn't kept. Check the latest ones."
-      </p>
-    }
-    <button on.click={desk.dismiss_loss()}>"Dismiss this warning"</button>
-  </div>
 }

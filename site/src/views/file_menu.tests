@@ -1,3 +1,4 @@
+import json
 import random
 import test_tabs { BrowserTab, css, open_tab }
 import ../helpers {
@@ -60,23 +61,6 @@ test "a file that's damaged, overfills a category, loses places or repeats a cho
   expect tab.is_visible("That file isn't a backup, or its lists break the rules.")
 }
 
-test "work that the browser can't save can still be downloaded" {
-  tab = open_with(small_office())
-  tab.set_storage_full(true)
-  tab.click("Run round 1")
-  tab.type("Convert unfilled places", "ST")
-  tab.click("Run round 2")
-  tab.click("Download a backup now")
-  expect read_office(last_download(tab))?.rounds.size == 2
-}
-
-test "saved text that can't be read is reported" {
-  tab = open_with_text("damaged")
-  expect tab.is_visible(
-    "What this browser had saved can't be read, so this is the sample. The File menu downloads what was saved."
-  )
-}
-
 test "saved text that can't be read can be downloaded, whatever is done afterwards" {
   set_time_limit(120s)
   tab = open_tab("/")
@@ -90,23 +74,6 @@ test "saved text that can't be read can be downloaded, whatever is done afterwar
   if each(false, true) { tab.reload() }
   for control in ["File", "Download what couldn't be read"] { tab.click(control) }
   expect last_download(tab) == "damaged"
-}
-
-test "the warning of a failed save comes into view, and doesn't move what's being clicked" {
-  set_time_limit(120s)
-  tab = open_with(small_office(), "/?screen=places")
-  tab.resize(each(1200, 360), 500)
-  is_full = each(false, true)
-  tab.set_storage_full(is_full)
-  tab.type("Places in CSE (Open)", "3")
-  for control in ["Remove ME", "Cancel"] { tab.click(control) }
-  expect tab.is_visible("Download a backup now") == is_full
-  tab.click("Category code")
-  if is_full {
-    expect 0.0 < tab.bounding_box("Download a backup now").y < 480.0
-    tab.click("Download a backup now")
-    expect read_office(last_download(tab)) is not none
-  }
 }
 
 const download_unread = "Download what couldn't be read"

@@ -2,12 +2,13 @@
 import icons { Icon }
 import widgets/dialog
 import ../desk
+import ../welcome
 import ./file_menu { start_empty_college }
 
 pub view Welcome() {
   var is_reading = false
 
-  if not desk.is_new_here { return }
+  if not welcome.is_due { return }
   <div class="welcome screen-only">
     <p>
       <b>"This is a made-up college. "</b>
@@ -18,7 +19,7 @@ pub view Welcome() {
     <button
       class="ghost icon small"
       aria-label="Dismiss the welcome"
-      on.click={desk.dismiss_welcome()}
+      on.click={welcome.dismiss()}
     >
       <Icon name={icons.x}/>
     </button>
