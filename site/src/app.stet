@@ -6,6 +6,7 @@ import widgets/toasts
 import widgets/tooltips
 import ./desk
 import ./rules/office { Office }
+import ./saving/unread
 import ./views/candidates { CandidatesScreen }
 import ./views/file_menu { FileMenu }
 import ./views/guide { RulesButton }
@@ -20,7 +21,7 @@ claim before desk.replace_with(_) { dialog.confirm returned true }
 claim before Office.take_back_round(_, _) { dialog.confirm returned true }
 
 // Nor does any discard unread text without asking, since that can't be undone.
-claim before desk.discard_unread(_) { dialog.confirm returned true }
+claim before unread.discard(_) { dialog.confirm returned true }
 
 // Nor does any let a candidate lapse without asking.
 claim before Office.lapse(_, _) { dialog.confirm returned true }

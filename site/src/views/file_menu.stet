@@ -9,6 +9,7 @@ import ../desk
 import ../rules/backup { read_office }
 import ../rules/office { Office }
 import ../rules/sample { sample_office }
+import ../saving/unread
 import ../welcome
 import ./download { download_backup }
 
@@ -21,7 +22,7 @@ pub view FileMenu() {
     <MenuItem on.click={@is_opening = true}>"Open a backup"</MenuItem>
     <MenuItem on.click={start_empty_college()}>"Start an empty college"</MenuItem>
     <MenuItem on.click={ask_to_replace("the sample", sample_office())}>"Load the sample"</MenuItem>
-    if desk.unread_text is some(text) {
+    if unread.offered is some(text) {
       <MenuItem on.click={Files.download(File([text], "allotment-unread.json"))}>
         "Download what couldn't be read"
       </MenuItem>
@@ -55,7 +56,7 @@ action ask_to_discard(seen: Text) {
     accept: "Discard",
     is_destructive: true,
   ) {
-    desk.discard_unread(seen) catch refusal { toasts.show(refusal.reason, kind: :error) }
+    unread.discard(seen) catch refusal { toasts.show(refusal.reason, kind: :error) }
   }
 }
 

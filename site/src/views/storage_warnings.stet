@@ -1,10 +1,11 @@
 // What the page says when a change isn't safely saved, and what it asks before it's closed.
 import router
-import ../desk
 import ../saves { Loss }
+import ../saving/losses
+import ../saving/slot
 import ./download { download_backup }
 
-live leaving = router.hold_before_leaving(desk.is_unsaved, "Leave without a backup?")
+live leaving = router.hold_before_leaving(slot.is_unsaved, "Leave without a backup?")
 
 // Only closing the page loses unsaved work, so a move to another screen goes ahead.
 task allow_other_screens {
@@ -14,17 +15,17 @@ task allow_other_screens {
 }
 
 pub view StorageWarnings() {
-  live has_lost = desk.lost != Loss {}
+  live has_lost = losses.lost != Loss {}
 
-  if not (@has_lost or desk.is_unsaved or desk.is_unreadable) { return }
+  if not (@has_lost or slot.is_unsaved or slot.is_unreadable) { return }
   <div class="storage-warning stack screen-only">
-    if @has_lost { <LostChanges lost={desk.lost}/> }
-    if desk.is_unsaved {
+    if @has_lost { <LostChanges lost={losses.lost}/> }
+    if slot.is_unsaved {
       <div class="alert danger row" role="alert">
         "This browser couldn't save the last change, so it will be lost when the page is closed."
         <button on.click={download_backup()}>"Download a backup now"</button>
       </div>
-    } else if desk.is_unreadable {
+    } else if slot.is_unreadable {
       <p class="alert warning" role="alert">
         "What this browser had saved can't be read, so this is the sample. "
         "The File menu downloads what was saved."
@@ -49,6 +50,6 @@ view LostChanges(lost: Loss) {
         "A change to the candidates, the places or the rounds wasn't kept. Check the latest ones."
       </p>
     }
-    <button on.click={desk.dismiss_loss()}>"Dismiss this warning"</button>
+    <button on.click={losses.dismiss()}>"Dismiss this warning"</button>
   </div>
 }
