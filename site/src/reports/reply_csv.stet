@@ -4,7 +4,7 @@ import unicode
 import ../rules/bulk_reply { BulkReply }
 import ../rules/candidate { Candidate, Reply }
 import ../rules/refusal { Refusal }
-import ./sheet { SheetRow, on_one_line, sheet_rows }
+import ./sheet { Sheet, at_line, on_one_line, reply_rules }
 import ./status { reply_label }
 
 pub fn awaited_csv(candidates: [Candidate]) -> Text {
@@ -25,8 +25,7 @@ pub fn awaited_csv(candidates: [Candidate]) -> Text {
 pub type Reading = accepted(found: BulkReply, skipped: Size) | refused(problems: List<Text>)
 
 pub fn read_replies(candidates: [Candidate], text: Str) -> Reading {
-  // A spreadsheet doesn't escape the quotes in what's copied from it.
-  rows = reply_rows(sheet_rows(text, :allow_stray)) catch refusal {
+  rows = reply_rows(Sheet.read(text, reply_rules)) catch refusal {
     return :refused([refusal.reason])
   }
 
@@ -44,32 +43,18 @@ pub fn count_each(found: BulkReply) -> Text {
 // The rank is none if it isn't a number.
 data Row { line: Int, rank: Int?, name: Text, reply: Text }
 
-fn reply_rows(sheet: [SheetRow]) -> List<Row> {
+fn reply_rows(sheet: Sheet) -> List<Row> {
   claim if succeeds {
-    result.map(row => row.line) == sheet[1..].map(row => row.line)
+    result.map(row => row.line) == sheet.rows.map(row => row.line)
   }
 
-  headings: List<Text> = (sheet.first()?.cells else []).map(unicode.name_key)
-  if not headings.has("rank") or not headings.has("reply") {
-    fail Refusal("The first row has to have the headings Rank and Reply.")
-  }
-
-  for heading in ["Rank", "Name", "Reply"] {
-    if headings.count(it => it == heading.lower_ascii()) > 1 {
-      fail Refusal("Only one column can have the heading {heading}.")
-    }
-  }
-
-  sheet[1..].map(row => Row {
+  sheet.check_layout()
+  sheet.rows.map(row => Row {
     line: row.line,
-    rank: cell(row.cells, headings.find("rank")).to_int(),
-    name: cell(row.cells, headings.find("name")),
-    reply: cell(row.cells, headings.find("reply")),
+    rank: sheet.cell(row, "rank").to_int(),
+    name: sheet.cell(row, "name"),
+    reply: sheet.cell(row, "reply"),
   })
-}
-
-fn cell(row: [Text], column: Size?) -> Text {
-  if column is some(at) and row.get(at) is some(text) { unicode.trim(text) } else { "" }
 }
 
 fn check_rows(rows: [Row], candidates: [Candidate]) -> Reading {
@@ -116,7 +101,7 @@ fn check_rows(rows: [Row], candidates: [Candidate]) -> Reading {
       first_lines[rank] = row.line
       replies[candidate] = row.reply_of(candidate)
     } catch refusal {
-      problems.push("Line {row.line}: {refusal.reason}")
+      problems.push(at_line(row.line, refusal.reason))
     }
   }
 

@@ -63,7 +63,7 @@ test "every candidate is added, or else the sheet is refused where a cell runs p
   var rng = random.new(seed), office = Office(five_awaited().college)
   ranks: List<Int> = [1, 2, 3, 4, 5]
   sheet = draw_sheet("Rank,Categories,Choices", ranks.map(rank => "{rank},SC,CSE"), edit rng)
-  problems = add_from_csv(edit office, sheet.text)
+  problems = add_from_csv(edit office, sheet.text).problems
   if problems.is_empty() { expect office.candidates.map(it => Int(it.rank)) == ranks }
   expect sheet.is_rightly_judged(problems)
 }

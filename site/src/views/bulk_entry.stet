@@ -2,7 +2,7 @@
 import random
 import widgets/dialog
 import ../desk
-import ../reports/candidate_csv { add_from_csv, skipped_columns }
+import ../reports/candidate_csv { Imported, add_from_csv }
 import ../rules/office { Office }
 import ../rules/refusal { Refusal }
 import ../rules/sample
@@ -10,25 +10,22 @@ import ./sheet_dialog { Problems, SheetDialog }
 
 const most_problems_shown = 5
 
-data Preview { count: Int, problems: List<Text> }
-
-fn preview(take office: Office, text: Str) -> Preview {
-  if text.is_blank() { return Preview { count: 0, problems: [] } }
-  before = office.candidates.size
-  problems = add_from_csv(edit office, text)
-  Preview { count: office.candidates.size - before, problems }
+// What an import would do, tried on a copy of the office.
+fn preview(take office: Office, text: Str) -> Imported {
+  if text.is_blank() { Imported {} } else { add_from_csv(edit office, text) }
 }
 
 pub view ImportDialog(on.close) {
   var text = ""
   live found = preview(desk.current, @text)
-  live skipped = skipped_columns(@text)
   live example = "Rank,Name,Categories,Choices\n"
     + "412,Asha K.,{desk.current.college.reserved.last() else ""},{desk.current.college.branch_codes().join(" ")}"
 
   fn add_all() {
     is_added = desk.attempt((edit office) => {
-      if add_from_csv(edit office, @text).first() is some(problem) { fail Refusal(problem) }
+      if add_from_csv(edit office, @text).problems.first() is some(problem) {
+        fail Refusal(problem)
+      }
     })
 
     if is_added { on.close() }
@@ -38,8 +35,8 @@ pub view ImportDialog(on.close) {
     title="Import candidates"
     example={@example}
     text={edit @text}
-    submit_label="Add {@found.count.with_noun("candidate", "candidates")}"
-    can_submit={@found.count > 0 and @found.problems.is_empty()}
+    submit_label="Add {@found.added.with_noun("candidate", "candidates")}"
+    can_submit={@found.added > 0 and @found.problems.is_empty()}
     on.submit={add_all()}
     on.close={on.close()}
   >
@@ -48,9 +45,9 @@ pub view ImportDialog(on.close) {
       "Put spaces between codes, with the favourite branch first."
     </small>
     <Problems problems={@found.problems} most_shown={most_problems_shown}/>
-    if not @skipped.is_empty() {
+    if not @found.skipped_columns.is_empty() {
       <p class="alert warning" role="status">
-        "These columns will be left out: {@skipped.join(", ")}."
+        "These columns will be left out: {@found.skipped_columns.join(", ")}."
       </p>
     }
   </SheetDialog>
