@@ -8,9 +8,10 @@ import ../reports/outcome { Outcome }
 import ../reports/status { Status, silence, statuses_by_id }
 import ../rules/college { College }
 import ../rules/round { Round }
+import ./bulk_reply { BulkReplyButtons }
 import ./category { CategoryBadge }
 import ./download { download_csv }
-import ./reply { BulkReplyButtons, ReplyButtons }
+import ./reply { ReplyButtons }
 
 fn columns(takes_replies: Bool) -> List<data_table.Column> {
   outcomes = Outcome.all.map(it => FilterOption { value: it.name, label: it.label })

@@ -7,11 +7,12 @@ import ../desk
 import ../reports/candidate_csv { candidates_csv }
 import ../reports/status { Status, silence }
 import ../rules/candidate { Candidate }
-import ./bulk_entry { ImportDialog, MakeUpDialog }
 import ./candidate_form { CandidateForm }
+import ./candidate_import { CandidateImport }
 import ./candidate_sheet { CandidateSheet }
 import ./category { CategoryBadge }
 import ./download { download_csv }
+import ./make_up { MakeUpDialog }
 
 data Row {
   id: Int,
@@ -78,7 +79,7 @@ pub view CandidatesScreen() {
 
   match @popup {
     :closed => {}
-    :importing => <ImportDialog on.close={@popup = :closed}/>
+    :importing => <CandidateImport on.close={@popup = :closed}/>
     :making_up => <MakeUpDialog on.close={@popup = :closed}/>
     :adding => <CandidateForm key="new" existing={none} on.close={@popup = :closed}/>
     :editing(candidate) => <CandidateForm

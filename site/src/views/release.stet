@@ -5,7 +5,7 @@ import widgets/menus { Menu, MenuItem }
 import widgets/toasts
 import ../desk
 import ../rules/release { Release, awaited_by }
-import ./reply { left_out }
+import ./bulk_reply { left_out }
 
 pub view ReleaseMenu() {
   live rounds = desk.current.rounds.size

@@ -3,6 +3,3 @@
 .reply .withdraw { flex: none }
 .freeze[aria-pressed="true"] { background: light-dark(#2b4c8c, #9db8f0); color: var(--card) }
 .withdraw[aria-pressed="true"] { background: var(--primary); color: var(--primary-foreground) }
-
-.answers { display: grid; gap: 0.5rem }
-.answers button { width: 100% }

@@ -1,31 +1,18 @@
 // The dialog that records replies from a spreadsheet.
 import ../desk
 import ../reports/reply_csv { count_each, read_replies }
-import ../rules/bulk_reply { BulkReply, OnClash }
-import ./reply { ClashDialog, record_replies }
+import ./bulk_reply { ClashDialog, reply_recorder }
 import ./sheet_dialog { Problems, SheetDialog }
 
 pub view ReplyImport(on.close) {
   var text = ""
-  var asking: BulkReply? = none
+  live recorder = reply_recorder(on.record: on.close())
   live reading = read_replies(desk.current.candidates, @text)
   live count = if @reading is :accepted(found, _) { found.replies.size } else { 0 }
 
-  // As with selected rows, the question goes if another tab runs a round or takes one back.
-  task drop_question {
-    restart on desk.current.rounds.size
-
-    @asking = none
-  }
-
   fn start() {
     :accepted(found, _) = @reading else return
-    if found.needs_asking() { @asking = found } else { record(found, :leave) }
-  }
-
-  fn record(found: BulkReply, on_clash: OnClash) {
-    @asking = none
-    if record_replies(found, on_clash) { on.close() }
+    @recorder.start(found, "the {@count.with_noun("imported reply", "imported replies")}")
   }
 
   <SheetDialog
@@ -55,12 +42,5 @@ pub view ReplyImport(on.close) {
       }
     }
   </SheetDialog>
-  if @asking is some(found) {
-    <ClashDialog
-      reply={found}
-      description="the {found.replies.size.with_noun("imported reply", "imported replies")}"
-      on.answer={record(found, value)}
-      on.close={@asking = none}
-    />
-  }
+  <ClashDialog recorder={@recorder}/>
 }

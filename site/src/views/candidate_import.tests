@@ -29,16 +29,6 @@ test "a file is imported as one step, which Undo takes back" {
   expect cells(tab, 1).size == 7
 }
 
-test "made-up candidates join the end of the merit list" {
-  tab = open_with(small_office(), address)
-  tab.click("Make some up")
-  tab.type("How many, up to 1,000", "5000")
-  expect tab.is_disabled("Make them up")
-  tab.type("How many, up to 1,000", "5")
-  tab.click("Make them up")
-  expect cells(tab, 2).size == 12 and cells(tab, 2)[6] == "Gita"
-}
-
 test "choices that run on into a column with no heading aren't dropped" {
   tab = open_with(small_office(), address)
   paste_sheet(tab, "Rank,Categories,Choices,\n1,,CSE,\n2,,CSE,ME")
