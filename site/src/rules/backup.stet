@@ -11,7 +11,7 @@ pub fn read_office(text: Str) -> Office? {
   claim result is none or result == json.try_decode<Office>(text)
   claim if result is some(office) {
     every round in office.rounds {
-      round.refuses_fairly() and (round.converts_correctly() or round.converts_everything())
+      round.refuses_fairly() and (round.converts_correctly() or round.has_provisional_counts())
     }
   }
 

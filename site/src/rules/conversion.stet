@@ -1,12 +1,17 @@
-// Turning unfilled reserved places into open ones.
+// Turning unfilled reserved places into open ones. Every round does that in two stages.
+//
+// 1. `match_and_convert` decides who gets what, as if every unfilled place that may convert were
+//    open. The counts that it leaves are only provisional.
+// 2. `settle_counts` moves nobody. It starts again from the college's counts, and converts only as
+//    many places as the open holders need.
 import ./college { College }
 import ./matching {
   Applicant, are_in_range, holders_fit, is_as_good, is_fair, total_at, wastes_nothing,
 }
 import ./place { Counts, Place }
 
-// Matches the applicants, converts whatever is unfilled among `convertible`, and matches them
-// again. Those who then move up may leave more places unfilled, so it goes on until none do.
+// The first stage matches the applicants, converts whatever is unfilled among `convertible`, and
+// matches them again. Those who then move up may leave more unfilled, so it goes on until none do.
 pub fn match_and_convert(
   applicants: [Applicant],
   edit counts: Counts,
@@ -79,8 +84,8 @@ fn convert_unfilled(edit counts: Counts, filled: Counts, convertible: [Place]) -
   has_converted
 }
 
-// The counts once each branch has converted just enough for its open holders, in staff's order.
-pub fn convert_as_needed(college: College, filled: Counts) -> Counts {
+// In the second stage, each branch converts just enough for its open holders, in staff's order.
+pub fn settle_counts(college: College, filled: Counts) -> Counts {
   claim terminates
   claim converts_no_extra(college.counts, result, filled)
   claim every place: Place {
@@ -103,13 +108,15 @@ pub fn convert_as_needed(college: College, filled: Counts) -> Counts {
       }
     }
 
-    convert_needed_among(edit counts, filled, college.places_of(category))
+    cover_shortfall(edit counts, filled, college.places_of(category))
   }
 
   counts
 }
 
-fn convert_needed_among(edit counts: Counts, filled: Counts, places: [Place]) {
+// Each of `places` gives its branch the open places that it still lacks, from those that are
+// unfilled.
+fn cover_shortfall(edit counts: Counts, filled: Counts, places: [Place]) {
   claim terminates
   claim converts_no_extra(old counts, counts, filled)
   claim every place in places { has_given_enough(place, counts, filled) }

@@ -4,7 +4,7 @@ import json { Json }
 import ./allot { holdings_are_valid, is_merit_list, wanted_places_are_filled }
 import ./candidate { Candidate, FreezeRule }
 import ./college { College }
-import ./conversion { convert_as_needed }
+import ./conversion { settle_counts }
 import ./place { Counts, Place, others_add_up_to_no_more }
 import ./promises {
   Allotment, filled, follows_order, loses_no_reservation_for_nothing, no_count_is_exceeded,
@@ -36,7 +36,7 @@ pub fn Round.run(college: College, candidates: [Candidate]) -> Round {
   claim result.converts_correctly()
   claim loses_no_reservation_for_nothing(result.list, college.counts, result.counts)
 
-  round = Round.converting_everything(college, candidates, :keeps_branch).converting_as_needed()
+  round = Round.provisional(college, candidates, :keeps_branch).settled()
 
   // A branch keeps its total, so one whose open count hasn't grown has lost nothing.
   prove every place: Place {
@@ -51,27 +51,23 @@ pub fn Round.run(college: College, candidates: [Candidate]) -> Round {
   round
 }
 
-// This decides who gets what. Earlier releases stopped here, and saved these counts.
-fn Round.converting_everything(
-  college: College,
-  candidates: [Candidate],
-  freeze_rule: FreezeRule,
-) -> Round {
+// The first of a round's two stages, which conversion.stet describes. It decides who gets what.
+fn Round.provisional(college: College, candidates: [Candidate], freeze_rule: FreezeRule) -> Round {
   proved require is_merit_list(candidates), holdings_are_valid(candidates, college.counts)
   claim terminates
   claim entrants(result.list) == candidates and identical(result.college, college)
   claim result.freeze_rule == freeze_rule
   claim result.refuses_fairly()
-  claim result.converts_everything()
+  claim result.has_provisional_counts()
 
   var counts = copy college.counts
   list = allot.allot(candidates, edit counts, college.convertible(), freeze_rule)
   Round { college, counts, list, freeze_rule }
 }
 
-// The same list, but the places that nobody took stay reserved.
-fn Round.converting_as_needed(take self) -> Round {
-  proved require @refuses_fairly(), @converts_everything()
+// The second stage keeps the list, but the places that nobody took stay reserved.
+fn Round.settled(take self) -> Round {
+  proved require @refuses_fairly(), @has_provisional_counts()
   claim terminates
   claim identical(result.list, @list) and identical(result.college, @college)
   claim result.freeze_rule == @freeze_rule
@@ -87,7 +83,7 @@ fn Round.converting_as_needed(take self) -> Round {
     taken.get(place) == filled(@list, place) <= @counts.get(place)
   }
 
-  counts = convert_as_needed(@college, taken)
+  counts = settle_counts(@college, taken)
 
   // A branch that was still short would have converted everything, and that was enough.
   prove every place: Place { taken.get(place) <= counts.get(place) } by {
@@ -103,13 +99,12 @@ fn Round.converting_as_needed(take self) -> Round {
 // doesn't say how a round converted places, so its counts may be those of either rule.
 pub fn Round.is_reproducible(self) -> Bool {
   claim if result {
-    @refuses_fairly() and (@converts_correctly() or @converts_everything())
+    @refuses_fairly() and (@converts_correctly() or @has_provisional_counts())
   }
 
-  again = Round.converting_everything(@college, entrants(@list), @freeze_rule)
+  again = Round.provisional(@college, entrants(@list), @freeze_rule)
   again.list == @list
-    and (again.counts.agree_with(@counts)
-      or again.converting_as_needed().counts.agree_with(@counts))
+    and (again.counts.agree_with(@counts) or again.settled().counts.agree_with(@counts))
 }
 
 pub spec fn Round.refuses_fairly(self) -> Bool {
@@ -135,9 +130,9 @@ pub spec fn Round.converts_correctly(self) -> Bool {
     }
 }
 
-// The rule of earlier releases. Every branch keeps its total. A reserved count that staff have let
-// convert shrinks to just the places that were filled, and any other stays as it was.
-pub spec fn Round.converts_everything(self) -> Bool {
+// The counts after the first stage. Every branch keeps its total. A reserved count that staff have
+// let convert has shrunk to just the places that were filled, and any other is as it was.
+pub spec fn Round.has_provisional_counts(self) -> Bool {
   (every branch: Text { @counts.total_in(branch) == @college.counts.total_in(branch) })
     and every place: Place {
       place.is_open()
