@@ -8,7 +8,7 @@ import ./rules/backup { read_office }
 import ./rules/candidate { Candidate }
 import ./rules/office { Office }
 
-// As text it's a backup with one more field, which earlier releases didn't save.
+// As text it's a backup with one more field, which the saves in rules/old_saves.stet lack.
 pub type Save { flat: format.Flat<Office>, lineage: Lineage = Lineage {} }
 pub Save is Json { is_saved = true }
 

@@ -1,6 +1,6 @@
-import ../rules/backup { old_season }
 import ../rules/candidate { FreezeRule }
 import ../rules/fixtures { after_first_round, after_second_round, application, with_id }
+import ../rules/forgery { season_before_moving_frozen }
 import ../rules/seasons { all_places, random_season }
 import ../rules/model
 import ../rules/round { Round }
@@ -114,7 +114,7 @@ test "whoever is 3rd in line gets the place or better once 3 more are added, and
 
 test "every sentence of every explanation is true of its round" (seed: Int) {
   office = random_season(seed).last() else panic("a season is never empty")
-  for round in office.rounds + old_season(seed).rounds[office.rounds.size - 1..] {
+  for round in office.rounds + season_before_moving_frozen(seed).rounds[office.rounds.size - 1..] {
     for line in round.list {
       expect is_true_headline(headline(line), line)
       for step in steps(round, line) {

@@ -1,23 +1,18 @@
 // What staff need to know before they run a round.
 import ../rules/office { Office }
+import ../rules/old_saves
 import ./outcome { Totals }
 
 // Says why there's no point in running a round yet.
 pub fn obstacle(office: Office) -> Text? {
   if office.college.counts.total() == 0 { return "Add some places first." }
   if office.candidates.is_empty() { return "Add some candidates first." }
-  if office.is_as_last_round_left_it() and not has_overdue_move(office) {
+  if office.is_as_last_round_left_it() and not old_saves.has_overdue_move(office) {
     return "Round {office.rounds.size + 1} would change nothing. "
       + "Record a freeze or withdrawal, or release or convert places."
   }
 
   none
-}
-
-// A round from an earlier release may have left an open place that someone who has frozen can take.
-fn has_overdue_move(office: Office) -> Bool {
-  office.rounds.last()?.freeze_rule == :keeps_place
-    and office.next_round().list.any(line => line.place != line.candidate.held)
 }
 
 pub fn forecast(office: Office) -> Text {

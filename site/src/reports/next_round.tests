@@ -1,4 +1,4 @@
-import ../rules/backup { old_season }
+import ../rules/forgery { season_before_moving_frozen }
 import ../rules/seasons { random_season }
 
 test "just after a round of either rule, another can be run only if it would move someone" (
@@ -6,7 +6,7 @@ test "just after a round of either rule, another can be run only if it would mov
 ) {
   set_time_limit(120s)
   latest = random_season(seed).last() else panic("a season is never empty")
-  for office in [latest, old_season(seed)] {
+  for office in [latest, season_before_moving_frozen(seed)] {
     would_move = office.next_round().list.any(line => line.place != line.candidate.held)
     expect (obstacle(office) is none) == would_move
   }

@@ -3,11 +3,12 @@ import json
 import ./candidate { Candidate }
 import ./college { College }
 import ./office { Office, after_round }
-import ./round { entrants }
+import ./old_saves
+import ./round { Round, entrants }
 
 // Decoding tests the claims on Office and Round, and this checks the rest.
 pub fn read_office(text: Str) -> Office? {
-  // Opening moves nobody, whichever release wrote the text.
+  // Opening moves nobody, whichever version of the page wrote the text.
   claim result is none or result == json.try_decode<Office>(text)
   claim if result is some(office) {
     every round in office.rounds {
@@ -18,10 +19,22 @@ pub fn read_office(text: Str) -> Office? {
   found = try json.try_decode<Office>(text)
   is_sound = is_well_formed(found.college, found.candidates)
     and found.rounds.all(
-      round => is_well_formed(round.college, entrants(round.list)) and round.is_reproducible()
+      round => is_well_formed(round.college, entrants(round.list)) and is_reproducible(round)
     )
     and silences_follow_rounds(found)
   if is_sound { found } else { none }
+}
+
+// Whether it comes out the same when it's run again, which a round from a file may not.
+fn is_reproducible(round: Round) -> Bool {
+  claim if result {
+    round.refuses_fairly() and (round.converts_correctly() or round.has_provisional_counts())
+  }
+
+  again = Round.provisional(round.college, entrants(round.list), round.freeze_rule)
+  again.list == round.list
+    and (old_saves.was_never_settled(round, again)
+      or again.settled().counts.agree_with(round.counts))
 }
 
 // Whoever is awaited was left so by the round before, and whoever has lapsed was awaited first.

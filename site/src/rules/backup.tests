@@ -1,144 +1,15 @@
 import random
-import ./candidate { FreezeRule }
-import ./fixtures { after_first_round, after_second_round, civil_counts, with_id }
-import ./place { Counts, Place }
-import ./promises { Allotment }
+import ./fixtures { after_first_round, after_second_round, with_id }
+import ./forgery { Forgery }
+import ./place { Place }
 import ./seasons { random_change, random_season }
-import ./model
-
-test "whatever staff do, what's saved can be read back" (seed: Int) {
-  for office in random_season(seed) { expect read_office(json.encode(office)) == office }
-}
-
-// The first release wrote this. It has a withdrawal, a freeze, a conversion, a late entrant and an
-// exchange of places. Don't write it afresh, since it stands for what offices have already saved.
-const first_release: [u8] = embed "first_release.json"
-
-test "a backup from the first release still opens" {
-  office = read_office(first_release.utf8_lossy()) else panic("it was refused")
-  expect office.rounds.size == 3
-  expect office.candidates.map(it => it.held?.branch else "-").join(" ")
-    == "- CSE ME CSE CSE CSE ME -"
-}
-
-test "a backup whose round converted places that nobody took opens with its counts as they were" {
-  office = fixtures.converted_everything()
-  expect civil_counts(office.college.counts) == [5, 0, 0]
-  expect office.rounds.map(round => civil_counts(round.counts)) == [[5, 0, 0]]
-}
-
-test "a backup from when silence counted as floating opens with the same round" {
-  office = read_office(fixtures.before_awaiting.utf8_lossy()) else panic("it was refused")
-  expect office.rounds.map(it => (it.college, it.counts, it.list))
-    == fixtures.three_offers().rounds.map(it => (it.college, it.counts, it.list))
-  expect office.candidates.all(it => it.awaited_since is none)
-}
-
-test "a backup from when the frozen never moved opens with everyone in the same place" {
-  office = read_office(fixtures.before_moving_frozen.utf8_lossy()) else panic("it was refused")
-  expect fixtures.holdings(office) == "B CSE (SC), C CSE (ST), D CSE (Open), E ME (Open), F ME (SC)"
-  expect read_office(json.encode(office)) == office
-}
-
-test "an old round keeps its counts under a new one, unless it's taken back and run again" {
-  var office = fixtures.converted_everything()
-  fixtures.apply_for_civil(edit office, [""])
-  office.run_round()
-  expect read_office(json.encode(office)) == office
-  expect office.rounds.map(round => civil_counts(round.counts)) == [[5, 0, 0], [5, 0, 0]]
-
-  for at in [1, 0] { office.take_back_round(copy office.rounds[at]) }
-  office.run_round()
-  expect civil_counts(office.college.counts) == [2, 1, 2]
-}
-
-test "a season reads back though each of its rounds would differ under the other's rule" {
-  var office = fixtures.converted_everything()
-  office.set_count(Place { branch: "CE", category: "SC" }, 3)
-  fixtures.apply_for_civil(edit office, ["", "", "", ""])
-  office.run_round()
-  expect office.rounds.map(round => civil_counts(round.counts)) == [[5, 0, 0], [6, 0, 2]]
-  expect read_office(json.encode(office)) == office
-}
-
-// A backup's fields without its rules, so that a test can edit it as anyone could.
-data Forgery is json.Json {
-  college: College,
-  candidates: List<Candidate>,
-  rounds: List<ForgedRound>,
-  next_id: Int,
-}
-
-data ForgedRound is json.Json {
-  college: College,
-  counts: Counts,
-  list: List<Allotment>,
-  freeze_rule: FreezeRule?,
-}
-
-fn Forgery.new(office: Office) -> Forgery {
-  untouched = json.try_decode<Forgery>(json.encode(office)) else panic("the format has changed")
-  if untouched.is_refused() { panic("it's refused before it has been edited") }
-  untouched
-}
-
-fn Forgery.is_refused(self) -> Bool { read_office(json.encode(self)) is none }
 
 const computing = Place.open_in("CSE")
 const computing_sc = Place { branch: "CSE", category: "SC" }
 const computing_st = Place { branch: "CSE", category: "ST" }
 
-// The backup that a release in which the frozen never moved would write after the next round. It's
-// worked out by the textbook.
-fn Forgery.after_old_round(office: Office) -> Forgery {
-  places = model.textbook_round(office, :keeps_place)
-  counts = model.textbook_counts(office, places)
-  list = List.filled_by(places.size, who => Allotment {
-    candidate: office.candidates[who],
-    place: places[who],
-  })
-
-  var file = Forgery(office)
-  file.rounds.push(ForgedRound { college: office.college, counts, list, freeze_rule: none })
-  file.college.counts = counts
-  file.candidates = list.map(line => after_round(line, file.rounds.size))
-  file
-}
-
-// A random season whose last round was run by that release.
-pub fn old_season(seed: Int) -> Office {
-  season = random_season(seed)
-  read_office(json.encode(Forgery.after_old_round(season[season.size - 2])))
-    else panic("it was refused")
-}
-
-test "any season opens unchanged if the frozen didn't move in its last round" (seed: Int) {
-  season = random_season(seed)
-  file = Forgery.after_old_round(season[season.size - 2])
-  var office = read_office(json.encode(file)) else panic("it was refused")
-  expect office.candidates == file.candidates
-  expect office.rounds.map(it => it.list) == file.rounds.map(it => it.list)
-
-  var carried_on = copy office
-  carried_on.run_round()
-  expect read_office(json.encode(carried_on)) == carried_on
-
-  office.take_back_round(copy office.rounds[office.rounds.size - 1])
-  office.run_round()
-  expect office == season.last()
-}
-
-test "a round is refused if its frozen holders follow the other rule than it says" {
-  var unmoved = Forgery.after_old_round(fixtures.two_frozen())
-  expect not unmoved.is_refused()
-  unmoved.rounds[1].freeze_rule = :keeps_branch
-  expect unmoved.is_refused()
-
-  var office = fixtures.two_frozen()
-  office.run_round()
-  var moved = Forgery(office)
-  moved.rounds[1].freeze_rule = none
-  expect moved.is_refused()
+test "whatever staff do, what's saved can be read back" (seed: Int) {
+  for office in random_season(seed) { expect read_office(json.encode(office)) == office }
 }
 
 test "a round that turns 6 places into 33 is refused" {
@@ -173,39 +44,6 @@ test "a round that converts too little or too much is refused" {
   (at, depth) = each((0, 1), (1, 0))
   file.rounds[at].college.conversion_depth = Size(depth)
   expect file.is_refused()
-}
-
-test "a round whose counts follow neither rule of conversion is refused" {
-  var file = Forgery(fixtures.converted_everything())
-  (st, sc) = (each(0..=2), each(0..=2))
-  for (category, count) in [("Open", 5 - st - sc), ("ST", st), ("SC", sc)] {
-    file.rounds[0].counts.set(Place { branch: "CE", category }, Size(count))
-  }
-
-  expect file.is_refused() == ((st, sc) != (0, 0) and (st, sc) != (1, 2))
-}
-
-test "any season opens if its last round converted everything, and can be carried on" (seed: Int) {
-  var file = Forgery(random_season(seed).last() else panic("a season is never empty"))
-  edit last = file.rounds[file.rounds.size - 1]
-  for place in last.college.convertible() {
-    unfilled = last.counts.get(place) - last.list.count(line => line.place == place)
-    open = Place.open_in(place.branch)
-    last.counts.set(place, last.counts.get(place) - unfilled)
-    last.counts.set(open, last.counts.get(open) + unfilled)
-  }
-
-  file.college.counts = last.counts
-  var office = read_office(json.encode(file)) else panic("it was refused")
-  expect json.encode(office) == json.encode(file)
-
-  var rng = random.new(seed)
-  for _ in 0..14 {
-    random_change(edit office, edit rng) catch _ { continue }
-  }
-
-  office.run_round()
-  expect read_office(json.encode(office)) == office
 }
 
 test "a round whose conversion would overflow is refused" {
@@ -288,7 +126,7 @@ test "a college can't repeat a code, or leave one out of its conversion order" {
 test "a backup with as many places as can be counted isn't made unreadable by adding one" {
   var file = Forgery(after_first_round())
   file.college.counts.set(computing_st, (1 << 56) - 5)
-  var office = read_office(json.encode(file)) else panic("it was refused")
+  var office = file.opened()
   expect office.set_count(computing, 3) fails _
   expect read_office(json.encode(office)) == office
 }
@@ -303,7 +141,7 @@ test "what's saved can be read back even if a backup's numbers were at their lim
     file.next_id = Int.max_value() - 1
   }
 
-  var office = read_office(json.encode(file)) else panic("it was refused")
+  var office = file.opened()
   var rng = random.new(seed)
   for step in 1..=20 {
     if step % 10 == 0 { office.run_round() }

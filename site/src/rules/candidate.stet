@@ -17,7 +17,7 @@ pub type Decision = float | freeze | withdraw | lapse
 pub Decision is Json
 
 // What a freeze keeps. Someone who keeps their branch moves into an open place there when they can.
-// Only rounds from earlier releases kept them in the very place that they held.
+// Every new round is `:keeps_branch`, and `:keeps_place` is only for old_saves.stet.
 pub type FreezeRule = keeps_place | keeps_branch
 pub FreezeRule is Json
 

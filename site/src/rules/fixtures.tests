@@ -91,14 +91,6 @@ pub fn civil_counts(counts: Counts) -> List<Size> {
   ["Open", "ST", "SC"].map(category => counts.get(Place { branch: "CE", category }))
 }
 
-// A release that converted every unfilled place wrote this, after one round of `civil_office` with
-// two candidates. Don't write it afresh, since it stands for what offices have already saved.
-const converted_everything_text: [u8] = embed "converted_everything.json"
-
-pub fn converted_everything() -> Office {
-  read_office(converted_everything_text.utf8_lossy()) else panic("it was refused")
-}
-
 // Of three holders, the first has withdrawn, the second has frozen and the third floats.
 pub fn with_each_reply() -> Office {
   var office = civil_office(["", "", ""])
@@ -126,10 +118,6 @@ pub fn three_offers() -> Office {
   office.run_round()
   office
 }
-
-// A release that took silence for floating wrote this backup of `three_offers`. Don't write it
-// afresh either.
-pub const before_awaiting: [u8] = embed "before_awaiting.json"
 
 // CSE has 1 open place, 1 SC and 1 ST, and ME has 1 open and 1 SC. A to F have the ranks and ids 1
 // to 6. B, E and F have SC, and C has ST. Round 1 has filled every place, in that order, and all
@@ -171,10 +159,6 @@ pub fn two_frozen() -> Office {
   office
 }
 
-// A release in which nobody who had frozen moved wrote this backup, after round 2 of `two_frozen`.
-// Don't write it afresh either.
-pub const before_moving_frozen: [u8] = embed "before_moving_frozen.json"
-
 pub const nine_reserved: List<Text> = [
   "EWS", "OBC", "SC", "ST", "Open-PwD", "EWS-PwD", "OBC-PwD", "SC-PwD", "ST-PwD",
 ]
@@ -196,3 +180,20 @@ pub fn one_place_each(branches: [Text], reserved: [Text], first_rank: Rank) -> O
   office.run_round()
   office
 }
+
+// Older versions of the page wrote these backups, as old_saves.stet describes. Don't write them
+// afresh, since they stand for what offices have already saved.
+
+// This has a withdrawal, a freeze, a conversion, a late entrant and an exchange of places.
+pub const first_version: [u8] = embed "old_saves/first_version.json"
+
+// This is one round of `civil_office` with two candidates.
+pub const before_settling: [u8] = embed "old_saves/before_settling.json"
+
+// This is `three_offers`.
+pub const before_awaiting: [u8] = embed "old_saves/before_awaiting.json"
+
+// This is round 2 of `two_frozen`.
+pub const before_moving_frozen: [u8] = embed "old_saves/before_moving_frozen.json"
+
+pub fn opened(backup: [u8]) -> Office { read_office(backup.utf8_lossy()) else panic("it was refused") }

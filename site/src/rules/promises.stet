@@ -69,8 +69,8 @@ pub spec fn has_no_room_for(
   }
 }
 
-// Someone is in a reserved place only if the branch's Open places have no room for them. Earlier
-// releases promised that just to those who floated.
+// Someone is in a reserved place only if the branch's Open places have no room for them. Under
+// `:keeps_place`, that's promised just to those who floated.
 pub spec fn open_places_come_first(list: [Allotment], counts: Counts, rule: FreezeRule) -> Bool {
   every line in list {
     is_promised = rule == :keeps_branch or line.candidate.decision == :float

@@ -22,7 +22,7 @@ test "floating may lead up, but not down, out or to a place that wasn't asked fo
   expect not line(1, none, Place { branch: "CSE", category: "SC" }).respects_decision(:keeps_branch)
 }
 
-test "a freeze may lead only to Open in the same branch, and not even there in an earlier release" {
+test "a freeze may lead only to Open in the same branch, and not even there under the old rule" {
   (sc, st) = (Place { ..computing, category: "SC" }, Place { ..computing, category: "ST" })
   frozen = Candidate { ..line(1, sc, none).candidate, categories: ["SC", "ST"], decision: :freeze }
   ends: List<Place?> = [sc, computing, st, civil, Place { ..civil, category: "SC" }, none]

@@ -16,7 +16,7 @@ pub type Round {
   pub readonly college: College,  // Its counts are those from before this round's conversions.
   pub readonly counts: Counts,
   pub readonly list: List<Allotment>,
-  pub readonly freeze_rule: FreezeRule = :keeps_place,  // Earlier releases didn't save this.
+  pub readonly freeze_rule: FreezeRule = :keeps_place,  // The default is for old_saves.stet.
 }
   claim nobody_holds_two(@list)
   claim no_count_is_exceeded(@list, @counts)
@@ -52,7 +52,7 @@ pub fn Round.run(college: College, candidates: [Candidate]) -> Round {
 }
 
 // The first of a round's two stages, which conversion.stet describes. It decides who gets what.
-fn Round.provisional(college: College, candidates: [Candidate], freeze_rule: FreezeRule) -> Round {
+pub fn Round.provisional(college: College, candidates: [Candidate], freeze_rule: FreezeRule) -> Round {
   proved require is_merit_list(candidates), holdings_are_valid(candidates, college.counts)
   claim terminates
   claim entrants(result.list) == candidates and identical(result.college, college)
@@ -66,7 +66,7 @@ fn Round.provisional(college: College, candidates: [Candidate], freeze_rule: Fre
 }
 
 // The second stage keeps the list, but the places that nobody took stay reserved.
-fn Round.settled(take self) -> Round {
+pub fn Round.settled(take self) -> Round {
   proved require @refuses_fairly(), @has_provisional_counts()
   claim terminates
   claim identical(result.list, @list) and identical(result.college, @college)
@@ -93,18 +93,6 @@ fn Round.settled(take self) -> Round {
   }
 
   Round { ..self, counts }
-}
-
-// Whether it comes out the same when it's run again, which a round from a file may not. A file
-// doesn't say how a round converted places, so its counts may be those of either rule.
-pub fn Round.is_reproducible(self) -> Bool {
-  claim if result {
-    @refuses_fairly() and (@converts_correctly() or @has_provisional_counts())
-  }
-
-  again = Round.provisional(@college, entrants(@list), @freeze_rule)
-  again.list == @list
-    and (again.counts.agree_with(@counts) or again.settled().counts.agree_with(@counts))
 }
 
 pub spec fn Round.refuses_fairly(self) -> Bool {

@@ -180,7 +180,7 @@ fn take_all_unread(tab: BrowserTab) -> List<Text> {
   taken.sorted()
 }
 
-test "a second unread text is offered too, even if an earlier release put it aside" {
+test "a second unread text is offered too, even if an older version put it aside" {
   set_time_limit(120s)
   tab = open_with(small_office())
   is_aside_already = each(false, true)

@@ -112,7 +112,7 @@ test "every report shows that a place which nobody takes stays reserved" {
 }
 
 test "a round that converted every place stays so, until it's taken back and run again" {
-  var office = fixtures.converted_everything()
+  var office = fixtures.opened(fixtures.before_settling)
   fixtures.apply_for_civil(edit office, [""])
   tab = open_with(office)
   tab.click("Run round 2")
