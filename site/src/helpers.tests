@@ -78,7 +78,7 @@ pub fn open_backup(tab: BrowserTab, text: Str) {
 pub fn figures(tab: BrowserTab) -> List<Text> { tab.texts(css(".stats dd")) }
 
 // The counts beside the next round, apart from those that are 0.
-pub fn standings(tab: BrowserTab) -> Text {
+pub fn status_counts(tab: BrowserTab) -> Text {
   tab.texts(css(".next-round .badge")).filter(it => not it.starts_with("0 ")).join(", ")
 }
 

@@ -3,9 +3,9 @@
 // built on, and a window that hears of it can tell such a loss from a deliberate change.
 import format
 import json { Json }
-import ./reports/status { Status, statuses_by_id }
+import ./reports/status { statuses_by_id }
 import ./rules/backup { read_office }
-import ./rules/candidate { Candidate }
+import ./rules/candidate { Candidate, Status }
 import ./rules/office { Office }
 
 // As text it's a backup with one more field, which the saves in rules/old_saves.stet lack.
@@ -55,13 +55,13 @@ pub fn Save.followed_by(self, office: Office, writer: Str) -> Save {
   number = @number() + 1
   var writers = copy @lineage.writers, replies = Map<Int, Size>()
   writers[writer] = number
-  before = Map.of(@office().candidates, it => (it.id, standing_reply(it)))
+  before = Map.of(@office().candidates, it => (it.id, recorded_status(it)))
   for at, it in office.candidates {
     invariant every done in office.candidates[..at] {
       if is_new_reply(done, @office()) { replies.get(done.id) == number }
     }
 
-    if standing_reply(it) != (before.get(it.id) else none) {
+    if recorded_status(it) != (before.get(it.id) else none) {
       replies[it.id] = number
     } else if @lineage.replies.get(it.id) is some(earlier) {
       replies[it.id] = earlier
@@ -141,18 +141,14 @@ fn Save.last_shared_with(self, other: Save) -> Size {
 
 fn Save.latest_by(self, writer: Str) -> Size { @lineage.writers.get(writer) else 0 }
 
-// A round leaves someone who was waiting awaited, and that's no change of reply.
-fn standing_reply(candidate: Candidate) -> Status? {
+fn recorded_status(candidate: Candidate) -> Status? {
   status = Status.of(candidate)
-  if status is :awaited | :waiting { none } else { status }
+  if status.is_recorded { status } else { none }
 }
 
 fn differ_only_in_replies(one: Office, other: Office) -> Bool {
   one.college == other.college
     and one.rounds == other.rounds
-    and one.candidates.map(without_reply) == other.candidates.map(without_reply)
-}
-
-fn without_reply(candidate: Candidate) -> Candidate {
-  Candidate { ..candidate, decision: :float, awaited_since: none }
+    and one.candidates.map(it => it.with_decision(:float))
+      == other.candidates.map(it => it.with_decision(:float))
 }

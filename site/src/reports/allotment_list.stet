@@ -1,10 +1,10 @@
 // A round's list, as rows for a table or a spreadsheet.
 import csv
 import fields
+import ../rules/candidate { Status }
 import ../rules/promises { Allotment }
 import ../rules/round { Round }
 import ./outcome { Outcome }
-import ./status { Status }
 
 pub data ListRow {
   id: Int,

@@ -1,6 +1,6 @@
 // Reading an office from text that anyone may have edited.
 import json
-import ./candidate { Candidate }
+import ./candidate { Candidate, Status }
 import ./college { College }
 import ./office { Office, after_round }
 import ./old_saves
@@ -49,13 +49,11 @@ fn silences_follow_rounds(office: Office) -> Bool {
 }
 
 fn follows(now: Candidate, left: Map<Int, Candidate>) -> Bool {
-  if now.awaited_since is none and now.decision != :lapse { return true }
-  was = left.get(now.id) else return false
-  if now.decision == :lapse {
-    return was.decision == :lapse or was.awaited_since is not none
+  match Status.of(now) {
+    :awaited => left.get(now.id)?.awaited_since == now.awaited_since
+    :lapsed => left.get(now.id) is some(was) and Status.of(was) is :awaited | :lapsed
+    else => true
   }
-
-  now.awaited_since == was.awaited_since
 }
 
 fn is_well_formed(college: College, candidates: [Candidate]) -> Bool {

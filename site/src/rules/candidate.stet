@@ -3,6 +3,8 @@ import json { Json }
 import ./place { Place, open_category }
 import ./refusal { Refusal }
 
+part candidate/status
+
 pub type Rank = Int where 1 <= it
 
 pub fn parse_rank(typed: Str) -> Rank {

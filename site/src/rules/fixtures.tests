@@ -196,4 +196,6 @@ pub const before_awaiting: [u8] = embed "old_saves/before_awaiting.json"
 // This is round 2 of `two_frozen`.
 pub const before_moving_frozen: [u8] = embed "old_saves/before_moving_frozen.json"
 
-pub fn opened(backup: [u8]) -> Office { read_office(backup.utf8_lossy()) else panic("it was refused") }
+pub fn opened(backup: [u8]) -> Office {
+  read_office(backup.utf8_lossy()) else panic("it was refused")
+}

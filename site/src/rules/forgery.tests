@@ -31,7 +31,9 @@ pub fn Forgery.new(office: Office) -> Forgery {
 
 pub fn Forgery.is_refused(self) -> Bool { read_office(json.encode(self)) is none }
 
-pub fn Forgery.opened(self) -> Office { read_office(json.encode(self)) else panic("it was refused") }
+pub fn Forgery.opened(self) -> Office {
+  read_office(json.encode(self)) else panic("it was refused")
+}
 
 // The backup that a version in which the frozen never moved would write after the next round. It's
 // worked out by the textbook.

@@ -131,6 +131,7 @@ pub type Office {
 
 pub Office is Json
 
+// Whether they're awaited or have lapsed. It judges the code, so it doesn't share `Status.of`.
 spec fn is_silent(candidate: Candidate) -> Bool {
   candidate.awaited_since is not none or candidate.decision == :lapse
 }
@@ -200,12 +201,8 @@ pub fn after_round(line: Allotment, number: Int) -> Candidate {
 // A Float from someone who was awaited doesn't count, since a round treats them just the same.
 pub fn Office.is_as_last_round_left_it(self) -> Bool {
   last = @rounds.last() else return false
-  @candidates.map(it => Candidate { ..it, awaited_since: none })
-      == last.list.map(line => Candidate {
-        ..line.candidate,
-        held: line.place,
-        awaited_since: none,
-      })
+  @candidates.map(it => it.without_wait())
+      == last.list.map(line => after_round(line, @rounds.size).without_wait())
     and @college == College { ..last.college, counts: @college.counts }
     and @college.counts.agree_with(last.counts)
 }

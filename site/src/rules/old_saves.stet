@@ -2,9 +2,9 @@
 // is run again as it's read. So a change to how places are allotted has to keep the old way for the
 // rounds that used it. Keep a backup from before such a change in old_saves/, and list it here.
 //
-// There are four kinds of old save, from the oldest to the newest. Each also lacks what the later
-// ones do. old_saves.tests opens the backups, and first_version.json is a whole season of the
-// first.
+// There are four kinds of old save, from the oldest to the newest. What's said of one is also true
+// of those above it. old_saves.tests opens the backups, including first_version.json, which is a
+// whole season of the oldest kind.
 //
 // 1. Before settling (before_settling.json), a round stopped after its first stage, and saved its
 //    provisional counts. `was_never_settled` is only for these.

@@ -39,9 +39,11 @@ pub fn Release.record(self, edit office: Office) -> Size {
   claim identical(office.college, old office.college)
     and identical(office.rounds, old office.rounds)
 
-  stands = List.filled_by(@rounds.size, at => office.rounds.get(at) == @rounds[at])
+  // `Office.lapse` can't tell whether the round that placed someone is still the one that staff
+  // were asked about, so that's decided here.
+  is_same_round = List.filled_by(@rounds.size, at => office.rounds.get(at) == @rounds[at])
   unchanged = office.candidates.filter(
-    it => it.awaited_since is some(since) and stands.get(since - 1) == true and @seen.has(it)
+    it => it.awaited_since is some(since) and is_same_round.get(since - 1) == true and @seen.has(it)
   )
   office.lapse(unchanged)
   unchanged.size

@@ -52,7 +52,11 @@ pub fn Round.run(college: College, candidates: [Candidate]) -> Round {
 }
 
 // The first of a round's two stages, which conversion.stet describes. It decides who gets what.
-pub fn Round.provisional(college: College, candidates: [Candidate], freeze_rule: FreezeRule) -> Round {
+pub fn Round.provisional(
+  college: College,
+  candidates: [Candidate],
+  freeze_rule: FreezeRule,
+) -> Round {
   proved require is_merit_list(candidates), holdings_are_valid(candidates, college.counts)
   claim terminates
   claim entrants(result.list) == candidates and identical(result.college, college)

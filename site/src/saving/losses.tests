@@ -1,7 +1,7 @@
 import random
 import test_tabs { BrowserTab, css, in_row, open_tab, wait }
-import ../helpers { open_window, open_with, pass_on, saved_office, standings }
-import ../reports/status { Status }
+import ../helpers { open_window, open_with, pass_on, saved_office, status_counts }
+import ../rules/candidate { Status }
 import ../rules/fixtures { five_awaited }
 import ../rules/office { Office }
 
@@ -20,7 +20,7 @@ test "a window names the replies that another has saved over, until that's dismi
   pass_on(second, first, is_heard: is_heard)
   expect is_warning(first) == is_heard
   first.click(in_row("D", "Float"))
-  expect standings(first) == "3 awaited, 1 frozen, 1 floating, 1 waiting"
+  expect status_counts(first) == "3 awaited, 1 frozen, 1 floating, 1 waiting"
   expect lost_replies(first) == ["Rank 2, B: Frozen", "Rank 3, C: Frozen"]
 
   pass_on(first, second)
@@ -39,7 +39,7 @@ test "a window names each lapse that another has saved over, and can't undo that
   for control in ["Release places", "5 awaited since round 1", "Release"] { first.click(control) }
   second.click(in_row("A", "Freeze"))
   pass_on(second, first)
-  expect standings(first) == "4 awaited, 1 frozen, 1 waiting" and first.is_disabled("Undo")
+  expect status_counts(first) == "4 awaited, 1 frozen, 1 waiting" and first.is_disabled("Undo")
   expect lost_replies(first)
     == ["1, A", "2, B", "3, C", "4, D", "5, E"].map(who => "Rank {who}: Lapsed")
 }
@@ -71,7 +71,7 @@ test "a change or an Undo in a window that was up to date brings no warning" {
   first.click(in_row("B", "Freeze"))
   for control in [in_row("B", "Withdraw"), "Undo"] { second.click(control) }
   for window in [first, second] {
-    expect standings(window) == "4 awaited, 1 frozen, 1 waiting" and not is_warning(window)
+    expect status_counts(window) == "4 awaited, 1 frozen, 1 waiting" and not is_warning(window)
   }
 
   controls: List<Text> =

@@ -28,7 +28,9 @@ pub fn without_reviving(save: fn()) {
   }
 }
 
-fn aside_keys() -> List<Text> { Storage.keys(:unsent).filter(key => key.starts_with(aside_key)) }
+fn aside_keys() -> List<Text> {
+  Storage.keys(:unsent).filter(key => key.starts_with(aside_key))
+}
 
 fn all_keys() -> List<Text> { [office_key] + aside_keys() }
 

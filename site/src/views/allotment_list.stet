@@ -5,7 +5,8 @@ import ../desk
 import ../reports/allotment_list { ListRow, list_csv }
 import ../reports/explanation { ordinal }
 import ../reports/outcome { Outcome }
-import ../reports/status { Status, silence, statuses_by_id }
+import ../reports/status { silence, statuses_by_id }
+import ../rules/candidate { Status }
 import ../rules/college { College }
 import ../rules/round { Round }
 import ./bulk_reply { BulkReplyButtons }

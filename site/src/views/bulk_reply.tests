@@ -94,7 +94,7 @@ test "a lapse is counted by itself, and is left or replaced as staff say" {
     == ["Recording Withdraw for the 2 selected would change 0 withdrawals, 0 freezes and 1 lapse."]
   (answer, expected) = each((leave, "1 withdrawn, 1 lapsed"), (replace_too, "2 withdrawn"))
   tab.click(answer)
-  expect helpers.standings(tab) == "1 awaited, 2 waiting, {expected}"
+  expect helpers.status_counts(tab) == "1 awaited, 2 waiting, {expected}"
 }
 
 test "the question's three buttons line up" {

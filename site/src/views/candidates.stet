@@ -5,8 +5,8 @@ import extra/data_table { DataTable, actions_column, column }
 import widgets/dialog
 import ../desk
 import ../reports/candidate_csv { candidates_csv }
-import ../reports/status { Status, silence }
-import ../rules/candidate { Candidate }
+import ../reports/status { silence }
+import ../rules/candidate { Candidate, Status }
 import ./candidate_form { CandidateForm }
 import ./candidate_import { CandidateImport }
 import ./candidate_sheet { CandidateSheet }

@@ -16,11 +16,7 @@ pub view Welcome() {
     </p>
     <button class="link" on.click={@is_reading = true}>"Read the rules"</button>
     <button class="link" on.click={start_empty_college()}>"Start your own"</button>
-    <button
-      class="ghost icon small"
-      aria-label="Dismiss the welcome"
-      on.click={welcome.dismiss()}
-    >
+    <button class="ghost icon small" aria-label="Dismiss the welcome" on.click={welcome.dismiss()}>
       <Icon name={icons.x}/>
     </button>
   </div>

@@ -3,7 +3,7 @@ import icons { Icon }
 import ../desk
 import ../reports/next_round { depth_label, forecast, obstacle }
 import ../reports/reply_csv { awaited_csv }
-import ../reports/status { Status }
+import ../rules/candidate { Status }
 import ./download { download_csv }
 import ./release { ReleaseMenu }
 import ./reply_import { ReplyImport }
@@ -21,7 +21,7 @@ pub view NextRound(on.run) {
 
   <aside class="next-round screen-only" aria-label="Next round">
     <div class="summary">
-      <div class="row"><h2>"Next: round {@number}"</h2><Standings/></div>
+      <div class="row"><h2>"Next: round {@number}"</h2><StatusCounts/></div>
       <p class="forecast muted">{@blocker else forecast(desk.current)}</p>
     </div>
     <ConversionDepth/>
@@ -39,7 +39,7 @@ view ReplyTools(on.start_import) {
   <div class="row reply-tools">
     <button
       class="ghost"
-      disabled={desk.current.candidates.all(it => it.awaited_since is none)}
+      disabled={not desk.current.candidates.any(it => it.is_awaited())}
       on.click={download_csv("awaited", awaited_csv(desk.current.candidates))}
     >
       <Icon name={icons.download}/>"Download the awaited"
@@ -51,7 +51,7 @@ view ReplyTools(on.start_import) {
   </div>
 }
 
-view Standings() {
+view StatusCounts() {
   live statuses = desk.current.candidates.map(Status.of)
 
   for status in Status.all {

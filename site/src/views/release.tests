@@ -1,6 +1,6 @@
 import test_tabs { BrowserTab, css, open_tab }
 import ../helpers {
-  cells, last_download, open_backup, open_with, reply_elsewhere, seat_map, standings,
+  cells, last_download, open_backup, open_with, reply_elsewhere, seat_map, status_counts,
 }
 import ../rules/fixtures { before_awaiting, three_offers }
 
@@ -24,7 +24,7 @@ fn with_one_lapse() -> BrowserTab {
 
 test "a released place goes to others in the next round, and those who replied keep theirs" {
   tab = with_one_lapse()
-  expect standings(tab) == "1 frozen, 1 floating, 2 waiting, 1 lapsed"
+  expect status_counts(tab) == "1 frozen, 1 floating, 2 waiting, 1 lapsed"
   expect tab.is_visible("If run now: 1 newly placed, 1 upgraded, 0 converted and 0 left vacant.")
   for control in ["Run round 2", "List and replies"] { tab.click(control) }
   expect cells(tab, 7) == [
@@ -88,11 +88,11 @@ test "the round that staff choose decides who is released" {
 test "canceling a release changes nothing, and one Undo takes all of one back" {
   tab = open_with(three_offers())
   for control in ["Release places", "3 awaited since round 1", "Cancel"] { tab.click(control) }
-  expect standings(tab) == "3 awaited, 2 waiting" and tab.is_disabled("Undo")
+  expect status_counts(tab) == "3 awaited, 2 waiting" and tab.is_disabled("Undo")
   release(tab, "3 awaited since round 1")
-  expect standings(tab) == "2 waiting, 3 lapsed" and tab.is_visible("3 candidates have lapsed.")
+  expect status_counts(tab) == "2 waiting, 3 lapsed" and tab.is_visible("3 candidates have lapsed.")
   tab.click("Undo")
-  expect standings(tab) == "3 awaited, 2 waiting" and tab.is_disabled("Undo")
+  expect status_counts(tab) == "3 awaited, 2 waiting" and tab.is_disabled("Undo")
 }
 
 test "someone whose Float another tab records while the question is open doesn't lapse" {
@@ -100,7 +100,7 @@ test "someone whose Float another tab records while the question is open doesn't
   for control in ["Release places", "3 awaited since round 1"] { first.click(control) }
   reply_elsewhere(first, [("B", :float)], each(true, false))
   first.click("Release")
-  expect standings(first) == "1 floating, 2 waiting, 2 lapsed"
+  expect status_counts(first) == "1 floating, 2 waiting, 2 lapsed"
   expect first.texts(css(".group .lapsed")) == ["1", "3"]
   expect first.is_visible(
     "2 candidates have lapsed. Left out 1 candidate whom another tab has changed."
@@ -111,7 +111,7 @@ test "in a backup from before anyone was awaited, every holder has replied" {
   tab = open_tab("/")
   open_backup(tab, before_awaiting.utf8_lossy())
   tab.click("Replace")
-  expect standings(tab) == "3 floating, 2 waiting" and tab.is_disabled("Release places")
+  expect status_counts(tab) == "3 floating, 2 waiting" and tab.is_disabled("Release places")
   for control in ["Rank 1, A, CSE (Open)", "Withdraw", "Close", "Run round 2"] {
     tab.click(control)
   }

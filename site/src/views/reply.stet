@@ -10,7 +10,7 @@ pub view ReplyButtons(candidate: Candidate) {
     for decision in all_replies if @has_place or decision != :freeze {
       <button
         class="small {decision.name}"
-        aria-pressed={candidate.decision == decision and candidate.awaited_since is none}
+        aria-pressed={candidate.has_replied(decision)}
         on.click={desk.attempt((edit office) => office.decide(candidate.id, decision))}
       >
         {reply_label(decision, @has_place)}

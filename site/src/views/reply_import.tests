@@ -1,6 +1,6 @@
 import test_tabs { BrowserTab, css, open_tab }
 import ../helpers {
-  cells, last_download, open_with, paste_sheet, reply_elsewhere, sheet_field, standings,
+  cells, last_download, open_with, paste_sheet, reply_elsewhere, sheet_field, status_counts,
 }
 import ../rules/fixtures { application, five_awaited, three_offers, with_id }
 import ../rules/office { Office }
@@ -28,19 +28,19 @@ test "the download of the awaited records nothing as it is, and can be filled in
   expect tab.is_visible("Read 0 Float, 1 Freeze, 1 Wait, 0 Withdraw.")
   tab.click("Record 2 replies")
   tab.reload()
-  expect standings(tab) == "2 awaited, 1 frozen, 2 waiting"
+  expect status_counts(tab) == "2 awaited, 1 frozen, 2 waiting"
 }
 
 test "replies are counted before they're recorded, and one Undo takes them all back" {
   tab = open_with(three_offers())
   paste_sheet(tab, "Rank,Reply\n1,freeze\n2, FLOAT\n3,\n4,Withdraw")
   expect tab.is_visible("Read 1 Float, 1 Freeze, 0 Wait, 1 Withdraw.")
-  expect standings(tab) == "3 awaited, 2 waiting"
+  expect status_counts(tab) == "3 awaited, 2 waiting"
   tab.click("Record 3 replies")
   expect tab.is_visible("Recorded 3 replies.")
   expect statuses(tab) == "Frozen, Floating, Awaited since round 1, Withdrawn, Waiting"
   for control in ["Undo", "Rounds"] { tab.click(control) }
-  expect standings(tab) == "3 awaited, 2 waiting" and tab.is_disabled("Undo")
+  expect status_counts(tab) == "3 awaited, 2 waiting" and tab.is_disabled("Undo")
 }
 
 test "every wrong line is shown, and nothing can be recorded" {
@@ -53,7 +53,7 @@ test "every wrong line is shown, and nothing can be recorded" {
     == [3, 4, 5, 6, 7, 8].map(it => "Line {it}")
   expect tab.is_disabled("Record 0 replies")
   tab.click("Cancel")
-  expect standings(tab) == "3 awaited, 2 waiting" and tab.is_disabled("Undo")
+  expect status_counts(tab) == "3 awaited, 2 waiting" and tab.is_disabled("Undo")
 }
 
 const with_dittos = "Rank,Reply,Notes\n1,Float,by phone\n2,Float,\"\n3,Freeze,\"\n4,Float\n5,Float"
@@ -66,7 +66,7 @@ test "ditto marks refuse an import at their line, unless a CSV has escaped them"
     "Line 3: A quote mark (\") opens a cell that doesn't end on that line, and each row has to be one "
       + "line. Take out that mark and any like it, such as ditto marks, or the line break in the cell.",
   ]
-  expect tab.is_disabled("Record 0 replies") and standings(tab) == "5 awaited, 1 waiting"
+  expect tab.is_disabled("Record 0 replies") and status_counts(tab) == "5 awaited, 1 waiting"
 
   note = each(`""""`, `said "yes"`, `"by phone, twice"`)
   paste_sheet(tab, with_dittos.replace("\"", note))
@@ -82,7 +82,7 @@ test "rows that are skipped for a blank Reply are counted, and empty ones aren't
   )
   expect tab.texts(css("dialog .alert"))
     == ["Read 1 Float, 0 Freeze, 0 Wait, 0 Withdraw.", "Skipped 3 rows with a blank Reply."]
-  expect standings(tab) == "5 awaited, 1 waiting"
+  expect status_counts(tab) == "5 awaited, 1 waiting"
 }
 
 // A has frozen, B floats, C has lapsed and D has withdrawn.
@@ -117,7 +117,8 @@ test "the question goes on Escape or another tab's round, and what was pasted st
   tab = with_question()
   if each(true, false) { tab.press("escape") } else { open_tab("/").click("Run round 2") }
   expect not tab.is_visible(replace_too) and tab.value(sheet_field) == clashing
-  expect standings(tab).contains("1 frozen, 1 floating") and standings(tab).ends_with("1 lapsed")
+  expect status_counts(tab).contains("1 frozen, 1 floating")
+    and status_counts(tab).ends_with("1 lapsed")
   tab.reload()
   expect tab.browser_messages() == ["Leave site?"]
 }

@@ -1,5 +1,5 @@
 import test_tabs { css, open_tab }
-import ../helpers { cells, figures, last_download, open_with, paste_sheet, seat_map, standings }
+import ../helpers { cells, figures, last_download, open_with, paste_sheet, seat_map, status_counts }
 import ../rules/fixtures { after_first_round, after_second_round, civil_office, small_office }
 import ../rules/office { Office }
 import ../rules/place { Place }
@@ -132,10 +132,10 @@ test "a round that converted every place stays so, until it's taken back and run
 
 test "a Float ends the wait for good, but isn't a reason to run another round" {
   tab = open_with(fixtures.three_offers())
-  expect standings(tab) == "3 awaited, 2 waiting"
+  expect status_counts(tab) == "3 awaited, 2 waiting"
   for control in ["Rank 2, B, ME (Open)", "Float"] { tab.click(control) }
   tab.reload()
-  expect standings(tab) == "2 awaited, 1 floating, 2 waiting" and tab.is_disabled("Run round 2")
+  expect status_counts(tab) == "2 awaited, 1 floating, 2 waiting" and tab.is_disabled("Run round 2")
   expect tab.has_text(css(".forecast"), "Round 2 would change nothing.")
 }
 

@@ -1,7 +1,7 @@
 // Every place in the college as a tile, with the rank of whoever holds it.
 import icons { Icon }
 import ../reports/outcome { Outcome }
-import ../reports/status { Status }
+import ../rules/candidate { Status }
 import ../rules/place { Place }
 import ../rules/promises { Allotment }
 import ../rules/round { Round }

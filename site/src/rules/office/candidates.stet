@@ -72,7 +72,7 @@ pub fn Office.update_candidate(edit self, seen: Candidate, application: Applicat
   }
 
   at = @position_if_unchanged(seen)
-  candidate = standing_as(@checked(application, seen.id), @candidates[at])
+  candidate = with_place_and_reply_of(@checked(application, seen.id), @candidates[at])
   if candidate.held is some(place) and not candidate.may_hold(place) {
     needed = if candidate.choices.has(place.branch) { place.category } else { place.branch }
     fail Refusal("{candidate.label()} holds a place in {place.label()}, so {needed} has to stay.")
@@ -128,11 +128,12 @@ pub fn Office.decide(edit self, id: Int, decision: Reply) {
     fail Refusal("{@candidates[at].label()} has no place to freeze.")
   }
 
-  @candidates[at].decision = decision
-  @candidates[at].awaited_since = none
+  @candidates[at] = @candidates[at].with_decision(decision)
 }
 
 // Those of `seen` who are awaited, and haven't changed since, lose their place in the next round.
+// `Release.record` passes only such candidates. This tests them again because the office's claim
+// that nobody who has replied ever lapses has to hold for any caller.
 pub fn Office.lapse(edit self, seen: [Candidate]) {
   claim identical(@college, old @college)
   claim @candidates
@@ -143,9 +144,8 @@ pub fn Office.lapse(edit self, seen: [Candidate]) {
     })
 
   for edit candidate in @candidates {
-    if candidate.awaited_since is not none and seen.has(candidate) {
-      candidate.decision = :lapse
-      candidate.awaited_since = none
+    if candidate.is_awaited() and seen.has(candidate) {
+      candidate = candidate.with_decision(:lapse)
     }
   }
 }
@@ -157,7 +157,7 @@ fn Office.position_of(self, id: Int) -> Size {
 
 fn Office.position_if_unchanged(self, seen: Candidate) -> Size {
   at = @position_of(seen.id)
-  if seen != standing_as(@candidates[at], seen) {
+  if seen != with_place_and_reply_of(@candidates[at], seen) {
     fail Refusal("{seen.label()} has been changed in another tab. Check them, and start again.")
   }
 
@@ -165,7 +165,7 @@ fn Office.position_if_unchanged(self, seen: Candidate) -> Size {
 }
 
 // What was entered about one candidate, with all that rounds and replies have made of `other`.
-fn standing_as(entered: Candidate, other: Candidate) -> Candidate {
+fn with_place_and_reply_of(entered: Candidate, other: Candidate) -> Candidate {
   Candidate { held, decision, awaited_since, .. } = other
   Candidate { ..entered, held, decision, awaited_since }
 }
