@@ -1,6 +1,6 @@
 import test_tabs { css, open_tab }
 import ./helpers { figures, open_with, paste_sheet, seat_map, sheet_field }
-import ./rules/fixtures { after_second_round }
+import ./rules/fixtures { small_after_round_2 }
 
 with test_tabs
 
@@ -45,13 +45,13 @@ test "every screen and report fits a phone" {
 
 test "clicking and typing at random breaks nothing" {
   set_time_limit(120s)
-  tab = open_with(after_second_round(), "/?screen={each("rounds", "candidates", "places")}")
+  tab = open_with(small_after_round_2(), "/?screen={each("rounds", "candidates", "places")}")
   tab.run_random_steps(60)
 }
 
 test "clicking and typing at random breaks nothing when storage is full" {
   set_time_limit(120s)
-  tab = open_with(after_second_round(), "/?screen=candidates")
+  tab = open_with(small_after_round_2(), "/?screen=candidates")
   tab.set_storage_full(true)
   tab.run_random_steps(100)
 }
@@ -80,7 +80,7 @@ test "whatever is being typed, Back and a reload ask before it's lost" {
     ("Places", "", "Branch name"),
     ("Places", "", "Category code"),
   )
-  tab = open_with(after_second_round())
+  tab = open_with(small_after_round_2())
   tab.click(link)
   if opener != "" { tab.click(opener) }
 

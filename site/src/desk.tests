@@ -1,6 +1,6 @@
 import test_tabs { css, in_row, open_tab }
 import ./helpers { open_with }
-import ./rules/fixtures { after_first_round, five_awaited }
+import ./rules/fixtures { five_awaited, small_after_round_1 }
 
 with test_tabs
 
@@ -23,7 +23,7 @@ test "Undo covers the last 50 changes, until the page is reloaded" {
 
 test "a tab whose save failed doesn't go on to erase what another tab has saved" {
   set_time_limit(120s)
-  first = open_with(after_first_round())
+  first = open_with(small_after_round_1())
   first.type("Convert unfilled places", "ST")
   first.set_storage_full(true)
   for control in ["Run round 2", "Take back round 2", "Take back", "Undo"] { first.click(control) }

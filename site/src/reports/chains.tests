@@ -1,11 +1,11 @@
 import random
 import ../rules/candidate { Decision }
-import ../rules/fixtures { after_first_round, application, with_id }
+import ../rules/fixtures { application, small_after_round_1, with_id }
 import ../rules/sample { sample_office }
-import ../rules/seasons { all_places, random_season }
+import ../rules/seasons { all_places, season_end }
 
 test "two who exchange places make one chain, which frees nothing" {
-  var office = after_first_round()
+  var office = small_after_round_1()
   office.update_candidate(with_id(office, 1), application("Asha", 10, "", "ME CSE"))
   round = office.next_round()
   [ring] = chains(round) else panic("there should be one chain")
@@ -31,7 +31,7 @@ test "every move is in one chain, and takes the place that the one before it lef
 test "each place that's left over at the end of a chain is vacant or converted, as is said" (
   seed: Int,
 ) {
-  office = random_season(seed).last() else panic("a season is never empty")
+  office = season_end(seed)
   for round in office.rounds {
     ends = left_overs(round, chains(round)).filter_map(end => end)
     for place in all_places {

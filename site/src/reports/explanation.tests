@@ -1,7 +1,7 @@
 import ../rules/candidate { FreezeRule }
-import ../rules/fixtures { after_first_round, after_second_round, application, with_id }
+import ../rules/fixtures { application, small_after_round_1, small_after_round_2, with_id }
 import ../rules/forgery { season_before_moving_frozen }
-import ../rules/seasons { all_places, random_season }
+import ../rules/seasons { all_places, season_end }
 import ../rules/model
 import ../rules/round { Round }
 import ./reasons { steps }
@@ -26,7 +26,7 @@ test "a round's categories are given if today's are others, and not if they're o
 }
 
 test "each outcome has its own headline" {
-  var office = after_second_round()
+  var office = small_after_round_2()
   expect office.rounds[1].list.map(headline) == [
     "Withdrew, and gave up CSE (Open).",
     "Kept CSE (Open), their 1st choice.",
@@ -59,7 +59,7 @@ test "someone who froze and stayed is told why Open had no room, and is ahead of
 }
 
 test "a late entrant is told that lower ranks kept their places" {
-  var office = after_first_round()
+  var office = small_after_round_1()
   office.set_count(Place { branch: "CSE", category: "ST" }, 0)
   office.add_candidate(application("Hari", 15, "ST SC", "CSE"))
   office.run_round()
@@ -95,7 +95,7 @@ test "a better rank who floats in a reserved place is ahead in line for that bra
 test "whoever is 3rd in line gets the place or better once 3 more are added, and so on" (
   seed: Int,
 ) {
-  office = random_season(seed).last() else panic("a season is never empty")
+  office = season_end(seed)
   round = office.rounds[office.rounds.size - 1]
   for line in round.list {
     for place in all_places {
@@ -113,7 +113,7 @@ test "whoever is 3rd in line gets the place or better once 3 more are added, and
 }
 
 test "every sentence of every explanation is true of its round" (seed: Int) {
-  office = random_season(seed).last() else panic("a season is never empty")
+  office = season_end(seed)
   for round in office.rounds + season_before_moving_frozen(seed).rounds[office.rounds.size - 1..] {
     for line in round.list {
       expect is_true_headline(headline(line), line)

@@ -1,8 +1,8 @@
-import ../rules/fixtures { after_second_round }
+import ../rules/fixtures { small_after_round_2 }
 import ../rules/seasons { all_places, random_season }
 
 test "each candidate's outcome, and the totals" {
-  round = after_second_round().rounds[1]
+  round = small_after_round_2().rounds[1]
   expect round.list.map(Outcome.of)
     == [:withdrawn, :kept, :upgraded, :admitted, :kept, :shifted, :waiting]
   expect Totals.of(round)
@@ -10,7 +10,7 @@ test "each candidate's outcome, and the totals" {
 }
 
 test "moving to an open place in the same branch isn't an upgrade" {
-  var office = after_second_round()
+  var office = small_after_round_2()
   office.decide(2, :withdraw)
   office.run_round()
   expect office.rounds[2].line_of(5).map(Outcome.of) == :shifted

@@ -1,7 +1,7 @@
 import random
 import ../rules/fixtures { application, three_offers, with_id }
 import ../rules/office { Office }
-import ../rules/seasons { random_season }
+import ../rules/seasons { season_end }
 
 // Each reply that's read, or else each problem.
 fn said(text: Str, office: Office = three_offers()) -> List<Text> {
@@ -78,7 +78,7 @@ test "a random sheet is refused for just its wrong lines, or changes just the re
   seed: Int,
 ) {
   var rng = random.new(seed)
-  var office = copy random_season(seed).last() else panic("a season is never empty")
+  var office = season_end(seed)
   var text = "Name,Reply,Rank"
   var wrong = List<Text>()
   var named = Set<Int>(), blanks = 0

@@ -1,7 +1,6 @@
-// A college that's small enough to work out by hand.
+// Colleges that are small enough to work out by hand, and backups from older versions of the page.
 import ./backup { read_office }
 import ./candidate { Candidate, Rank }
-import ./college { College }
 import ./office { Application, Office }
 import ./place { Counts, Place }
 
@@ -23,21 +22,38 @@ pub fn who_is_awaited(office: Office) -> Text {
 
 fn codes(text: Str) -> List<Text> { text.words().list().map(word => "{word}") }
 
-// CSE has 2 open places, 1 SC and 1 ST, and ME has 1 open and 1 SC. The ids go from 1 to 7.
-pub fn small_office() -> Office {
-  var college = College {}
-  college.add_branch("CSE", "Computing")
-  college.add_branch("ME", "Mechanical")
-  college.add_category("SC")
-  college.add_category("ST")
-  college.conversion_order = ["ST", "SC"]
-  for (branch, category, count) in [
-    ("CSE", "Open", 2), ("CSE", "SC", 1), ("CSE", "ST", 1), ("ME", "Open", 1), ("ME", "SC", 1),
-  ] {
-    college.counts.set(Place { branch, category }, count)
+// A college of CSE and ME, whose `reserved` categories convert from the last to the first. `cse`
+// and `me` have each branch's counts for Open and then for those categories, as far as it has any.
+fn cse_and_me(reserved: [Str], cse: [Size], me: [Size]) -> Office {
+  var office = Office()
+  for category in reserved { office.add_category(category) }
+  office.set_conversion_order(office.college.reserved.reversed())
+  for (branch, counts) in [("CSE", cse), ("ME", me)] {
+    office.add_branch(branch, "")
+    places = office.college.places_in(branch)
+    for at, count in counts { office.set_count(places[at], count) }
   }
 
-  var office = Office(college)
+  office
+}
+
+// Adds A, B and so on, with these categories, and runs round 1. Their ranks and ids count from 1,
+// and they all list CSE and then ME.
+fn after_lettered_round(take office: Office, categories: [Str]) -> Office {
+  for at, theirs in categories {
+    office.add_candidate(application("{Char(u8('A' + at))}", Rank(at + 1), theirs, "CSE ME"))
+  }
+
+  office.run_round()
+  office
+}
+
+// CSE has 2 open places, 1 SC and 1 ST, and ME has 1 open and 1 SC. The ids go from 1 to 7, and
+// differ from the ranks, as the branches' names do from their codes. No round has been run.
+pub fn small_office() -> Office {
+  var office = cse_and_me(["SC", "ST"], [2, 1, 1], [1, 1])
+  office.rename_branch("CSE", "Computing")
+  office.rename_branch("ME", "Mechanical")
   office.add_candidate(application("Asha", 10, "", "CSE ME"))
   office.add_candidate(application("Bala", 20, "SC", "CSE ME"))
   office.add_candidate(application("Charu", 30, "", "CSE ME"))
@@ -48,7 +64,7 @@ pub fn small_office() -> Office {
   office
 }
 
-pub fn after_first_round() -> Office {
+pub fn small_after_round_1() -> Office {
   var office = small_office()
   office.run_round()
   office
@@ -56,8 +72,8 @@ pub fn after_first_round() -> Office {
 
 // Asha withdraws, Farid freezes, and the unfilled ST place converts. Charu and Dev take the two
 // open places that this frees in CSE. Farid moves into Charu's in ME, and ME (SC) is left vacant.
-pub fn after_second_round() -> Office {
-  var office = after_first_round()
+pub fn small_after_round_2() -> Office {
+  var office = small_after_round_1()
   office.decide(1, :withdraw)
   office.decide(6, :freeze)
   office.set_conversion_depth(1)
@@ -104,43 +120,16 @@ pub fn with_each_reply() -> Office {
 // CSE has 1 open place, and ME has 1 open and 1 SC. A to E have the ranks and ids 1 to 5, and C and
 // E have SC. Round 1 has given A CSE (Open), B ME (Open) and C ME (SC), and nobody has replied.
 pub fn three_offers() -> Office {
-  var office = Office()
-  for branch in ["CSE", "ME"] { office.add_branch(branch, "") }
-  office.add_category("SC")
-  for (branch, category) in [("CSE", "Open"), ("ME", "Open"), ("ME", "SC")] {
-    office.set_count(Place { branch, category }, 1)
-  }
-
-  for at, (name, categories) in [("A", ""), ("B", ""), ("C", "SC"), ("D", ""), ("E", "SC")] {
-    office.add_candidate(application(name, Rank(at + 1), categories, "CSE ME"))
-  }
-
-  office.run_round()
-  office
+  after_lettered_round(cse_and_me(["SC"], [1], [1, 1]), ["", "", "SC", "", "SC"])
 }
 
 // CSE has 1 open place, 1 SC and 1 ST, and ME has 1 open and 1 SC. A to F have the ranks and ids 1
 // to 6. B, E and F have SC, and C has ST. Round 1 has filled every place, in that order, and all
 // five holders are awaited.
 pub fn five_awaited() -> Office {
-  var office = Office()
-  for branch in ["CSE", "ME"] { office.add_branch(branch, "") }
-  for category in ["SC", "ST"] { office.add_category(category) }
-  office.set_conversion_order(["ST", "SC"])
-  for (branch, category) in [
-    ("CSE", "Open"), ("CSE", "SC"), ("CSE", "ST"), ("ME", "Open"), ("ME", "SC"),
-  ] {
-    office.set_count(Place { branch, category }, 1)
-  }
-
-  for at, (name, categories) in [
-    ("A", ""), ("B", "SC"), ("C", "ST"), ("D", ""), ("E", "SC"), ("F", "SC"),
-  ] {
-    office.add_candidate(application(name, Rank(at + 1), categories, "CSE ME"))
-  }
-
-  office.run_round()
-  office
+  after_lettered_round(cse_and_me(["SC", "ST"], [1, 1, 1], [1, 1]), [
+    "", "SC", "ST", "", "SC", "SC",
+  ])
 }
 
 // The holders of `five_awaited` all float.

@@ -1,12 +1,12 @@
 import ./fixtures {
-  after_first_round, application, holdings, small_office, three_offers, who_is_awaited, with_id,
+  application, holdings, small_after_round_1, small_office, three_offers, who_is_awaited, with_id,
 }
-import ./seasons { all_places, random_season }
+import ./seasons { all_places, season_end }
 
 const first_list = "Asha CSE (Open), Bala CSE (Open), Charu ME (Open), Esha CSE (SC), Farid ME (SC)"
 
 test "a withdrawal frees its place in the next round, and not before" {
-  var office = after_first_round()
+  var office = small_after_round_1()
   office.decide(1, :withdraw)
   expect holdings(office) == first_list
   office.run_round()
@@ -15,7 +15,7 @@ test "a withdrawal frees its place in the next round, and not before" {
 }
 
 test "a late entrant with the best rank pushes nobody out, but is first in line" {
-  var office = after_first_round()
+  var office = small_after_round_1()
   office.add_candidate(application("Hari", 1, "", "CSE"))
   office.run_round()
   expect holdings(office) == first_list
@@ -41,7 +41,7 @@ test "an application needs a rank of its own, and codes that the college has" {
 }
 
 test "a holder can be edited, but not out of their place" {
-  var office = after_first_round()
+  var office = small_after_round_1()
   expect office.update_candidate(
     with_id(office, 5),
     application("Esha", 50, "", "CSE"),
@@ -59,12 +59,12 @@ test "a holder can be edited, but not out of their place" {
 }
 
 test "only a place that's held can be frozen" {
-  var office = after_first_round()
+  var office = small_after_round_1()
   expect office.decide(4, :freeze) fails Refusal { reason: "Dev has no place to freeze." }
 }
 
 test "taking back a round restores what it started from" {
-  var office = after_first_round()
+  var office = small_after_round_1()
   office.decide(1, :withdraw)
   before = copy office
   office.run_round()
@@ -74,8 +74,8 @@ test "taking back a round restores what it started from" {
 }
 
 test "a saved office reads back, unless it has been edited to break a promise" {
-  saved = json.encode(after_first_round())
-  expect json.try_decode<Office>(saved) == after_first_round()
+  saved = json.encode(small_after_round_1())
+  expect json.try_decode<Office>(saved) == small_after_round_1()
 
   // Dev now qualifies for the SC places that lower ranks were given.
   forged = saved.replace(`"rank":40,"categories":[]`, `"rank":40,"categories":["SC"]`)
@@ -83,7 +83,7 @@ test "a saved office reads back, unless it has been edited to break a promise" {
 }
 
 test "a count can't go below the places that are held" {
-  var office = after_first_round()
+  var office = small_after_round_1()
   expect office.set_count(Place.open_in("CSE"), 1) fails Refusal {
     reason: "CSE (Open) can't go below the 2 places already held.",
   }
@@ -102,7 +102,7 @@ test "a branch or a category that has been removed can't be given places" {
 }
 
 test "a branch or a category can be removed only while nobody holds a place in it" {
-  var office = after_first_round()
+  var office = small_after_round_1()
   expect office.remove_branch("ME") fails Refusal { .. }
   expect office.remove_category("SC") fails Refusal { .. }
   office.take_back_round(copy office.rounds[0])
@@ -130,7 +130,7 @@ test "a converted place stays open in later rounds" {
 }
 
 test "setting a count is a change since the last round just when the number differs" (seed: Int) {
-  office = random_season(seed).last() else panic("a season is never empty")
+  office = season_end(seed)
   for place in all_places.filter(it => office.college.offers(it)) {
     var edited = copy office
     for extra in [1, 0] {

@@ -4,7 +4,7 @@ import ./backup { read_office }
 import ./fixtures { civil_counts, opened }
 import ./forgery { Forgery }
 import ./place { Place }
-import ./seasons { random_change, random_season }
+import ./seasons { random_change, random_season, season_end }
 
 test "a backup from the first version still opens" {
   office = opened(fixtures.first_version)
@@ -93,7 +93,7 @@ test "a round whose counts follow neither rule of conversion is refused" {
 }
 
 test "any season opens if its last round converted everything, and can be carried on" (seed: Int) {
-  var file = Forgery(random_season(seed).last() else panic("a season is never empty"))
+  var file = Forgery(season_end(seed))
   edit last = file.rounds[file.rounds.size - 1]
   for place in last.college.convertible() {
     unfilled = last.counts.get(place) - last.list.count(line => line.place == place)

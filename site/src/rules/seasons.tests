@@ -33,6 +33,11 @@ pub fn random_season(seed: Int) -> List<Office> {
   season
 }
 
+// The office just after the season's last round.
+pub fn season_end(seed: Int) -> Office {
+  random_season(seed).last() else panic("a season is never empty")
+}
+
 const stranger = Candidate { id: 0, name: "", rank: 1, categories: [], choices: [] }
 
 pub fn random_change(edit office: Office, edit rng: Rng) {

@@ -4,7 +4,7 @@ import test_tabs { BrowserTab, css, open_tab }
 import ../helpers {
   last_download, open_backup, open_with, open_with_text, save_elsewhere, saved_office, saved_text,
 }
-import ../rules/fixtures { after_second_round, small_office }
+import ../rules/fixtures { small_after_round_2, small_office }
 
 with test_tabs
 
@@ -126,7 +126,7 @@ test "discarding doesn't erase a save that this tab hasn't heard of, readable or
 }
 
 test "text that was put aside but can be read isn't discarded until it has been opened" {
-  text = json.encode(after_second_round())
+  text = json.encode(small_after_round_2())
   tab = open_with(small_office())
   tab.store(:unsent, "office.unread", text)
   for control in ["File", discard_unread, "Discard"] { tab.click(control) }
@@ -135,7 +135,7 @@ test "text that was put aside but can be read isn't discarded until it has been 
 
   open_backup(tab, text)
   for control in ["Replace", "File", discard_unread, "Discard"] { tab.click(control) }
-  expect saved_office(tab) == after_second_round()
+  expect saved_office(tab) == small_after_round_2()
   expect not offers_unread(tab)
 }
 

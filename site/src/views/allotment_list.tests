@@ -1,13 +1,13 @@
 import test_tabs { css, in_row, open_tab }
 import ../helpers { a4_width, cells, last_download, open_with }
-import ../rules/fixtures { after_first_round, after_second_round, application, with_id }
+import ../rules/fixtures { application, small_after_round_1, small_after_round_2, with_id }
 import ../rules/office { Office }
 import ../rules/place { Place }
 
 with test_tabs
 
 test "the list and its download say what everyone got" {
-  tab = open_with(after_second_round())
+  tab = open_with(small_after_round_2())
   tab.click("List and replies")
   expect cells(tab, 2) == ["10", "20", "30", "40", "50", "60", "70"]
   expect cells(tab, 4) == ["", "CSE", "CSE", "CSE", "CSE", "ME", ""]
@@ -25,7 +25,7 @@ test "the list and its download say what everyone got" {
 }
 
 test "someone with no place is told why, and can withdraw but not freeze" {
-  tab = open_with(after_first_round())
+  tab = open_with(small_after_round_1())
   tab.click("List and replies")
   tab.click("Gita")
 
@@ -36,7 +36,7 @@ test "someone with no place is told why, and can withdraw but not freeze" {
 }
 
 test "several replies are recorded together, or not at all" {
-  tab = open_with(after_first_round())
+  tab = open_with(small_after_round_1())
   tab.click("List and replies")
   for row in [2, 3, 4] { tab.click(css("tbody tr:nth-child({row}) input")) }
   tab.click("Freeze 3")
@@ -51,7 +51,7 @@ test "several replies are recorded together, or not at all" {
 }
 
 test "an earlier round's list takes no replies" {
-  tab = open_with(after_second_round())
+  tab = open_with(small_after_round_2())
   tab.click("List and replies")
   expect tab.count(css(".reply")) == 7
   tab.click("Round 1")
@@ -59,7 +59,7 @@ test "an earlier round's list takes no replies" {
 }
 
 test "someone who has been removed doesn't block the replies of those selected with them" {
-  var office = after_first_round()
+  var office = small_after_round_1()
   office.remove_candidate(with_id(office, 4))
   tab = open_with(office)
   for control in ["List and replies", "Select all rows shown", "Withdraw 6"] { tab.click(control) }
@@ -67,7 +67,7 @@ test "someone who has been removed doesn't block the replies of those selected w
 }
 
 test "a reply goes to just those who are selected and still there" {
-  var office = after_first_round()
+  var office = small_after_round_1()
   removed: List<Int> = each([], [7], [4, 7])
   for id in removed { office.remove_candidate(with_id(office, id)) }
   tab = open_with(office)
@@ -83,14 +83,14 @@ test "a reply goes to just those who are selected and still there" {
 }
 
 test "a row says since when its reply is awaited, and shows none as chosen" {
-  tab = open_with(after_second_round())
+  tab = open_with(small_after_round_2())
   tab.click("List and replies")
   expect tab.texts(css(".silence")) == [1, 1, 2, 1].map(since => "Awaited since round {since}")
   expect tab.texts(css(".reply [aria-pressed=true]")) == ["Withdraw", "Freeze", "Wait"]
 }
 
 test "the latest list is filtered by the replies as they stand now" {
-  var office = after_first_round()
+  var office = small_after_round_1()
   office.decide(1, :withdraw)
   office.decide(2, :freeze)
   office.decide(3, :float)
@@ -107,7 +107,7 @@ test "the latest list is filtered by the replies as they stand now" {
 }
 
 test "a double click doesn't also reply for whoever moves up in a list of the awaited" {
-  tab = open_with(after_first_round())
+  tab = open_with(small_after_round_1())
   tab.resize(1280, 1000)
   for control in ["List and replies", "Filter by Reply", "Awaited"] { tab.click(control) }
   tab.press("escape")
@@ -118,7 +118,7 @@ test "a double click doesn't also reply for whoever moves up in a list of the aw
 }
 
 test "a filter by reply hides nobody once another tab has run the next round" {
-  var office = after_second_round()
+  var office = small_after_round_2()
   office.decide(2, :freeze)
   tab = open_with(office)
   for control in ["Round 2", "List and replies", "Filter by Reply", "Frozen"] { tab.click(control) }
@@ -128,7 +128,7 @@ test "a filter by reply hides nobody once another tab has run the next round" {
 }
 
 test "the printed list has each reply as a word, and none of the controls" {
-  var office = after_first_round()
+  var office = small_after_round_1()
   office.decide(1, :withdraw)
   office.decide(2, :freeze)
   office.decide(3, :float)
@@ -155,7 +155,7 @@ test "a printed list says how much of the whole it has" {
   expect tab.is_visible("25 of 140 candidates") and not tab.is_visible("Next page")
   tab.set_printing(false)
 
-  other = open_with(after_first_round())
+  other = open_with(small_after_round_1())
   for control in ["List and replies", "Filter by Reply", "Waiting"] { other.click(control) }
   other.set_printing(true)
   expect other.is_visible("2 of 7 candidates") and not other.is_visible(css("input"))

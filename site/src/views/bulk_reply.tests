@@ -1,6 +1,6 @@
 import test_tabs { BrowserTab, css, in_row, open_tab }
 import ../helpers { open_with, reply_elsewhere }
-import ../rules/fixtures { after_first_round, with_each_reply }
+import ../rules/fixtures { small_after_round_1, with_each_reply }
 
 with test_tabs
 
@@ -48,7 +48,7 @@ test "nothing is asked if no freeze or withdrawal would change" {
 }
 
 test "nothing is asked about a freeze that would be refused either way" {
-  var office = after_first_round()
+  var office = small_after_round_1()
   office.decide(1, :withdraw)
   tab = open_with(office)
   for control in ["List and replies", "Select all rows shown", "Freeze 7"] { tab.click(control) }

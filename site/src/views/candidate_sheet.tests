@@ -1,14 +1,14 @@
 import test_tabs { css }
 import ../helpers { open_with, seat_map }
 import ../rules/fixtures {
-  after_first_round, after_second_round, application, five_awaited, with_id,
+  application, five_awaited, small_after_round_1, small_after_round_2, with_id,
 }
-import ../rules/seasons { random_season }
+import ../rules/seasons { season_end }
 
 with test_tabs
 
 test "a tile opens its holder's explanation, choice by choice" {
-  tab = open_with(after_first_round())
+  tab = open_with(small_after_round_1())
   tab.click("Rank 60, Farid, ME (SC)")
   expect tab.texts(css("summary")) == ["Round 1. Got ME (SC), their 2nd choice."]
   expect tab.texts(css(".choice > *")) == ["Computing", "No room", "Mechanical", "Allotted"]
@@ -23,7 +23,7 @@ test "a tile opens its holder's explanation, choice by choice" {
 }
 
 test "a withdrawal and a freeze are recorded, and the next round follows them" {
-  tab = open_with(after_first_round())
+  tab = open_with(small_after_round_1())
   tab.click("Rank 10, Asha, CSE (Open)")
   tab.click("Withdraw")
   expect tab.is_visible("Gives up this place when the next round is run.")
@@ -36,7 +36,7 @@ test "a withdrawal and a freeze are recorded, and the next round follows them" {
 }
 
 test "a withdrawal that's corrected before the round leaves no trace" {
-  tab = open_with(after_first_round())
+  tab = open_with(small_after_round_1())
   tab.click("Rank 10, Asha, CSE (Open)")
   tab.click("Withdraw")
   tab.click("Float")
@@ -45,7 +45,7 @@ test "a withdrawal that's corrected before the round leaves no trace" {
 }
 
 test "someone who has been removed can still be explained" {
-  var office = after_second_round()
+  var office = small_after_round_2()
   office.remove_candidate(with_id(office, 1))
   tab = open_with(office)
   tab.click("Round 1")
@@ -55,7 +55,7 @@ test "someone who has been removed can still be explained" {
 }
 
 test "the sheet shows which reply is recorded, and what it will mean" {
-  tab = open_with(after_first_round())
+  tab = open_with(small_after_round_1())
   tab.click("Rank 10, Asha, CSE (Open)")
   expect tab.texts(css(".choice .badge")) == ["Allotted", "Not tried"]
   expect tab.texts(css(".standing [aria-pressed=true], .standing .status"))
@@ -85,7 +85,7 @@ test "someone who freezes a reserved place is told that they may move, and then 
 }
 
 test "a printed explanation uses the page's width" {
-  tab = open_with(after_first_round())
+  tab = open_with(small_after_round_1())
   tab.resize(1000, 800)
   tab.click("Rank 60, Farid, ME (SC)")
   tab.set_printing(true)
@@ -123,7 +123,7 @@ fn facts_in(text: Str) -> (List<Int>, List<Text>) {
 
 test "in any season, a reader can tell each round's rank and categories from the explanation" {
   set_time_limit(120s)
-  office = copy random_season(each(1..=4)).last() else panic("a season is never empty")
+  office = season_end(each(1..=4))
   tab = open_with(office)
   for control in ["Round 1", "List and replies"] { tab.click(control) }
   for line in office.rounds[0].list {

@@ -1,13 +1,13 @@
 import test_tabs { css, open_tab }
 import ../helpers { cells, open_with, seat_map }
-import ../rules/fixtures { after_first_round, after_second_round, small_office }
+import ../rules/fixtures { small_after_round_1, small_after_round_2, small_office }
 
 with test_tabs
 
 const address = "/?screen=candidates"
 
 test "the table shows where everyone stands now" {
-  var office = after_second_round()
+  var office = small_after_round_2()
   for id in [2, 3] { office.decide(id, :float) }
   tab = open_with(office, address)
   expect cells(tab, 3) == ["", "SC", "", "", "SC", "SC", ""]
@@ -25,7 +25,7 @@ test "the table shows where everyone stands now" {
 }
 
 test "an anonymous late entrant is added, and gets the empty ST place" {
-  tab = open_with(after_first_round(), address)
+  tab = open_with(small_after_round_1(), address)
   tab.click("Add candidate")
   tab.type("Rank", "25")
   for control in ["ST", "Choose ME", "Choose CSE"] { tab.click(control) }
@@ -40,7 +40,7 @@ test "an anonymous late entrant is added, and gets the empty ST place" {
 }
 
 test "a mistake is explained, and what was typed is kept" {
-  tab = open_with(after_first_round(), address)
+  tab = open_with(small_after_round_1(), address)
   tab.click("Add candidate")
   tab.type("Name (optional)", "Hari")
   for (rank, problem) in [
@@ -58,7 +58,7 @@ test "a mistake is explained, and what was typed is kept" {
 }
 
 test "an edit can't cost a holder their place, or rewrite a past round" {
-  tab = open_with(after_first_round(), address)
+  tab = open_with(small_after_round_1(), address)
   tab.click("Edit Charu")
   tab.click("Drop ME")
   tab.click("Save")
@@ -72,7 +72,7 @@ test "an edit can't cost a holder their place, or rewrite a past round" {
 }
 
 test "saving an edit doesn't bring back someone whom another tab has removed" {
-  first = open_with(after_first_round(), address)
+  first = open_with(small_after_round_1(), address)
   first.click("Edit Gita")
   second = open_tab(address)
   second.click("Remove Gita")
@@ -82,7 +82,7 @@ test "saving an edit doesn't bring back someone whom another tab has removed" {
 }
 
 test "saving an edit doesn't undo what another tab has changed about that candidate" {
-  first = open_with(after_first_round(), address)
+  first = open_with(small_after_round_1(), address)
   first.click("Edit Gita")
   first.type("Name (optional)", "Geeta")
   second = open_tab(address)
@@ -118,7 +118,7 @@ test "an edit or a removal doesn't land on someone else after another tab has re
 }
 
 test "Back asks before it throws away a half-filled form" {
-  tab = open_with(after_first_round())
+  tab = open_with(small_after_round_1())
 
   // A failed save has its own guard, which lets Back go to another screen.
   tab.set_storage_full(each(false, true))

@@ -1,11 +1,11 @@
 import test_tabs { css }
 import ../helpers { a4_width, fits_a4, last_download, open_with }
-import ../rules/fixtures { after_second_round, nine_reserved, one_place_each }
+import ../rules/fixtures { nine_reserved, one_place_each, small_after_round_2 }
 
 with test_tabs
 
 test "closing ranks, and how they moved since the round before" {
-  tab = open_with(after_second_round())
+  tab = open_with(small_after_round_2())
   tab.click("Closing ranks")
   expect tab.texts(css(".cutoff strong")) == ["40", "50", "60"]
   expect tab.texts(css(".was")) == ["was 20", "was 30"]
@@ -18,7 +18,7 @@ test "closing ranks, and how they moved since the round before" {
 }
 
 test "an earlier round's closing ranks, and their download" {
-  tab = open_with(after_second_round())
+  tab = open_with(small_after_round_2())
   tab.click("Closing ranks")
   tab.click("Round 1")
   expect tab.texts(css(".cutoff strong")) == ["20", "50", "30", "60"]
@@ -29,7 +29,7 @@ test "an earlier round's closing ranks, and their download" {
 }
 
 test "a third round is compared with the second, and a download counts converted places" {
-  var office = after_second_round()
+  var office = small_after_round_2()
   office.decide(2, :withdraw)
   office.set_conversion_depth(2)
   office.run_round()

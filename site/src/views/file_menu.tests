@@ -1,12 +1,12 @@
 import json
 import test_tabs { css }
 import ../helpers { figures, last_download, open_backup, open_with, save_elsewhere, seat_map }
-import ../rules/fixtures { after_second_round, small_office }
+import ../rules/fixtures { small_after_round_2, small_office }
 
 with test_tabs
 
 test "a backup brings back every round" {
-  tab = open_with(after_second_round())
+  tab = open_with(small_after_round_2())
   for control in ["File", "Download a backup", "File", "Start an empty college", "Replace"] {
     tab.click(control)
   }
@@ -43,7 +43,7 @@ test "a round in which the frozen didn't move stays so, until it's taken back an
 }
 
 test "a file that's damaged, overfills a category, loses places or repeats a choice is refused" {
-  good = json.encode(after_second_round())
+  good = json.encode(small_after_round_2())
   tab = open_with(small_office())
   open_backup(
     tab,

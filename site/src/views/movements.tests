@@ -1,11 +1,11 @@
 import test_tabs { css }
 import ../helpers { open_with }
-import ../rules/fixtures { after_first_round, after_second_round, civil_office }
+import ../rules/fixtures { civil_office, small_after_round_1, small_after_round_2 }
 
 with test_tabs
 
 test "a withdrawal starts one chain, and a converted place another" {
-  tab = open_with(after_second_round())
+  tab = open_with(small_after_round_2())
   tab.click("Who moved")
   expect tab.texts(css(".converted")) == ["Converted to Open: 1 ST in CSE."]
   expect tab.count(css(".chain")) == 2
@@ -19,7 +19,7 @@ test "a withdrawal starts one chain, and a converted place another" {
 }
 
 test "a chain says when nobody takes the place that it frees" {
-  var office = after_first_round()
+  var office = small_after_round_1()
   office.decide(6, :withdraw)
   office.run_round()
   tab = open_with(office)
@@ -28,7 +28,7 @@ test "a chain says when nobody takes the place that it frees" {
 }
 
 test "a chain doesn't say that nobody takes a place that was converted and given to someone" {
-  var office = after_first_round()
+  var office = small_after_round_1()
   office.decide(6, :withdraw)
   office.set_conversion_order(["SC", "ST"])
   office.set_conversion_depth(1)

@@ -1,13 +1,13 @@
 import test_tabs { css }
 import ../helpers { open_with, seat_map }
-import ../rules/fixtures { after_first_round, after_second_round, small_office }
+import ../rules/fixtures { small_after_round_1, small_after_round_2, small_office }
 
 with test_tabs
 
 const address = "/?screen=places"
 
 test "the counts, the totals and what's held, after a conversion" {
-  tab = open_with(after_second_round(), address)
+  tab = open_with(small_after_round_2(), address)
   expect (tab.value("Places in CSE (Open)"), tab.value("Places in CSE (ST)")) == ("3", "0")
   expect tab.texts(css(".total")) == ["4", "2"]
   expect tab.texts(css(".count small"))
@@ -17,7 +17,7 @@ test "the counts, the totals and what's held, after a conversion" {
 }
 
 test "a count that's typed just before leaving the screen is used by the next round" {
-  tab = open_with(after_first_round(), address)
+  tab = open_with(small_after_round_1(), address)
   tab.type("Places in ME (Open)", "2")
   tab.click("Rounds")
   tab.click("Run round 2")
@@ -26,7 +26,7 @@ test "a count that's typed just before leaving the screen is used by the next ro
 }
 
 test "a count that's refused goes back to what it was" {
-  tab = open_with(after_first_round(), address)
+  tab = open_with(small_after_round_1(), address)
   for typed in ["", "-3", "two", "1"] {
     tab.type("Places in CSE (Open)", typed)
     tab.press("enter")
@@ -37,7 +37,7 @@ test "a count that's refused goes back to what it was" {
 }
 
 test "the conversion order decides which places convert" {
-  tab = open_with(after_first_round(), address)
+  tab = open_with(small_after_round_1(), address)
   tab.type("Convert unfilled places", "ST")
   tab.drag(css(".category-row .badge", text: "SC"), css(".category-row .badge", text: "ST"))
   expect tab.texts(css("option")) == ["None", "SC", "SC, then ST"]
@@ -62,7 +62,7 @@ test "branches and categories are added, renamed and removed" {
 }
 
 test "a count that's raised from 0 and put back doesn't let an empty round be run" {
-  tab = open_with(after_first_round(), address)
+  tab = open_with(small_after_round_1(), address)
   for typed in ["1", "0"] {
     tab.type("Places in ME (ST)", typed)
     tab.press("enter")
@@ -73,7 +73,7 @@ test "a count that's raised from 0 and put back doesn't let an empty round be ru
 }
 
 test "printed places have each count, how many are held, and each branch's total" {
-  tab = open_with(fixtures.after_first_round(), "/?screen=places")
+  tab = open_with(fixtures.small_after_round_1(), "/?screen=places")
   tab.set_printing(true)
   expect tab.texts(css("tbody tr")) == [
     "CSE Computing 4 in all 2 2 held 1 1 held 1 0 held",

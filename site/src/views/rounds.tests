@@ -1,6 +1,6 @@
 import test_tabs { css, open_tab }
 import ../helpers { cells, figures, last_download, open_with, paste_sheet, seat_map, status_counts }
-import ../rules/fixtures { after_first_round, after_second_round, civil_office, small_office }
+import ../rules/fixtures { civil_office, small_after_round_1, small_after_round_2, small_office }
 import ../rules/office { Office }
 import ../rules/place { Place }
 
@@ -17,7 +17,7 @@ test "a round does what its forecast said, and a double click runs only one" {
 }
 
 test "converting the unfilled place moves one candidate up and lets another in" {
-  tab = open_with(after_first_round())
+  tab = open_with(small_after_round_1())
   expect tab.texts(css("option")) == ["None", "ST", "ST, then SC"]
   tab.type("Convert unfilled places", "ST")
   expect tab.is_visible("If run now: 1 newly placed, 1 upgraded, 1 converted and 0 left vacant.")
@@ -28,7 +28,7 @@ test "converting the unfilled place moves one candidate up and lets another in" 
 }
 
 test "the replies so far are counted" {
-  var office = after_first_round()
+  var office = small_after_round_1()
   for id in [1, 2, 3] { office.decide(id, :freeze) }
   office.decide(5, :float)
   office.decide(7, :withdraw)
@@ -37,7 +37,7 @@ test "the replies so far are counted" {
 }
 
 test "an earlier round shows its own list and replies, until another is run" {
-  tab = open_with(after_second_round())
+  tab = open_with(small_after_round_2())
   tab.click("Round 1")
   expect seat_map(tab) == first_map and tab.texts(css(".group .withdrawn")) == ["10"]
   tab.type("Convert unfilled places", "ST, then SC")
@@ -46,7 +46,7 @@ test "an earlier round shows its own list and replies, until another is run" {
 }
 
 test "taking back a round asks first, and can be undone and redone" {
-  tab = open_with(after_second_round())
+  tab = open_with(small_after_round_2())
   tab.click("Take back round 2")
   tab.press("escape")
   expect tab.is_visible("Round 2 results") and tab.is_disabled("Undo")
@@ -60,7 +60,7 @@ test "taking back a round asks first, and can be undone and redone" {
 }
 
 test "one tab can't undo or take back a round that another has just run" {
-  first = open_with(after_first_round())
+  first = open_with(small_after_round_1())
   second = open_tab("/")
   first.type("Convert unfilled places", "ST")
   first.click("Take back round 1")
@@ -70,7 +70,7 @@ test "one tab can't undo or take back a round that another has just run" {
 }
 
 test "no figure is mistaken for another, in the forecast or the results" {
-  var office = after_first_round()
+  var office = small_after_round_1()
   office.set_count(Place.open_in("CSE"), 3)
   office.set_count(Place { branch: "CSE", category: "ST" }, 4)
   office.set_conversion_depth(2)
@@ -84,7 +84,7 @@ test "no figure is mistaken for another, in the forecast or the results" {
 }
 
 test "one tab can't take back a round that another has since corrected and run again" {
-  first = open_with(after_first_round())
+  first = open_with(small_after_round_1())
   first.click("Take back round 1")
   second = open_tab("/")
   for control in ["Take back round 1", "Take back"] { second.click(control) }

@@ -1,7 +1,7 @@
 import test_tabs { css }
 import ../helpers { last_download, open_with, open_with_text }
 import ../rules/backup { read_office }
-import ../rules/fixtures { after_first_round, small_office }
+import ../rules/fixtures { small_after_round_1, small_office }
 
 with test_tabs
 
@@ -40,7 +40,7 @@ test "the warning of a failed save comes into view, and doesn't move what's bein
 }
 
 test "the browser asks before unsaved work is closed, but not between screens or once it's saved" {
-  tab = open_with(after_first_round())
+  tab = open_with(small_after_round_1())
   tab.set_storage_full(true)
   tab.type("Convert unfilled places", "ST")
   for control in ["Places", "Rounds", "Run round 2"] { tab.click(control) }
