@@ -149,6 +149,6 @@ fn recorded_status(candidate: Candidate) -> Status? {
 fn differ_only_in_replies(one: Office, other: Office) -> Bool {
   one.college == other.college
     and one.rounds == other.rounds
-    and one.candidates.map(it => it.with_decision(:float))
-      == other.candidates.map(it => it.with_decision(:float))
+    and one.candidates.map(it => it.without_reply())
+      == other.candidates.map(it => it.without_reply())
 }

@@ -1,7 +1,7 @@
 part of candidate
 
 // Where a candidate's reply stands between two rounds. It's stored in `decision` and
-// `awaited_since`, which `Status.of` decodes. A round starts a wait, and `with_decision` ends one.
+// `awaited_since`, which `Status.of` decodes. A round starts a wait, and `set_decision` ends one.
 // The office's claims read those fields for themselves, so that a slip here can't change what they
 // say.
 //
@@ -34,8 +34,14 @@ pub fn Candidate.has_replied(self, reply: Reply) -> Bool {
 }
 
 // Any decision ends a wait.
-pub fn Candidate.with_decision(self, decision: Decision) -> Candidate {
-  Candidate { ..self, decision, awaited_since: none }
+pub fn Candidate.set_decision(edit self, decision: Decision) {
+  @decision = decision
+  @awaited_since = none
 }
 
-pub fn Candidate.without_wait(self) -> Candidate { @with_decision(@decision) }
+// These two are for comparing candidates, apart from their waits or from their whole replies.
+pub fn Candidate.without_wait(self) -> Candidate { Candidate { ..self, awaited_since: none } }
+
+pub fn Candidate.without_reply(self) -> Candidate {
+  Candidate { ..self, decision: :float, awaited_since: none }
+}

@@ -128,7 +128,7 @@ pub fn Office.decide(edit self, id: Int, decision: Reply) {
     fail Refusal("{@candidates[at].label()} has no place to freeze.")
   }
 
-  @candidates[at] = @candidates[at].with_decision(decision)
+  @candidates[at].set_decision(decision)
 }
 
 // Those of `seen` who are awaited, and haven't changed since, lose their place in the next round.
@@ -144,9 +144,7 @@ pub fn Office.lapse(edit self, seen: [Candidate]) {
     })
 
   for edit candidate in @candidates {
-    if candidate.is_awaited() and seen.has(candidate) {
-      candidate = candidate.with_decision(:lapse)
-    }
+    if candidate.is_awaited() and seen.has(candidate) { candidate.set_decision(:lapse) }
   }
 }
 
