@@ -20,6 +20,7 @@
 .segmented { flex-wrap: wrap }
 
 @media print { .screen-only { display: none !important } }
+@media screen { .print-only { display: none !important } }
 
 .badge.category { color: var(--category); background: color-mix(in srgb, var(--category) 13%, var(--card)) }
 

@@ -1,7 +1,5 @@
 .reply-cell { display: flex; flex-wrap: wrap; align-items: center; gap: 0.2rem 0.6rem }
 
-@media screen { .print-only { display: none } }
-
 @media print {
   .allotment-list :global(:is(.table-toolbar, .table-footer, .table-select, .table-sort svg)) { display: none }
 

@@ -1,5 +1,3 @@
-@media screen { .printed-tables { display: none } }
-
 /* The columns share the paper's width, and long names and codes wrap within them. */
 .printed-tables :global(table) { table-layout: fixed; width: 100%; min-width: 0; margin-bottom: 1.2rem }
 .printed-tables :global(:is(th, td)) { padding-inline: 0.3rem }

@@ -1,4 +1,4 @@
-// The rows and columns of a table that has a cell for each kind of place.
+// A table that has a row for each branch and a column for each category, on screen and on paper.
 import fields
 import extra/data_table { Column, Query, column }
 import ../rules/college { College }
@@ -9,11 +9,11 @@ pub BranchRow is fields.Fields
 // This keeps a category that's called "code" or "name" apart from the row's own fields.
 const category_prefix = "category-"
 
-pub fn branch_rows(college: College) -> List<BranchRow> {
+fn branch_rows(college: College) -> List<BranchRow> {
   college.branches.map(branch => BranchRow { code: branch.code, name: branch.name })
 }
 
-pub fn branch_columns(categories: [Text]) -> List<Column> {
+fn branch_columns(categories: [Text]) -> List<Column> {
   [column("code", "Branch", sortable: false, cell_class: "card-top")]
     + categories.map(category => column("{category_prefix}{category}", category, has_data: false))
 }
@@ -23,20 +23,34 @@ pub fn category_of(field: Str) -> Str? { field.strip_prefix(category_prefix) }
 // This many fit across portrait A4.
 const categories_across = 6
 
-// Paper can't scroll sideways, so it has these tables in place of `shown`, with the same branches.
-pub view PrintedTables(
-  shown: data_table.table<BranchRow>,
+// Paper can't scroll sideways, so it has tables of its own, with the branches that are on screen.
+// They draw `printed_cell` in place of `cell`, and leave out `extra_columns`.
+pub view BranchTable(
   college: College,
   label: Str,
+  extra_columns: List<Column> = [],
+  pins_branch: Bool = false,
   cell: view(BranchRow, Text),
+  printed_cell: view(BranchRow, Text) = view(row, field) { cell(row, field) },
 ) {
-  live rows = shown.page.map(row => row.record)
+  live columns = branch_columns(college.categories()) + extra_columns
+  live shown = data_table.table(branch_rows(college), row => row.code, @columns)
+  live rows = @shown.page.map(row => row.record)
 
-  <div class="printed-tables">
+  <data_table.Table
+    table={@shown}
+    label={label}
+    cards={false}
+    class="screen-only"
+    class.pin-first={pins_branch}
+    cell={cell}
+  />
+  <div class="printed-tables print-only">
     for at, categories in college.categories().chunks(categories_across) key at {
-      <PrintedTable rows={@rows} categories={categories} label={label} cell={cell}/>
+      <PrintedTable rows={@rows} categories={categories} label={label} cell={printed_cell}/>
     }
   </div>
+  if @shown.page_count > 1 { <data_table.Footer table={@shown}/> }
 }
 
 view PrintedTable(

@@ -40,3 +40,12 @@ test "however many categories there are, paper has each one's figures under its 
     "{office.rounds[0].lines_at(place)[0].candidate.rank}"
   })
 }
+
+test "with more than a page of branches, paper has those that are on screen" {
+  tab = open_with(one_place_each(List.filled_by(27, at => "B{at + 1}"), [], 1))
+  for control in [each("Places", "Closing ranks"), "Next page"] { tab.click(control) }
+  for is_printing in [false, true] {
+    tab.set_printing(is_printing)
+    expect tab.texts(css("tbody tr > :first-child b")) == ["B26", "B27"]
+  }
+}

@@ -1,20 +1,13 @@
 import icons { Icon }
-import extra/data_table
 import ../reports/closing_ranks { closing_ranks_csv, cutoff }
 import ../rules/place { Place }
 import ../rules/promises { filled }
 import ../rules/round { Round }
-import ./branch_table { BranchRow, PrintedTables, branch_columns, branch_rows, category_of }
+import ./branch_table { BranchTable, category_of }
 import ./category { category_class }
 import ./download { download_csv }
 
 pub view ClosingRanks(round: Round, previous: Round?, number: Int) {
-  live ranks = data_table.table(
-    branch_rows(round.college),
-    row => row.code,
-    branch_columns(round.college.categories()),
-  )
-
   <div class="row">
     <p class="muted">
       "The closing rank is the last rank that holds such a place. The bar runs from the opening rank to it."
@@ -26,30 +19,15 @@ pub view ClosingRanks(round: Round, previous: Round?, number: Int) {
       <Icon name={icons.download}/>"Download closing ranks"
     </button>
   </div>
-  <data_table.Table
-    table={@ranks}
-    label="Closing ranks"
-    cards={false}
-    class="pin-first screen-only"
-  >
+  <BranchTable college={round.college} label="Closing ranks" pins_branch={true}>
     view cell(row, field) {
-      <Field round={round} previous={previous} row={row} field={field}/>
+      if category_of(field) is some(category) {
+        <Cell round={round} previous={previous} place={Place { branch: row.code, category }}/>
+      } else {
+        <b>{row.code}</b><small class="wide-only">{row.name}</small>
+      }
     }
-  </data_table.Table>
-  <PrintedTables shown={@ranks} college={round.college} label="Closing ranks">
-    view cell(row, field) {
-      <Field round={round} previous={previous} row={row} field={field}/>
-    }
-  </PrintedTables>
-  if @ranks.page_count > 1 { <data_table.Footer table={@ranks}/> }
-}
-
-view Field(round: Round, previous: Round?, row: BranchRow, field: Str) {
-  if category_of(field) is some(category) {
-    <Cell round={round} previous={previous} place={Place { branch: row.code, category }}/>
-  } else {
-    <b>{row.code}</b><small class="wide-only">{row.name}</small>
-  }
+  </BranchTable>
 }
 
 view Cell(round: Round, previous: Round?, place: Place) {

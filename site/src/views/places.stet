@@ -1,12 +1,12 @@
 // The screen where staff say how many places there are, and in which order they convert.
 import icons { Icon }
-import extra/data_table { actions_column, column }
+import extra/data_table { Column, actions_column, column }
 import widgets/dialog
 import ../desk
 import ../rules/allot { holders }
 import ../rules/place { Place }
 import ../rules/refusal { Refusal }
-import ./branch_table { BranchRow, PrintedTables, branch_columns, branch_rows, category_of }
+import ./branch_table { BranchRow, BranchTable, category_of }
 import ./category { category_class }
 import ./conversion_order { ConversionOrder }
 import ./unsaved { AskBeforeLeaving, SavedField }
@@ -39,11 +39,12 @@ pub view PlacesScreen() {
 
 view Matrix() {
   live college = desk.current.college
-  live columns = branch_columns(@college.categories())
-    + [column("total", "Total", numeric: true, has_data: false), actions_column("Remove")]
-  live matrix = data_table.table(branch_rows(@college), row => row.code, @columns)
+  live extra_columns: List<Column> = [
+    column("total", "Total", numeric: true, has_data: false),
+    actions_column("Remove"),
+  ]
 
-  <data_table.Table table={@matrix} label="Places" cards={false} class="screen-only">
+  <BranchTable college={@college} label="Places" extra_columns={@extra_columns}>
     view cell(row, field) {
       match (field, category_of(field)) {
         (_, some(category)) => <CountField place={Place { branch: row.code, category }}/>
@@ -58,9 +59,7 @@ view Matrix() {
         </button>
       }
     }
-  </data_table.Table>
-  <PrintedTables shown={@matrix} college={@college} label="Places">
-    view cell(row, field) {
+    view printed_cell(row, field) {
       if category_of(field) is some(category) {
         place = Place { branch: row.code, category }
         <div class="count"><b>"{@college.counts.get(place)}"</b><Held place={place}/></div>
@@ -70,8 +69,7 @@ view Matrix() {
         <small>"{@college.count_of(@college.places_in(row.code))} in all"</small>
       }
     }
-  </PrintedTables>
-  if @matrix.page_count > 1 { <data_table.Footer table={@matrix}/> }
+  </BranchTable>
 }
 
 view BranchName(row: BranchRow) {
