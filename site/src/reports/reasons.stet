@@ -3,7 +3,7 @@
 import ../rules/candidate { FreezeRule }
 import ../rules/place { Place }
 import ../rules/promises { Allotment, filled }
-import ../rules/round { Round, entrants }
+import ../rules/round { Round }
 
 // Why a kind of place was given to a candidate, or wasn't.
 pub type Cause = held | given(position: Int, count: Int) | no_such_places | full(Crowd)

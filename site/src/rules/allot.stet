@@ -2,12 +2,11 @@
 import ./candidate { Candidate, FreezeRule }
 import ./conversion { is_conversion, spares_wanted_places }
 import ./matching {
-  Applicant, ahead_among, are_in_range, holders_fit, is_at, is_fair, is_fair_refusal, total_at,
-  wastes_nothing,
+  Applicant, are_in_range, holders_fit, is_fair, is_fair_refusal, total_at, wastes_nothing,
 }
 import ./place { Counts, Place }
 import ./promises {
-  Allotment, filled, has_no_room_for, nobody_is_passed_over, refusals_are_justified,
+  Allotment, filled, nobody_is_passed_over, refusals_are_justified, wanted_places_are_filled,
 }
 
 part proofs/allot
@@ -77,13 +76,4 @@ pub fn holdings_are_valid(candidates: [Candidate], counts: Counts) -> Bool {
     place = candidate.held else return true
     candidate.may_hold(place) and holders(candidates, place) <= counts.get(place)
   })
-}
-
-// If anyone still wants a kind of place, none of those is empty, and none was converted.
-pub spec fn wanted_places_are_filled(list: [Allotment], before: Counts, after: Counts) -> Bool {
-  every line in list {
-    every place: Place {
-      if line.wants(place) { filled(list, place) == after.get(place) >= before.get(place) }
-    }
-  }
 }

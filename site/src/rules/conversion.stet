@@ -5,9 +5,7 @@
 // 2. `settle_counts` moves nobody. It starts again from the college's counts, and converts only as
 //    many places as the open holders need.
 import ./college { College }
-import ./matching {
-  Applicant, are_in_range, holders_fit, is_as_good, is_fair, total_at, wastes_nothing,
-}
+import ./matching { Applicant, are_in_range, holders_fit, is_fair, total_at, wastes_nothing }
 import ./place { Counts, Place }
 
 // The first stage matches the applicants, converts whatever is unfilled among `convertible`, and

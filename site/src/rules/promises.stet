@@ -80,6 +80,15 @@ pub spec fn open_places_come_first(list: [Allotment], counts: Counts, rule: Free
   }
 }
 
+// If anyone still wants a kind of place, none of those is empty, and none was converted.
+pub spec fn wanted_places_are_filled(list: [Allotment], before: Counts, after: Counts) -> Bool {
+  every line in list {
+    every place: Place {
+      if line.wants(place) { filled(list, place) == after.get(place) >= before.get(place) }
+    }
+  }
+}
+
 // Whatever someone tried before the place that they got had no room for them, and lost nothing to
 // conversion.
 pub spec fn refusals_are_justified(

@@ -1,7 +1,7 @@
 // A round that has been run. It has its own copy of all that went into it, so its lists and its
 // explanations stay true whatever staff change later.
 import json { Json }
-import ./allot { holdings_are_valid, is_merit_list, wanted_places_are_filled }
+import ./allot { holdings_are_valid, is_merit_list }
 import ./candidate { Candidate, FreezeRule }
 import ./college { College }
 import ./conversion { settle_counts }
@@ -9,6 +9,7 @@ import ./place { Counts, Place, others_add_up_to_no_more }
 import ./promises {
   Allotment, filled, follows_order, loses_no_reservation_for_nothing, no_count_is_exceeded,
   nobody_holds_two, nobody_is_passed_over, open_places_come_first, refusals_are_justified,
+  wanted_places_are_filled,
 }
 
 // A round that's read from a file is tested against these claims too.
