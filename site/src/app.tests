@@ -31,6 +31,34 @@ test "a newcomer reads the rules, sets up a college and runs a round" {
   expect seat_map(tab) == "IT Open 1 SC 3" and figures(tab) == ["2 of 2", "2", "0", "1", "0"]
 }
 
+test "the README's first season runs as it's shown" {
+  tab = open_tab("/")
+  for control in ["File", "Start an empty college", "Replace", "Places"] { tab.click(control) }
+  for (field, text) in [
+    ("Branch code", "CSE"),
+    ("Branch code", "ME"),
+    ("Category code", "SC"),
+    ("Places in CSE (Open)", "1"),
+    ("Places in CSE (SC)", "1"),
+    ("Places in ME (Open)", "1"),
+  ] {
+    tab.type(field, text)
+    tab.press("enter")
+  }
+
+  tab.click("Candidates")
+  paste_sheet(
+    tab,
+    "Rank,Name,Categories,Choices\n1,Asha,,CSE ME\n2,Bala,,CSE ME\n3,Charu,SC,CSE ME\n4,Dev,,CSE ME",
+  )
+  for control in ["Add 4 candidates", "Rounds", "Run round 1"] { tab.click(control) }
+  expect seat_map(tab) == "CSE Open 1 SC 3 ME Open 2"
+
+  paste_sheet(tab, "Rank,Name,Reply\n1,Asha,Withdraw\n2,Bala,Float\n3,Charu,Freeze")
+  for control in ["Record 3 replies", "Run round 2"] { tab.click(control) }
+  expect seat_map(tab) == "CSE Open 2 SC 3 ME Open 4"
+}
+
 test "every screen and report fits a phone" {
   set_time_limit(120s)
   tab = open_tab("/")
